@@ -1,0 +1,214 @@
+// The game: which moves you have, and what each one does.
+import ./courtesy { Gesture, Gift, Kind, Offer, Trouble }
+import ./ending { Ending, Parting }
+import ./evenings { Evening, interruption }
+import ./ledger { Event, Ledger, Manner }
+import ./replies { after_reply, reply_to }
+import ./temper { Temper, bitter, full_dish, grateful }
+
+pub type Move = offer(Offer) | answer(Manner) | listen | refill | bargain | go_home
+
+pub type Game {
+  pub readonly ledger: Ledger = Ledger(),
+  pub readonly evening: Evening = :first,
+  pub readonly burned: Size = 0,
+  pub readonly temper: Temper = Temper { liking: 4, water: full_dish },
+  pub readonly basket: List<Gift> = [],
+  pub readonly mended: List<Trouble> = [],
+
+  // The kappa has begun on its pile and hasn't reached the bottom, so to add to it is to cut in.
+  pub readonly is_replying: Bool = false,
+  pub readonly has_bargained: Bool = false,
+  pub readonly is_over: Bool = false,
+}
+  claim @burned <= @evening.incense
+
+pub fn Game.new() -> Game {
+  var game = Game {}
+  game.begin(:first)
+  game
+}
+
+// The game that these moves lead to. Any that aren't allowed are passed over.
+pub fn replay(moves: [Move]) -> Game {
+  var game = Game()
+  for move in moves { _ = game.play(move) }
+
+  game
+}
+
+pub fn Game.incense_left(self) -> Size { @evening.incense - @burned }
+pub fn Game.is_dry(self) -> Bool { @temper.water == 0 }
+
+// The troubles that have come to light so far, whether or not they've been mended.
+pub fn Game.troubles(self) -> List<Trouble> {
+  Evening.all[..Int(@evening) + 1].map(evening => evening.trouble)
+}
+
+pub fn Game.has_asked(self, trouble: Trouble) -> Bool {
+  @ledger.pile(:kappa).any(id => @ledger.offer_at(id) == :request(trouble))
+}
+
+pub fn Game.parting(self) -> Parting {
+  Parting {
+    temper: @temper,
+    has_bargained: @has_bargained,
+    mended: @mended.size,
+    you_owe: @ledger.pile(:you).size,
+    kappa_owes: @ledger.pile(:kappa).size,
+  }
+}
+
+pub fn Game.ending(self) -> Ending? {
+  if @is_over { @parting().ending() } else { none }
+}
+
+fn Game.can_offer(self, offer: Offer) -> Bool {
+  match offer {
+    :gift(gift) => @basket.has(gift)
+    :request(trouble) =>
+      @troubles().has(trouble) and not @mended.has(trouble) and not @has_asked(trouble)
+    else => true
+  }
+}
+
+pub fn Game.allows(self, move: Move) -> Bool {
+  if @is_over { return false }
+  if @is_dry() { return move is :refill | :bargain }
+  match move {
+    :offer(offer) => @incense_left() > 0 and @can_offer(offer)
+    :answer(_) => @incense_left() > 0 and @ledger.top(:you) is not none
+    :listen => @ledger.top(:kappa) is not none
+    :refill | :bargain => false
+    :go_home => true
+  }
+}
+
+// Returns false if the move isn't allowed.
+pub fn Game.play(edit self, move: Move) -> Bool {
+  spec before = old @ledger.events
+
+  claim result == old @allows(move)
+  claim result or identical(self, old self)
+
+  // What has happened is never rewritten, so a settled courtesy can't open again.
+  claim every at, event in before { @ledger.events.get(at) == event }
+
+  // When you listen, the top of its pile is answered from the mood and water that it has right now.
+  claim if result and move == :listen {
+    old @ledger.top(:kappa) is some(top)
+      and @ledger.events.get(before.size)
+        == Event.replied(top, old @temper, reply_to((old @ledger).offer_at(top), old @temper))
+  }
+
+  // When you go home, the next meeting opens by recalling just what you owed as you left.
+  claim if result and move == :go_home and old @evening != :fourth {
+    @ledger.events.get(before.size + 1) is some(:met_again(recalled))
+      and every id: Size { recalled.has(id) == (old @ledger).owes(:you, id) }
+  }
+
+  if not @allows(move) { return false }
+  match move {
+    :offer(offer) => @offer(offer)
+    :answer(manner) => @answer(manner)
+    :listen => @listen()
+    :refill => @refill()
+    :bargain => @bargain()
+    :go_home => @go_home()
+  }
+
+  true
+}
+
+// You're never stuck, and however late it is, a kappa that can stand will return what it owes.
+pub proof fn is_never_stuck(game: Game, id: Size) {
+  claim game.is_over or game.allows(:go_home) or (game.allows(:refill) and game.allows(:bargain))
+  claim if game.ledger.owes(:kappa, id) and not game.is_over and not game.is_dry() {
+    game.allows(:listen)
+  }
+}
+
+fn Game.begin(edit self, evening: Evening) {
+  @evening = evening
+  @burned = 0
+  @is_replying = false
+  @basket.push(evening.gift)
+  @ledger.gesture(evening.greeting)
+}
+
+fn Game.offer(edit self, offer: Offer) {
+  if @is_replying {
+    @ledger.note(:cut_in)
+    @temper = @temper.pleased(-1)
+    @is_replying = false
+  }
+
+  if offer is :gift(gift) and @basket.find(gift) is some(at) { _ = @basket.remove(at) }
+  @ledger.offer(offer)
+  @burn_incense()
+}
+
+fn Game.answer(edit self, manner: Manner) {
+  _ = @ledger.answer(manner)
+  @temper = @temper.pleased(if manner == :gracious { 1 } else { -1 })
+  @burn_incense()
+}
+
+fn Game.burn_incense(edit self) {
+  require @burned < @evening.incense
+
+  @burned += 1
+  match interruption(@evening, @burned) {
+    some(:visitor(visitor)) => {
+      @ledger.offer(visitor.offer, visitor: visitor)
+      @is_replying = false
+    }
+    some(:kappa(gesture)) => @ledger.gesture(gesture)
+    none => {}
+  }
+}
+
+fn Game.listen(edit self) {
+  offer = @ledger.reply(@temper) else return
+  reply = reply_to(offer, @temper)
+  @temper = after_reply(offer, @temper)
+  if offer is :request(trouble) and reply.is_help() { @mended.push(trouble) }
+  if reply.adds is some(kind) { @ledger.gesture(spare_gesture(@ledger, kind)) }
+  @is_replying = @ledger.top(:kappa) is not none and not @is_dry()
+
+  // Only its debts keep it on the bank.
+  if @ledger.top(:kappa) is none and 0 < @temper.water < full_dish {
+    @ledger.note(:dived)
+    @temper.water = full_dish
+  }
+}
+
+// The kappa doesn't repeat itself until it has to.
+fn spare_gesture(ledger: Ledger, kind: Kind) -> Gesture {
+  spares = Gesture.all.filter(gesture => gesture.is_spare and gesture.kind == kind)
+  least_used = spares.min_by(gesture => ledger.events.count(event => event == :gestured(gesture)))
+  least_used else panic("the kappa has no spare courtesy of this kind")
+}
+
+fn Game.refill(edit self) {
+  @ledger.note(:refilled)
+  @ledger.gesture(:pearl)
+  @temper = grateful
+}
+
+fn Game.bargain(edit self) {
+  @ledger.note(:bargained)
+  @has_bargained = true
+  @temper = bitter
+}
+
+fn Game.go_home(edit self) {
+  @ledger.note(:went_home)
+  if @evening.next is some(next) {
+    @temper = @temper.next_evening(@ledger.pile(:you).size)
+    @ledger.meet_again()
+    @begin(next)
+  } else {
+    @is_over = true
+  }
+}
