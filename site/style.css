@@ -19,9 +19,23 @@
   --river: #1c6690;
 }
 
-body {
+html, body {
   background: var(--paper);
   color: var(--ink);
+}
+
+/* Each kind of courtesy has a color, which its button and its stone share. */
+.kind-greeting { --kind: #bfdcec }
+.kind-compliment { --kind: #f5c9cf }
+.kind-question { --kind: #f6e3a1 }
+.kind-apology { --kind: #dacfee }
+.kind-gift { --kind: #c8e2ad }
+.kind-request { --kind: #f6b68f }
+
+.sheet {
+  border: 1.5px solid var(--rule);
+  border-radius: var(--radius);
+  background: var(--sheet);
 }
 
 /* Every figure has the same inked outline. */

@@ -1,9 +1,61 @@
 import test_tabs { css, open_tab }
+import ./helpers { after, after_spill, bubble, click_all, kappa_pile, listen, your_pile }
 
 with test_tabs
 
-test "the kappa is drawn wary, with a full dish" {
+test "the kappa opens with a greeting, which you can answer once" {
   tab = open_tab("/")
+  expect bubble(tab) == ["Good evening, dry person."]
+  expect tab.texts(css(".pile h2")) == ["You owe 1", "The kappa owes nothing"]
+  expect tab.is_disabled("Listen")
+  tab.click("Good evening to you.")
+  expect bubble(tab) == ["Oh! One that was properly brought up."]
+  expect your_pile(tab).is_empty() and tab.is_visible("You have answered everything.")
+}
+
+test "courtesies pile up on both sides, and the kappa settles its own from the top" {
+  tab = after(["The blocked sluice", "Praise", "Cucumber"])
+  expect kappa_pile(tab) == ["Your cucumber", "Praise for its shell", "The blocked sluice"]
+  expect your_pile(tab) == ["Asking of your family", "Its good evening"]
+  expect tab.texts(css(".listen small")) == ["Next: Your cucumber"]
+  expect tab.texts(css(".trouble small")) == ["Asked. Needs warm, full dish"]
+  listen(tab, 3)
+  expect tab.texts(css(".conversation small"))
+    == ["Settled: Your cucumber", "Settled: Praise for its shell", "Settled: The blocked sluice"]
+  expect your_pile(tab) == ["Its gift of a fish", "Asking of your family", "Its good evening"]
+  expect tab.texts(css(".trouble small")) == ["Mended"]
+  expect tab.count(css(".paddies.watered")) == 1
+}
+
+test "a request on top of the pile is refused, with the reason, and can be made again" {
+  tab = after(["Cucumber", "The blocked sluice", "Listen"])
+  expect bubble(tab) == ["I regret that I lift boulders only for people I have warmed to."]
+  expect tab.count(css(".paddies.watered")) == 0
+  tab.click("The blocked sluice")
+  expect bubble(tab).first() == "I had not finished."
+}
+
+test "the drawing follows the kappa's mood and water" {
+  tab = after(["Bow", "Bow", "Bow", "Bow", "Bow"])
   expect tab.count(css(".kappa.mood-wary")) == 1
   expect tab.attribute(css(".pool"), "rx") == "39"
+  click_all(tab, ["Listen", "Listen", "That is not why I came.", "Listen"])
+  expect tab.count(css(".kappa.mood-cross")) == 1
+
+  // Four ninths of the water make a pool two thirds as wide.
+  expect tab.attribute(css(".pool"), "rx") == "26"
+}
+
+test "a spill leaves just two choices" {
+  tab = after_spill()
+  expect tab.count(css(".pool")) == 0
+  expect tab.texts(css(".controls button b")) == ["Refill the dish", "Bargain"]
+  click_all(tab, ["Refill the dish", "Listen"])
+  expect bubble(tab) == ["After what you did for me? It is done already."]
+}
+
+test "a double click doesn't answer the courtesy underneath as well" {
+  tab = after(["Bow", "Bow", "Bow"])
+  tab.double_click("Well, thank you. And yours?")
+  expect your_pile(tab) == ["Its good evening"]
 }

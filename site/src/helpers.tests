@@ -1,0 +1,28 @@
+import test_tabs { BrowserTab, css, open_tab }
+
+pub fn click_all(tab: BrowserTab, labels: [Str]) {
+  for label in labels { tab.click(label) }
+}
+
+// Opens the page and makes these moves.
+pub fn after(labels: [Str]) -> BrowserTab {
+  tab = open_tab("/")
+  click_all(tab, labels)
+  tab
+}
+
+pub fn listen(tab: BrowserTab, times: Int) {
+  for _ in 0..times { tab.click("Listen") }
+}
+
+// Opens the page and empties the dish, with the request about the sluice still waiting.
+pub fn after_spill() -> BrowserTab {
+  tab = after(["Good evening to you.", "The blocked sluice", "Bow", "Bow", "Bow", "Cucumber"])
+  listen(tab, 4)
+  tab
+}
+
+// Each pile is read from the top down.
+pub fn your_pile(tab: BrowserTab) -> List<Text> { tab.texts(css(".pile-you li")) }
+pub fn kappa_pile(tab: BrowserTab) -> List<Text> { tab.texts(css(".pile-kappa li")) }
+pub fn bubble(tab: BrowserTab) -> List<Text> { tab.texts(css(".bubble p")) }

@@ -1,0 +1,148 @@
+// The moves that you can make.
+import icons { Icon }
+import ../rules/courtesy { Gift, Offer, Trouble }
+import ../rules/game { Game, Move }
+import ../rules/ledger { Manner }
+import ../story
+import ../words/gestures { script }
+import ../words/offers { wording }
+import ../words/troubles { tale }
+import ./piles { kind_icon }
+
+table offer_title(offer: Offer) -> Text {
+  :bow              => "Bow"
+  :compliment       => "Praise"
+  :question         => "Question"
+  :apology          => "Apology"
+  :gift(:cucumber)  => "Cucumber"
+  :gift(:sake)      => "Sake"
+  :gift(:gourd)     => "Gourd"
+  :request(trouble) => tale(trouble).title
+}
+
+pub view Controls(game: Game) {
+  <div class="controls" tabindex="-1">
+    if game.is_dry() {
+      <Mercy/>
+    } else {
+      <div class="debts"><Answers game={game}/><Listen game={game}/></div>
+      <Courtesies game={game}/>
+      <Requests game={game}/>
+    }
+  </div>
+}
+
+// A move can put a different choice under the pointer, so the second click of a double click is
+// ignored, unless `repeats` says that it could only mean the same again.
+view MoveButton(move: Move, repeats: Bool = false, children: view(), ...button) {
+  <button
+    ...
+    disabled={not story.game.allows(move)}
+    on.click={if repeats or event.click_count < 2 { story.play(move) }}
+  >
+    children()
+  </button>
+}
+
+view Answers(game: Game) {
+  <section class="answers">
+    if game.ledger.top(:you) is some(id) {
+      words = script(game.ledger.gesture_at(id))
+      <h2>"Answer " <q>{words.speech}</q></h2>
+      <div class="cards">
+        for manner in Manner.all {
+          <MoveButton class="move" move={:answer(manner)} aria-label={words.answer(manner).you}>
+            <q>{words.answer(manner).you}</q>
+          </MoveButton>
+        }
+      </div>
+    } else {
+      <h2>"Answer"</h2>
+      <p class="nothing">"You have answered everything."</p>
+    }
+  </section>
+}
+
+view Listen(game: Game) {
+  <section>
+    <h2>"Hear its reply"</h2>
+    <MoveButton class="move listen" move={:listen} repeats aria-label="Listen">
+      <b><Icon name={icons.ear}/>"Listen"</b>
+      <small>
+        if game.ledger.top(:kappa) is some(id) {
+          "Next: {wording(game.ledger, id).label}"
+        } else {
+          "It has nothing to answer"
+        }
+      </small>
+    </MoveButton>
+  </section>
+}
+
+view Courtesies(game: Game) {
+  <section class="courtesies">
+    <h2>"Pay a courtesy"</h2>
+    <div class="cards">
+      for offer in [Offer.bow, :compliment, :question, :apology] key offer_title(offer) {
+        <OfferButton offer={offer} note=""/>
+      }
+      for gift in Gift.all {
+        count = game.basket.count(other => other == gift)
+        if count > 0 { <OfferButton offer={:gift(gift)} count={count} note=""/> }
+      }
+    </div>
+  </section>
+}
+
+fn standing(game: Game, trouble: Trouble) -> Text {
+  if game.mended.has(trouble) { return "Mended" }
+  dish = trouble.dish.map(dish => ", {dish.name} dish") else ""
+  "{if game.has_asked(trouble) { "Asked. " } else { "" }}Needs {trouble.mood.name}{dish}"
+}
+
+view Requests(game: Game) {
+  <section class="requests">
+    <h2>"Ask for help with"</h2>
+    <div class="cards">
+      for trouble in game.troubles() {
+        <div class="trouble" class.mended={game.mended.has(trouble)}>
+          <OfferButton offer={:request(trouble)} note={standing(game, trouble)}/>
+        </div>
+      }
+    </div>
+  </section>
+}
+
+view OfferButton(offer: Offer, note: Str, count: Size = 1) {
+  <MoveButton
+    class="move offer kind-{offer.kind().name}"
+    move={:offer(offer)}
+    repeats={offer is not :gift(_)}
+    aria-label={offer_title(offer)}
+    aria-description={note}
+  >
+    <b>
+      <Icon name={kind_icon(offer.kind())}/>{offer_title(offer)} if count > 1 { " ×{count}" }
+    </b>
+    <small>{note}</small>
+  </MoveButton>
+}
+
+view Mercy() {
+  <section class="mercy sheet">
+    <h3>"The dish is dry"</h3>
+    <p>"The kappa can’t lift its head. The river is an arm’s length away, and it looks at you."</p>
+    <div class="cards">
+      <MoveButton class="move offer kind-greeting" move={:refill} aria-label="Refill the dish">
+        <b><Icon name={icons.droplets}/>"Refill the dish"</b>
+        <small>"It will be grateful, and grant the next request that it answers tonight."</small>
+      </MoveButton>
+      <MoveButton class="move offer kind-request" move={:bargain} aria-label="Bargain">
+        <b><Icon name={icons.scroll}/>"Bargain"</b>
+        <small>
+          "It must grant every request that it answers tonight, and will never forgive you."
+        </small>
+      </MoveButton>
+    </div>
+  </section>
+}
