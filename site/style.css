@@ -38,6 +38,12 @@ html, body {
   background: var(--sheet);
 }
 
+dialog {
+  border: 2px solid var(--ink);
+  background: var(--sheet);
+  color: var(--ink);
+}
+
 /* Every figure has the same inked outline. */
 .inked {
   stroke: var(--ink);

@@ -1,6 +1,8 @@
+import widgets/dialog
 import ./story
 import ./views/controls { Controls }
 import ./views/conversation { Conversation }
+import ./views/evening { Arrival, EveningBar }
 import ./views/stage { Stage }
 
 view Page() {
@@ -9,9 +11,16 @@ view Page() {
     <main>
       <div class="riverside">
         <Stage game={story.game} fresh_from={story.fresh_from}/>
+        <EveningBar game={story.game}/>
         <Controls game={story.game}/>
       </div>
       <aside><Conversation ledger={story.game.ledger} fresh_from={story.fresh_from}/></aside>
     </main>
+    for at in story.fresh_from..story.game.ledger.events.size {
+      if story.game.ledger.events[at] is :met_again(recalled) {
+        <Arrival game={story.game} recalled={recalled}/>
+      }
+    }
+    <dialog.ConfirmDialog/>
   </div>
 }

@@ -15,6 +15,11 @@ pub fn listen(tab: BrowserTab, times: Int) {
   for _ in 0..times { tab.click("Listen") }
 }
 
+// Leaves with loose ends, and sits down to the next evening.
+pub fn skip_to_next_evening(tab: BrowserTab) {
+  click_all(tab, ["Go home", "Leave", "Kneel by the river"])
+}
+
 // Opens the page and empties the dish, with the request about the sluice still waiting.
 pub fn after_spill() -> BrowserTab {
   tab = after(["Good evening to you.", "The blocked sluice", "Bow", "Bow", "Bow", "Cucumber"])

@@ -1,0 +1,29 @@
+.evening-bar {
+  display: flex;
+  align-items: center;
+  gap: 0 12px;
+  padding-bottom: 6px;
+  border-bottom: 1.5px solid var(--rule);
+}
+
+.evening-bar p { display: flex; flex: 1; flex-wrap: wrap; gap: 0 12px; margin: 0; font-size: 0.93rem; line-height: 1.2 }
+.evening-bar span { color: var(--faint-ink); font-style: italic }
+
+.incense { flex: none; width: auto; height: 36px }
+.tray { fill: var(--ink) }
+.unburned { fill: var(--moss) }
+.ash { fill: #a8a193 }
+.ember { fill: #e8582c }
+.smoke { fill: none; stroke: #8f8a80; stroke-width: 1.5; stroke-linecap: round; animation: curl 2s ease-in-out infinite alternate }
+
+.arrival h2 { color: var(--vermilion); font-size: 1.6rem }
+.arrival section { padding: 12px 16px; background: var(--paper) }
+.arrival h3 { margin: 0 0 4px; color: var(--moss) }
+.arrival ul { margin: 4px 0 0; color: #93301d }
+
+@keyframes curl { to { scale: -1 1 } }
+
+@media (width < 760px) {
+  .evening-bar { flex-wrap: wrap; justify-content: space-between }
+  .evening-bar p { flex-basis: 100%; order: 1; margin-top: 4px }
+}

@@ -1,0 +1,119 @@
+// The passing of an evening: its incense, going home, and the next meeting.
+import icons { Icon }
+import widgets/dialog
+import ../rules/evenings { Interruption, interruption }
+import ../rules/game { Game }
+import ../rules/ledger { Id }
+import ../story
+import ../words/transcript { heading, memory, tally }
+import ../words/troubles { tale }
+
+table omen(coming: Interruption) -> Str {
+  :visitor(:ferryman) => "the ferryman will bow to it"
+  :visitor(:child)    => "a child will give it a cucumber"
+  :visitor(:monk)     => "a monk will ask it a question"
+  :kappa(_)           => "the kappa will interrupt"
+}
+
+fn outlook(game: Game) -> Text {
+  for ahead in 1..=game.incense_left() {
+    if interruption(game.evening, game.burned + ahead) is some(coming) {
+      return "After {ahead} more, {omen(coming)}."
+    }
+  }
+
+  "Listening burns no incense."
+}
+
+fn loose_ends(game: Game) -> Text {
+  var notes = List<Text>()
+  parting = game.parting()
+  if parting.you_owe > 0 {
+    notes.push("You still owe {parting.you_owe.with_noun("answer")}, and each will cost 1 mood.")
+  }
+
+  if parting.kappa_owes > 0 {
+    notes.push("The kappa still owes {parting.kappa_owes.with_noun("reply", "replies")}.")
+  }
+
+  if game.incense_left() > 0 { notes.push("The incense is still burning.") }
+  notes.join(" ")
+}
+
+action go_home() {
+  skip if running
+
+  detail = loose_ends(story.game)
+  title = if story.game.evening.next is none {
+    "Part for the winter?"
+  } else {
+    "Go home for the night?"
+  }
+
+  if detail.is_empty()
+      or await dialog.confirm(title, detail: detail, accept: "Leave", decline: "Stay") {
+    story.play(:go_home)
+  }
+}
+
+pub view EveningBar(game: Game) {
+  <div class="evening-bar">
+    <Incense length={game.evening.incense} left={game.incense_left()}/>
+    <p>
+      <b>
+        "Evening {Int(game.evening) + 1} of 4 · {game.incense_left().with_noun("thing")} left to say"
+      </b>
+      <span>{outlook(game)}</span>
+    </p>
+    <button
+      class.primary={game.incense_left() == 0 and not game.allows(:listen)}
+      disabled={not game.allows(:go_home)}
+      on.click={go_home()}
+    >
+      <Icon name={icons.moon}/>
+      if game.evening.next is none { "Say farewell" } else { "Go home" }
+    </button>
+  </div>
+}
+
+view Incense(length: Size, left: Size) {
+  <svg class="incense" viewBox="0 0 {length * 13 + 22} 36" aria-hidden="true">
+    <path class="tray" d="M2 20h10v11h{length * 13 + 8}v3H2z"/>
+    for mark in 0..length {
+      if mark < left {
+        <rect class="unburned" x={12 + mark * 13} y="22" width="12" height="5" rx="1"/>
+      } else {
+        <ellipse class="ash" cx={18 + mark * 13} cy="29.5" rx="4" ry="1.5"/>
+      }
+    }
+    if left > 0 {
+      <g transform="translate({11 + left * 13} 24.5)">
+        <path class="smoke" d="M0-4q-6-5 0-10t0-10"/>
+        <circle class="ember" r="3.2"/>
+      </g>
+    }
+  </svg>
+}
+
+// Opens each evening after the first with the village's news and the kappa's memories.
+pub view Arrival(game: Game, recalled: [Id]) {
+  var is_open = true
+
+  if @is_open {
+    <dialog.Dialog aria-label={heading(game.evening)} on.close={@is_open = false}>
+      <div class="arrival stack">
+        <h2>{heading(game.evening)}</h2>
+        <p>{tale(game.evening.trouble).news}</p>
+        <p class="muted">"Added to your basket: {game.evening.gift.name}."</p>
+        <section class="sheet">
+          <h3>"The kappa remembers"</h3>
+          <q>{tally(recalled.size)}</q>
+          <ul>
+            for id in recalled { <li>{memory(game.ledger, id)}</li> }
+          </ul>
+        </section>
+        <button class="primary" on.click={@is_open = false}>"Kneel by the river"</button>
+      </div>
+    </dialog.Dialog>
+  }
+}

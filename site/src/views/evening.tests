@@ -1,0 +1,59 @@
+import test_tabs { css }
+import ../helpers { after, click_all, kappa_pile, skip_to_next_evening, your_pile }
+
+with test_tabs
+
+test "each meeting recalls just what's still unanswered, with the evening that it's from" {
+  tab = after(["Cucumber", "Listen", "Bow", "Bow", "Well, thank you. And yours?", "Go home"])
+  expect tab.is_visible(
+    "You still owe 2 answers, and each will cost 1 mood. The kappa still owes 2 replies. The incense is still burning."
+  )
+  tab.click("Leave")
+  first: List<Text> = [
+    "On the first evening, I wished you good evening.",
+    "On the first evening, I offered you a sweetfish.",
+  ]
+  expect tab.texts(css(".arrival q")) == ["You left 2 courtesies unanswered."]
+  expect tab.texts(css(".arrival li")) == first
+  tab.click("Kneel by the river")
+  expect tab.texts(css(".voice-memory")) == first
+  expect your_pile(tab) == ["Its wave", "Its gift of a fish", "Its good evening"]
+  expect tab.count(css(".mossy")) == 4
+
+  click_all(tab, [
+    "I can see that.",
+    "It has a bite out of it.",
+    "Bow",
+    "Bow",
+    "Bow",
+    "Go home",
+    "Leave",
+  ])
+  expect tab.texts(css(".arrival li")) == [
+    "On the first evening, I wished you good evening.",
+    "On the second evening, I apologized for your sandal.",
+  ]
+}
+
+test "nothing is recalled if everything was answered" {
+  tab = after(["Yes, yes.", "Go home", "Leave"])
+  expect tab.texts(css(".arrival q")) == ["You left nothing unanswered. I checked twice."]
+  expect tab.count(css(".arrival li")) == 0
+}
+
+test "speaking burns incense, and listening or thinking of leaving doesn't" {
+  tab = after(["Bow", "Listen", "Yes, yes.", "Go home", "Stay"])
+  expect tab.is_visible("Evening 1 of 4 · 5 things left to say")
+  expect tab.count(css(".unburned")) == 5 and tab.count(css(".ash")) == 2
+  click_all(tab, ["Bow", "Bow", "Bow", "Bow", "Bow"])
+  expect tab.is_disabled("Bow") and tab.is_enabled("Listen")
+}
+
+test "a visitor comes when the page said that they would" {
+  tab = after([])
+  skip_to_next_evening(tab)
+  tab.click("Sake")
+  expect tab.is_visible("After 2 more, the ferryman will bow to it.")
+  click_all(tab, ["Apology", "Question"])
+  expect kappa_pile(tab) == ["The ferryman’s bow", "Asking its name", "Your apology", "Your sake"]
+}
