@@ -1,5 +1,6 @@
 import widgets/dialog
 import ./story
+import ./views/chart { Chart }
 import ./views/controls { Controls }
 import ./views/conversation { Conversation }
 import ./views/evening { Arrival, EveningBar }
@@ -14,7 +15,10 @@ view Page() {
         <EveningBar game={story.game}/>
         <Controls game={story.game}/>
       </div>
-      <aside><Conversation ledger={story.game.ledger} fresh_from={story.fresh_from}/></aside>
+      <aside>
+        <Conversation ledger={story.game.ledger} fresh_from={story.fresh_from}/>
+        <Chart game={story.game} considering={story.considering}/>
+      </aside>
     </main>
     for at in story.fresh_from..story.game.ledger.events.size {
       if story.game.ledger.events[at] is :met_again(recalled) {

@@ -12,6 +12,12 @@ pub live fresh_from = if @moves.is_empty() {
   replay(@moves[..@moves.size - 1]).ledger.events.size
 }
 
+// The move whose button has the pointer or the focus.
+pub var considering: Move? = none
+
+pub fn consider(move: Move?) { @considering = move }
+
 pub fn play(move: Move) {
+  @considering = none
   if @game.allows(move) { @moves.push(move) }
 }

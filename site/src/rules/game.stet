@@ -40,10 +40,11 @@ pub fn replay(moves: [Move]) -> Game {
 pub fn Game.incense_left(self) -> Size { @evening.incense - @burned }
 pub fn Game.is_dry(self) -> Bool { @temper.water == 0 }
 
+// The evenings so far, including this one.
+pub fn Game.evenings(self) -> List<Evening> { Evening.all[..Int(@evening) + 1] }
+
 // The troubles that have come to light so far, whether or not they've been mended.
-pub fn Game.troubles(self) -> List<Trouble> {
-  Evening.all[..Int(@evening) + 1].map(evening => evening.trouble)
-}
+pub fn Game.troubles(self) -> List<Trouble> { @evenings().map(evening => evening.trouble) }
 
 pub fn Game.has_asked(self, trouble: Trouble) -> Bool {
   @ledger.pile(:kappa).any(id => @ledger.offer_at(id) == :request(trouble))

@@ -1,7 +1,7 @@
 .controls { display: grid; gap: 8px; outline: none }
 .debts { display: grid; grid-template-columns: minmax(0, 1fr) 13.5rem; gap: 8px 16px; align-items: end }
 .cards { display: grid; grid-template-columns: 1fr 1fr; gap: 8px }
-.courtesies .cards { grid-template-columns: repeat(auto-fill, minmax(7rem, 1fr)) }
+.courtesies .cards { grid-template-columns: repeat(auto-fit, minmax(7rem, 1fr)) }
 .requests .cards { grid-template-columns: repeat(4, 1fr) }
 
 h2 {
@@ -13,7 +13,8 @@ h2 {
   text-transform: uppercase;
 }
 
-h2 q { color: var(--ink); font: italic 0.92rem / 1 var(--font-sans); letter-spacing: 0; text-transform: none }
+h2 q { color: var(--ink) }
+h2 q, h2 i { margin-left: 4px; font: italic 0.92rem / 1 var(--font-sans); letter-spacing: 0; text-transform: none }
 
 .move {
   display: flex;
@@ -70,6 +71,6 @@ h2 q { color: var(--ink); font: italic 0.92rem / 1 var(--font-sans); letter-spac
 .mercy small { font-size: 0.92rem }
 
 @media (width < 760px) {
-  .debts { grid-template-columns: 1fr }
+  .debts { display: flex; flex-direction: column-reverse; align-items: stretch }
   .requests .cards { grid-template-columns: 1fr 1fr }
 }

@@ -1,8 +1,10 @@
 // The moves that you can make.
 import icons { Icon }
 import ../rules/courtesy { Gift, Offer, Trouble }
+import ../rules/forecast { if_answered_next }
 import ../rules/game { Game, Move }
 import ../rules/ledger { Manner }
+import ../rules/temper { Temper }
 import ../story
 import ../words/gestures { script }
 import ../words/offers { wording }
@@ -18,6 +20,29 @@ table offer_title(offer: Offer) -> Text {
   :gift(:sake)      => "Sake"
   :gift(:gourd)     => "Gourd"
   :request(trouble) => tale(trouble).title
+}
+
+fn signed(change: Int) -> Text {
+  if change < 0 { "−{-change}" } else { "+{change}" }
+}
+
+fn changes(before: Temper, after: Temper, adds_debt: Bool = false) -> Text {
+  var parts = List<Text>()
+  if after.liking != before.liking { parts.push("{signed(after.liking - before.liking)} mood") }
+  if after.water != before.water { parts.push("{signed(after.water - before.water)} water") }
+  if adds_debt { parts.push("+1 owed") }
+  if parts.is_empty() { "no change" } else { parts.join(", ") }
+}
+
+fn offer_effect(game: Game, offer: Offer) -> Text {
+  step = if_answered_next(game, offer) else return ""
+  if step.reply == :spills { return "spills the dish" }
+  changes(game.temper, step.after, adds_debt: step.reply.adds is not none)
+}
+
+fn answer_effect(game: Game, manner: Manner) -> Text {
+  var answered = copy game
+  if answered.play(:answer(manner)) { changes(game.temper, answered.temper) } else { "" }
 }
 
 pub view Controls(game: Game) {
@@ -39,6 +64,10 @@ view MoveButton(move: Move, repeats: Bool = false, children: view(), ...button) 
     ...
     disabled={not story.game.allows(move)}
     on.click={if repeats or event.click_count < 2 { story.play(move) }}
+    on.pointerenter={story.consider(move)}
+    on.pointerleave={story.consider(none)}
+    on.focus={story.consider(move)}
+    on.blur={story.consider(none)}
   >
     children()
   </button>
@@ -53,6 +82,7 @@ view Answers(game: Game) {
         for manner in Manner.all {
           <MoveButton class="move" move={:answer(manner)} aria-label={words.answer(manner).you}>
             <q>{words.answer(manner).you}</q>
+            <small>{answer_effect(game, manner)}</small>
           </MoveButton>
         }
       </div>
@@ -79,16 +109,28 @@ view Listen(game: Game) {
   </section>
 }
 
+fn gifts_brought(game: Game) -> List<Gift> {
+  Gift.all.filter(gift => game.evenings().any(evening => evening.gift == gift))
+}
+
 view Courtesies(game: Game) {
   <section class="courtesies">
-    <h2>"Pay a courtesy"</h2>
+    <h2>
+      "Pay a courtesy "
+      <i>
+        "These effects hold if it’s answered next"
+        if game.is_replying { ", and include the cost of cutting in." } else { "." }
+      </i>
+    </h2>
     <div class="cards">
       for offer in [Offer.bow, :compliment, :question, :apology] key offer_title(offer) {
-        <OfferButton offer={offer} note=""/>
+        <OfferButton offer={offer} note={offer_effect(game, offer)}/>
       }
-      for gift in Gift.all {
+      // A gift that's gone keeps its place, so that the others don't slide under the pointer.
+      for gift in gifts_brought(game) {
         count = game.basket.count(other => other == gift)
-        if count > 0 { <OfferButton offer={:gift(gift)} count={count} note=""/> }
+        note = if count == 0 { "none left" } else { offer_effect(game, :gift(gift)) }
+        <OfferButton offer={:gift(gift)} count={count} note={note}/>
       }
     </div>
   </section>

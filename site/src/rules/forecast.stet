@@ -1,0 +1,27 @@
+// Looks ahead by playing on a copy of the game, so that you can plan.
+import ./courtesy { Offer }
+import ./game { Game }
+import ./replies { Reply, after_reply, reply_to }
+import ./temper { Temper }
+
+pub data Step { offer: Offer, reply: Reply, after: Temper }
+
+fn step(offer: Offer, temper: Temper) -> Step {
+  Step { offer, reply: reply_to(offer, temper), after: after_reply(offer, temper) }
+}
+
+// The replies that you'd hear if you listened until the pile or the dish was empty.
+pub fn forecast(take game: Game) -> List<Step> {
+  var steps = List<Step>()
+  while game.allows(:listen) and game.ledger.top(:kappa) is some(top) {
+    steps.push(step(game.ledger.offer_at(top), game.temper))
+    _ = game.play(:listen)
+  }
+
+  steps
+}
+
+// What `offer` would do if you made it now and nothing buried it, or none if you can't make it.
+pub fn if_answered_next(take game: Game, offer: Offer) -> Step? {
+  if game.play(:offer(offer)) { step(offer, game.temper) } else { none }
+}

@@ -1,0 +1,23 @@
+.chart { margin: 0; padding: 10px 12px 8px }
+h2 { display: flex; justify-content: space-between; margin: 0 0 2px; color: var(--moss); font-size: 1rem }
+.water { color: var(--river) }
+svg { display: block; width: 100% }
+text { fill: var(--faint-ink); font-size: 13px }
+
+.zone, .goal rect { stroke: var(--sheet); stroke-width: 2 }
+.dish-dry { fill: #ebe1c8 }
+.dish-low { fill: #e3e9df }
+.dish-half { fill: #d0e2e4 }
+.dish-full { fill: #b9d7e4 }
+.goal rect { fill: #f6b68f }
+.goal text { fill: #70230f; font-weight: bold }
+
+.course { fill: none; stroke: var(--ink); stroke-width: 2; stroke-linejoin: round }
+.supposed { stroke-dasharray: 4 3 }
+.stop { fill: var(--kind); stroke: var(--ink); stroke-width: 1.5 }
+.stop.kind-request { fill: var(--vermilion) }
+.here { fill: #86b566; stroke: var(--ink); stroke-width: 1.5; stroke-linecap: round; transition: translate 0.5s }
+.here ellipse { fill: #4db0e0 }
+
+figcaption { min-height: 3.4rem; margin: 2px 0 0; color: var(--faint-ink); font-size: 0.88rem; line-height: 1.2 }
+figcaption b { display: block; color: var(--ink); font-size: 0.95rem }

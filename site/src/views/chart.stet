@@ -1,0 +1,139 @@
+// A map of the kappa's mood against its water, with the course that its pile will take it on.
+import ../rules/courtesy { Trouble }
+import ../rules/forecast { Step, forecast }
+import ../rules/game { Game, Move }
+import ../rules/temper { Dish, Mood, Temper }
+import ../words/troubles { tale }
+
+// A band of the chart is three cells across, except at the extremes.
+data Band { middle: Int, cells: Int }
+
+table rows(mood: Mood) -> Band {
+  :bitter   => Band { middle: 0, cells: 1 }
+  :cross    => Band { middle: 2, cells: 3 }
+  :wary     => Band { middle: 5, cells: 3 }
+  :warm     => Band { middle: 8, cells: 3 }
+  :grateful => Band { middle: 10, cells: 1 }
+}
+
+table columns(dish: Dish?) -> Band {
+  some(:dry)  => Band { middle: 0, cells: 1 }
+  some(:low)  => Band { middle: 2, cells: 3 }
+  some(:half) => Band { middle: 5, cells: 3 }
+  some(:full) => Band { middle: 8, cells: 3 }
+  none        => Band { middle: 5, cells: 9 }
+}
+
+const cell_width = 26
+const cell_height = 18
+
+fn x(water: Int) -> Int { 68 + water * cell_width }
+fn y(liking: Int) -> Int { 194 - liking * cell_height }
+fn point(temper: Temper) -> Text { "{x(temper.water)},{y(temper.liking)}" }
+
+fn verdict(steps: [Step]) -> Text {
+  last = steps.last() else return "It has nothing to answer."
+  var outcomes = List<Text>()
+  for step in steps {
+    if step.reply == :spills { outcomes.push("It will spill!") }
+    if step.offer is :request(trouble) {
+      outcomes.push(
+        "{tale(trouble).title}: it will {if step.reply.is_help() { "help" } else { "refuse" }}."
+      )
+    }
+  }
+
+  if outcomes.is_empty() { "It will end up {last.after.mood().name}." } else { outcomes.join(" ") }
+}
+
+fn supposing(take game: Game, move: Move?) -> Game {
+  if move is some(made) and made is :offer(_) | :answer(_) { _ = game.play(made) }
+  game
+}
+
+// The course includes the move that you're `considering`, if that's something to say.
+pub view Chart(game: Game, considering: Move?) {
+  live supposed = supposing(game, considering)
+  live steps = forecast(@supposed)
+  live course =
+    [point(game.temper), point(@supposed.temper)] + @steps.map(step => point(step.after))
+  live is_supposed = @supposed.burned != game.burned
+
+  <figure class="chart sheet">
+    <h2>
+      <span>"Mood {game.temper.liking}: {game.temper.mood().name}"</span>
+      <span class="water">"Water {game.temper.water}: {game.temper.dish().name}"</span>
+    </h2>
+    <svg viewBox="0 0 318 222" role="img" aria-label="A map of the kappa’s mood and water">
+      <Grid/>
+      for trouble in game.troubles() {
+        if not game.mended.has(trouble) { <Goal trouble={trouble}/> }
+      }
+      <polyline class="course" class.supposed={@is_supposed} points={@course.join(" ")}/>
+      for i, step in @steps key i {
+        <circle
+          class="stop kind-{step.offer.kind().name}"
+          cx={x(step.after.water)}
+          cy={y(step.after.liking)}
+          r="5"
+        />
+      }
+      <g class="here" style.translate="{x(game.temper.water)}px {y(game.temper.liking)}px">
+        <circle r="9"/>
+        <ellipse cy="-7" rx="7" ry="3"/>
+        <path d="M-3.5 0v1M3.5 0v1M-2 4.5h4"/>
+      </g>
+    </svg>
+    <figcaption>
+      if game.is_dry() {
+        <b>"It can’t answer until it has water."</b>
+      } else {
+        if @is_supposed {
+          "If you do this, and then hear it out:"
+        } else {
+          "If you hear it out now:"
+        }
+        <b>{verdict(@steps)}</b>
+      }
+    </figcaption>
+  </figure>
+}
+
+view Grid() {
+  for mood in Mood.all {
+    <text x="50" y={y(rows(mood).middle) + 4} text-anchor="end">{mood.name}</text>
+    for dish in Dish.all {
+      <g class="zone dish-{dish.name}"><Zone across={columns(dish)} down={rows(mood)}/></g>
+    }
+  }
+  for dish in Dish.all {
+    <text x={x(columns(dish).middle)} y="217" text-anchor="middle">{dish.name}</text>
+  }
+}
+
+view Goal(trouble: Trouble) {
+  <g class="goal">
+    <Zone across={columns(trouble.dish)} down={rows(trouble.mood)}/>
+    <text
+      x={x(columns(trouble.dish).middle)}
+      y={y(rows(trouble.mood).middle + rows(trouble.mood).cells / 2) + 5}
+      text-anchor="middle"
+    >
+      if trouble.mood == :grateful {
+        "{trouble.name}: spill it, then refill it"
+      } else {
+        {trouble.name}
+      }
+    </text>
+  </g>
+}
+
+view Zone(across: Band, down: Band) {
+  <rect
+    x={x(across.middle) - across.cells * cell_width / 2}
+    y={y(down.middle) - down.cells * cell_height / 2}
+    width={across.cells * cell_width}
+    height={down.cells * cell_height}
+    rx="4"
+  />
+}

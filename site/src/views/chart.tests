@@ -1,0 +1,55 @@
+import test_tabs { css }
+import ../helpers { after, click_all, listen, skip_to_next_evening }
+
+with test_tabs
+
+test "the chart plots the pile from the top down, and the kappa follows it" {
+  tab = after(["The blocked sluice", "Bow", "Cucumber"])
+  expect tab.texts(css(".chart h2 span")) == ["Mood 4: wary", "Water 9: full"]
+
+  // The cucumber leads to mood 7 and water 8, and the bow to water 5, where the request is heard.
+  expect tab.attribute(css(".course"), "points") == "302,122 302,122 276,68 198,68 198,68"
+  expect tab.texts(css("figcaption b")) == ["The blocked sluice: it will refuse."]
+  listen(tab, 2)
+  expect tab.texts(css(".chart h2 span")) == ["Mood 7: warm", "Water 5: half"]
+}
+
+test "pointing at a courtesy shows where it would lead, until it's paid" {
+  tab = after(["The blocked sluice", "Question"])
+  tab.hover("Cucumber")
+  expect tab.is_visible("The blocked sluice: it will help.") and tab.count(css(".stop")) == 3
+  tab.hover("Go home")
+  expect tab.is_visible("The blocked sluice: it will refuse.") and tab.count(css(".stop")) == 2
+  tab.click("Praise")
+  expect tab.count(css(".stop")) == 3
+}
+
+test "the chart warns of a spill" {
+  tab = after(["Good evening to you.", "The blocked sluice", "Bow", "Bow", "Bow", "Cucumber"])
+  expect tab.texts(css("figcaption b")) == ["It will spill!"]
+}
+
+test "each trouble is marked where the kappa will help, until it's mended" {
+  tab = after(["The blocked sluice", "Cucumber"])
+  expect tab.attribute(css(".goal rect"), "x") == "237"
+    and tab.attribute(css(".goal rect"), "y") == "23"
+  listen(tab, 2)
+  skip_to_next_evening(tab)
+  expect tab.texts(css(".goal text")) == ["arm"]
+  expect tab.attribute(css(".goal rect"), "x") == "81"
+}
+
+test "each button says what it would do in the kappa's present state" {
+  tab = after([])
+  expect tab.texts(css(".answers small")) == ["+1 mood", "−1 mood"]
+  expect tab.texts(css(".courtesies small")) == [
+    "−2 water",
+    "+1 mood",
+    "+2 mood, +1 owed",
+    "+1 mood, −1 water, +1 owed",
+    "+3 mood, −1 water, +1 owed",
+  ]
+  tab.click("Yes, yes.")
+  expect tab.texts(css(".courtesies small"))
+    == ["−1 water", "−1 mood", "no change", "+3 mood", "+2 mood"]
+}
