@@ -64,7 +64,10 @@ dialog {
 .pose-bow { --bend: -30deg }
 .pose-deep_bow { --bend: -52deg }
 .pose-lean_back { --bend: 24deg }
-.pose-nod, .pose-bow, .pose-deep_bow, .pose-lean_back { animation: bend 1.3s ease-in-out }
+.pose-nod, .pose-bow, .pose-deep_bow, .pose-lean_back {
+  rotate: var(--pose-rest, 0deg);
+  animation: bend 1.3s ease-in-out var(--pose-delay, 0s) var(--pose-repeats, 1);
+}
 .pose-hop { animation: hop 0.34s ease-out 2 }
 .pose-shiver { animation: shiver 0.13s 6 }
 

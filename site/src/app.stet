@@ -4,27 +4,36 @@ import ./views/chart { Chart }
 import ./views/controls { Controls }
 import ./views/conversation { Conversation }
 import ./views/evening { Arrival, EveningBar }
+import ./views/finale { Finale }
 import ./views/stage { Stage }
 
 view Page() {
   <div class="page light">
     <header><h1>"Manners at the River"</h1></header>
-    <main>
-      <div class="riverside">
-        <Stage game={story.game} fresh_from={story.fresh_from}/>
-        <EveningBar game={story.game}/>
-        <Controls game={story.game}/>
-      </div>
-      <aside>
-        <Conversation ledger={story.game.ledger} fresh_from={story.fresh_from}/>
-        <Chart game={story.game} considering={story.considering}/>
-      </aside>
-    </main>
-    for at in story.fresh_from..story.game.ledger.events.size {
-      if story.game.ledger.events[at] is :met_again(recalled) {
-        <Arrival game={story.game} recalled={recalled}/>
-      }
+    if story.game.ending() is some(ending) {
+      <Finale game={story.game} ending={ending} on.restart={story.start_over()}/>
+    } else {
+      <Meeting/>
     }
     <dialog.ConfirmDialog/>
   </div>
+}
+
+view Meeting() {
+  <main>
+    <div class="riverside">
+      <Stage game={story.game} fresh_from={story.fresh_from}/>
+      <EveningBar game={story.game}/>
+      <Controls game={story.game}/>
+    </div>
+    <aside>
+      <Conversation ledger={story.game.ledger} fresh_from={story.fresh_from}/>
+      <Chart game={story.game} considering={story.considering}/>
+    </aside>
+  </main>
+  for at, event in story.game.ledger.events key at {
+    if at >= story.fresh_from and event is :met_again(recalled) {
+      <Arrival game={story.game} recalled={recalled}/>
+    }
+  }
 }

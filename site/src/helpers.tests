@@ -20,6 +20,11 @@ pub fn skip_to_next_evening(tab: BrowserTab) {
   click_all(tab, ["Go home", "Leave", "Kneel by the river"])
 }
 
+pub fn skip_to_the_end(tab: BrowserTab) {
+  while tab.is_visible("Go home") { skip_to_next_evening(tab) }
+  click_all(tab, ["Say farewell", "Leave"])
+}
+
 // Opens the page and empties the dish, with the request about the sluice still waiting.
 pub fn after_spill() -> BrowserTab {
   tab = after(["Good evening to you.", "The blocked sluice", "Bow", "Bow", "Bow", "Cucumber"])

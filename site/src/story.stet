@@ -21,3 +21,5 @@ pub fn play(move: Move) {
   @considering = none
   if @game.allows(move) { @moves.push(move) }
 }
+
+pub fn start_over() { @moves.clear() }

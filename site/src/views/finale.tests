@@ -1,0 +1,76 @@
+import test_tabs { BrowserTab, css }
+import ../helpers { after, after_spill, click_all, listen, skip_to_next_evening, skip_to_the_end }
+
+with test_tabs
+
+fn outcome(tab: BrowserTab) -> List<Text> { tab.texts(css(".finale hgroup > *")) }
+
+test "four well-mannered evenings earn the festival" {
+  set_time_limit(120s)
+
+  tab = after([
+    "Good evening to you.",
+    "The blocked sluice",
+    "Praise",
+    "Well, thank you. And yours?",
+  ])
+  listen(tab, 2)
+  skip_to_next_evening(tab)
+  click_all(tab, ["Observe: so am I.", "The miller’s arm", "Sake", "Praise"])
+  listen(tab, 4)
+  skip_to_next_evening(tab)
+  click_all(tab, [
+    "How refreshing.", "The great catfish", "Don’t be childish.", "Bow", "Listen", "Gourd",
+  ])
+  listen(tab, 3)
+  click_all(tab, ["Apology", "Listen"])
+  skip_to_next_evening(tab)
+  click_all(tab, ["Horses at the ford", "Bow", "Bow", "Bow", "Listen", "Only a little, thank you."])
+  listen(tab, 3)
+  click_all(tab, ["Refill the dish", "Listen", "It was only water.", "And a finer one to you."])
+  click_all(tab, ["With the first cucumber.", "Say farewell", "Leave"])
+  expect outcome(tab) == ["A friendship", "The Cucumber Festival"]
+  expect tab.count(css(".print-festival .firework")) == 3 and tab.count(css(".village b")) == 4
+}
+
+test "a bargain earns a grudge, and the ending says what it bought" {
+  tab = after_spill()
+  click_all(tab, ["Bargain", "Listen"])
+  skip_to_the_end(tab)
+  expect outcome(tab) == ["A grudge", "The Handprint Oath"] and tab.count(css(".seal")) == 1
+  expect tab.texts(css(".village li")) == [
+    "The blocked sluice: mended",
+    "The miller’s arm: not mended",
+    "The great catfish: not mended",
+    "Horses at the ford: not mended",
+  ]
+}
+
+test "ignoring the kappa earns a grudge that lists every slight, and you can play again" {
+  tab = after([])
+  skip_to_the_end(tab)
+  expect outcome(tab) == ["A grudge", "The Empty Rock"]
+  expect tab.texts(css(".remembered li")) == [
+    "On the first evening, I wished you good evening.",
+    "On the second evening, I waved to you.",
+    "On the third evening, I offered you my hand.",
+    "On the fourth evening, I wished you a fine moon.",
+  ]
+  tab.click("Play again")
+  expect tab.is_visible("Evening 1 of 4 · 7 things left to say")
+}
+
+test "a friend who's owed five replies never leaves" {
+  bows = each(3, 4)
+  tab = after([])
+  for greeting in ["Good evening to you.", "Observe: so am I.", "How refreshing."] {
+    tab.click(greeting)
+    skip_to_next_evening(tab)
+  }
+
+  // The monk adds one more.
+  for _ in 0..bows { tab.click("Bow") }
+  click_all(tab, ["And a finer one to you.", "Say farewell", "Leave"])
+  expect tab.count(css(".unreturned li")) == bows + 1
+  expect outcome(tab)[1] == if bows == 4 { "The Endless Bow" } else { "Fish at the Door" }
+}
