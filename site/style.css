@@ -44,6 +44,8 @@ dialog {
   color: var(--ink);
 }
 
+dialog.broad { width: 56rem; max-width: calc(100vw - 24px) }
+
 /* Every figure has the same inked outline. */
 .inked {
   stroke: var(--ink);

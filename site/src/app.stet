@@ -6,10 +6,11 @@ import ./views/conversation { Conversation }
 import ./views/evening { Arrival, EveningBar }
 import ./views/finale { Finale }
 import ./views/stage { Stage }
+import ./views/toolbar { Toolbar }
 
 view Page() {
   <div class="page light">
-    <header><h1>"Manners at the River"</h1></header>
+    <header><h1>"Manners at the River"</h1><Toolbar/></header>
     if story.game.ending() is some(ending) {
       <Finale game={story.game} ending={ending} on.restart={story.start_over()}/>
     } else {

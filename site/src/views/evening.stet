@@ -43,6 +43,7 @@ fn loose_ends(game: Game) -> Text {
 action go_home() {
   skip if running
 
+  seen = copy story.moves
   detail = loose_ends(story.game)
   title = if story.game.evening.next is none {
     "Part for the winter?"
@@ -52,7 +53,7 @@ action go_home() {
 
   if detail.is_empty()
       or await dialog.confirm(title, detail: detail, accept: "Leave", decline: "Stay") {
-    story.play(:go_home)
+    story.play_after(seen, :go_home)
   }
 }
 

@@ -1,0 +1,73 @@
+import test_tabs { css, open_tab, wait }
+import ./helpers {
+  after, after_spill, click_all, kappa_pile, skip_to_next_evening, skip_to_the_end, your_pile,
+}
+
+with test_tabs
+
+test "the kappa remembers after a reload" {
+  tab = after(["Cucumber", "Listen", "Praise"])
+  tab.reload()
+  expect kappa_pile(tab) == ["Praise for its shell"]
+  click_all(tab, ["Go home", "Leave"])
+  tab.reload()
+  expect tab.texts(css(".arrival li")) == [
+    "On the first evening, I wished you good evening.",
+    "On the first evening, I offered you a sweetfish.",
+  ]
+}
+
+test "a reload doesn't refill the dish" {
+  tab = after_spill()
+  tab.reload()
+  expect tab.is_visible("The dish is dry")
+}
+
+test "two tabs that both go home use up only one evening" {
+  first = after(["Go home"])
+  second = after(["Go home"])
+  first.click("Leave")
+  wait(1s)
+  click_all(second, ["Kneel by the river", "Leave"])
+  expect second.is_visible("Evening 2 of 4 · 8 things left to say")
+}
+
+test "a save that was tampered with can't settle a courtesy twice" {
+  tab = open_tab("/")
+  tab.store(:local, "manners-at-the-river", `{"moves":[{"offer":"bow"},"listen","listen"]}`)
+  tab.reload()
+  expect tab.texts(css(".conversation small")) == ["Settled: Your bow"]
+}
+
+test "a save that can't be read gives way to a new story" {
+  tab = open_tab("/")
+  tab.store(:local, "manners-at-the-river", "gourd")
+  tab.reload()
+  tab.click("Bow")
+  expect kappa_pile(tab) == ["Your bow"]
+}
+
+test "redoing an evening keeps the ones before it, and starting over doesn't" {
+  tab = after(["Praise"])
+  skip_to_next_evening(tab)
+  click_all(tab, ["Sake", "Try again", "Cancel"])
+  expect kappa_pile(tab) == ["Your sake", "Praise for its shell"]
+  click_all(tab, ["Try again", "Redo this evening", "Kneel by the river"])
+
+  // With nothing said tonight, a second redo has nothing to take back.
+  click_all(tab, ["Try again", "Redo this evening"])
+  expect kappa_pile(tab) == ["Praise for its shell"] and tab.is_enabled("Sake")
+  click_all(tab, ["Try again", "Start over"])
+  expect kappa_pile(tab).is_empty() and your_pile(tab) == ["Its good evening"]
+}
+
+test "an ending goes into the gallery once, and stays there" {
+  tab = after([])
+  skip_to_the_end(tab)
+  click_all(tab, ["Try again", "Redo this evening", "Kneel by the river"])
+  skip_to_the_end(tab)
+  click_all(tab, ["Play again", "Endings 1/5"])
+  expect tab.texts(css(".gallery h3"))
+    == ["A friendship", "A friendship", "A friendship", "A grudge", "The Empty Rock"]
+  expect tab.count(css(".gallery .print")) == 1
+}
