@@ -14,10 +14,23 @@ svg {
   height: 100%;
 }
 
+.talk { position: relative; display: flex; flex-direction: column; grid-area: talk }
+
+.caption {
+  margin: auto auto 8px;
+  padding: 3px 12px;
+  border-radius: 4px;
+  background: #20262ee0;
+  color: var(--sheet);
+  font-size: 0.9rem;
+  font-style: italic;
+  line-height: 1.2;
+  text-align: center;
+}
+
 .bubble {
   position: relative;
-  grid-area: talk;
-  place-self: start end;
+  align-self: end;
   min-width: 55%;
   margin-top: 12px;
   padding: 8px 16px;
@@ -44,7 +57,25 @@ svg {
   rotate: 45deg;
 }
 
-p { margin: 2px 0 }
+.bubble p { margin: 2px 0 }
+.from-you { align-self: start; margin-top: 5rem; color: var(--indigo); transform-origin: 20% 100% }
+.bubble.from-you::after { right: auto; left: 70px }
+
+/* The water falls from wherever the pose has put the dish. */
+.splash { translate: -66px -190px }
+.after-bow { translate: -146px -136px }
+.after-deep_bow, .after-still { translate: -188px -70px }
+.after-lean_back { translate: 110px -160px }
+.drop { fill: #8fd6f7; stroke: var(--river); stroke-width: 1.5; opacity: 0; animation: drip 0.55s ease-in }
+.diving { animation: dive 1.1s ease-in-out 1.3s }
+
+@keyframes drip { from, 85% { opacity: 1 } to { translate: -8px 100px } }
+
+@keyframes dive {
+  15% { translate: 10px -16px }
+  15%, 90% { opacity: 1 }
+  40%, 60% { translate: 60px 150px; opacity: 0 }
+}
 
 @keyframes speak { from { scale: 0.85; opacity: 0 } }
 

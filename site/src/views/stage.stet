@@ -1,11 +1,14 @@
 // The scene at the river, with the kappa's latest words and both piles.
+import ../art/boat { Boat }
 import ../art/kappa { Kappa }
 import ../art/scenery { Fireflies, Landscape, Lantern, Rock, Sky }
 import ../art/villager { Villager }
 import ../rules/evenings { Evening }
 import ../rules/game { Game }
 import ../rules/ledger { Id, Ledger }
-import ../words/transcript { Line, lines }
+import ../rules/temper { Temper }
+import ../words/transcript { Line, Voice, lines }
+import ./cues { Cues, cues_for }
 import ./piles { Pile }
 
 table sky(evening: Evening) -> Sky {
@@ -15,16 +18,14 @@ table sky(evening: Evening) -> Sky {
   :fourth => :moonlight
 }
 
-fn kappa_speeches(ledger: Ledger, from: Id) -> List<Text> {
+fn lines_from(ledger: Ledger, from: Id) -> List<Line> {
   var told = List<Line>()
   for at in from..ledger.events.size { told.append(lines(ledger, at)) }
 
-  told.filter(line => line.voice == :kappa).map(line => line.speech)
+  told
 }
 
 pub view Stage(game: Game, fresh_from: Id) {
-  live speeches = kappa_speeches(game.ledger, fresh_from)
-
   <div class="stage">
     <svg
       viewBox="0 0 960 440"
@@ -35,18 +36,57 @@ pub view Stage(game: Game, fresh_from: Id) {
       <Landscape sky={sky(game.evening)} mended={game.mended}/>
       <Fireflies/>
       <Lantern x={408} y={408}/>
-      <g transform="translate(312 392) scale(-1 1)"><Villager/></g>
-      <g transform="translate(622 380)"><Rock/><Kappa temper={game.temper}/></g>
+      // The key draws the figures afresh for each move, which starts their animations.
+      <Figures
+        key={fresh_from}
+        temper={game.temper}
+        cues={cues_for(game.ledger.events[fresh_from..])}
+      />
     </svg>
-    if not @speeches.is_empty() { <Bubble key={fresh_from} speeches={@speeches}/> }
+    <Talk key={fresh_from} lines={lines_from(game.ledger, fresh_from)}/>
     <Pile ledger={game.ledger} debtor={:you} tonight={game.evening}/>
     <Pile ledger={game.ledger} debtor={:kappa} tonight={game.evening}/>
   </div>
 }
 
-// A screen reader hears these words from the conversation instead.
-view Bubble(speeches: [Text]) {
-  <div class="bubble" aria-hidden="true">
-    for i, speech in speeches key i { <p>{speech}</p> }
+view Figures(temper: Temper, cues: Cues) {
+  if cues.visitor is some(visitor) {
+    <g transform="translate(455 312)"><Boat visitor={visitor}/></g>
+  }
+  <g class="you" transform="translate(312 392) scale(-1 1)"><Villager pose={cues.you}/></g>
+  <g transform="translate(622 380)">
+    <Rock/>
+    <g class.diving={cues.dives}><Kappa temper={temper} pose={cues.kappa}/></g>
+    if cues.splashes {
+      <g class="splash after-{cues.kappa.name}">
+        for i in 0..7 {
+          <path
+            class="drop"
+            d="M{i * 13 % 30 - 15} 0q9 14 0 15-9-1 0-15"
+            style.animation-delay="{350 + i * 60}ms"
+          />
+        }
+      </g>
+    }
+  </g>
+}
+
+// There's room for one bubble, and the kappa has first claim on it. A screen reader hears all of
+// this from the conversation instead.
+view Talk(lines: [Line]) {
+  live speaker = if lines.any(line => line.voice == :kappa) { Voice.kappa } else { Voice.you }
+  live spoken = lines.filter(line => line.voice == @speaker and not line.speech.is_empty())
+  live asides = lines.filter(line => line.voice is :narrator | :visitor).map(line => line.deed)
+
+  <div class="talk" aria-hidden="true">
+    if not @spoken.is_empty() {
+      <div class="bubble from-{@speaker.name}">
+        for i, line in @spoken key i { <p>{line.speech}</p> }
+      </div>
+    }
+    // A new evening's news has a dialog of its own.
+    if not @asides.is_empty() and not lines.any(line => line.voice == :heading) {
+      <p class="caption">{@asides.join(" ")}</p>
+    }
   </div>
 }

@@ -1,0 +1,26 @@
+import test_tabs { css }
+import ../helpers { after, bubble, click_all, skip_to_next_evening }
+
+with test_tabs
+
+test "a bow is returned with a splash, and the kappa dives only once it owes nothing" {
+  tab = after(["Bow", "Bow"])
+  expect tab.count(css(".you .pose-deep_bow")) == 1 and tab.count(css(".splash")) == 0
+  tab.click("Listen")
+  expect tab.count(css(".kappa .pose-bow")) == 1 and tab.count(css(".splash")) == 1
+  expect tab.count(css(".diving")) == 0
+  tab.click("Listen")
+  expect tab.count(css(".diving")) == 1
+  expect tab.texts(css(".caption"))
+    == ["Owing nothing, it ducks under the river and comes up with a full dish."]
+}
+
+test "your own words show in the scene, and so does a visitor" {
+  tab = after([])
+  skip_to_next_evening(tab)
+  click_all(tab, ["Bow", "Bow", "Praise"])
+  expect bubble(tab) == ["What a splendid shell."] and tab.count(css(".bubble.from-you")) == 1
+  expect tab.count(css(".boat-ferryman")) == 1
+  tab.click("Listen")
+  expect tab.count(css(".boat")) == 0
+}
