@@ -7,6 +7,7 @@ import ./views/evening { Arrival, EveningBar }
 import ./views/finale { Finale }
 import ./views/stage { Stage }
 import ./views/toolbar { Toolbar }
+import ./words/advice { advice }
 
 view Page() {
   <div class="page light">
@@ -25,6 +26,7 @@ view Meeting() {
     <div class="riverside">
       <Stage game={story.game} fresh_from={story.fresh_from}/>
       <EveningBar game={story.game}/>
+      <p class="advice"><b>"Grandmother would say: "</b><q>{advice(story.game)}</q></p>
       <Controls game={story.game}/>
     </div>
     <aside>

@@ -59,3 +59,12 @@ test "a double click doesn't answer the courtesy underneath as well" {
   tab.double_click("Well, thank you. And yours?")
   expect your_pile(tab) == ["Its good evening"]
 }
+
+test "the first screen says what to do, and the rules are a click away" {
+  tab = open_tab("/")
+  expect tab.has_text(css(".advice"), "ask about the blocked sluice")
+  tab.click("How to play")
+  expect tab.is_visible("The newest comes first")
+  tab.press("escape")
+  expect not tab.is_visible("The newest comes first")
+}

@@ -173,7 +173,7 @@ view OfferButton(offer: Offer, note: Str, count: Size = 1) {
 view Mercy() {
   <section class="mercy sheet">
     <h3>"The dish is dry"</h3>
-    <p>"The kappa can’t lift its head. The river is an arm’s length away, and it looks at you."</p>
+    <p>"The river is an arm’s length away, and the kappa can’t lift an arm. It looks at you."</p>
     <div class="cards">
       <MoveButton class="move offer kind-greeting" move={:refill} aria-label="Refill the dish">
         <b><Icon name={icons.droplets}/>"Refill the dish"</b>

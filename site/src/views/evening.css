@@ -2,8 +2,7 @@
   display: flex;
   align-items: center;
   gap: 0 12px;
-  padding-bottom: 6px;
-  border-bottom: 1.5px solid var(--rule);
+  margin-block: -3px;
 }
 
 .evening-bar p { display: flex; flex: 1; flex-wrap: wrap; gap: 0 12px; margin: 0; font-size: 0.93rem; line-height: 1.2 }

@@ -1,26 +1,40 @@
 // The buttons above the game, and the dialogs that they open.
 import icons { Icon }
 import widgets/dialog
+import ../rules/ending { Ending }
 import ../story
 import ./gallery { Gallery }
-import ../rules/ending { Ending }
+import ./help { Help }
 
-type Panel = endings | restart
+type Panel = help | endings | restart
 
 pub view Toolbar() {
   var panel: Panel? = none
 
-  <button class="ghost" on.click={@panel = :endings}>
-    <Icon name={icons.images}/>"Endings {story.endings_seen.size}/{Ending.all.size}"
-  </button>
-  <button class="ghost" disabled={story.moves.is_empty()} on.click={@panel = :restart}>
-    <Icon name={icons.rotate_ccw}/>"Try again"
-  </button>
+  <Tool icon={icons.book_open} label="How to play" on.click={@panel = :help}/>
+  <Tool
+    icon={icons.images}
+    label="Endings {story.endings_seen.size}/{Ending.all.size}"
+    on.click={@panel = :endings}
+  />
+  <Tool
+    icon={icons.rotate_ccw}
+    label="Try again"
+    disabled={story.moves.is_empty()}
+    on.click={@panel = :restart}
+  />
   match @panel {
+    some(:help) => <Help on.close={@panel = none}/>
     some(:endings) => <Gallery seen={story.endings_seen} on.close={@panel = none}/>
     some(:restart) => <Restart on.close={@panel = none}/>
     none => {}
   }
+}
+
+view Tool(icon: icons.Drawing, label: Str, ...button) {
+  <button class="ghost tool" aria-label={label} ...>
+    <Icon name={icon}/><span class="wide-only">{label}</span>
+  </button>
 }
 
 view Restart(on.close) {

@@ -1,0 +1,34 @@
+import widgets/dialog
+
+pub view Help(on.close) {
+  <dialog.Dialog class="broad" aria-label="Manners for visitors" on.close={on.close()}>
+    <header class="row">
+      <h2>"Manners for visitors"</h2>
+      <button class="end" on.click={on.close()}>"Close"</button>
+    </header>
+    <div class="rules">
+      <Rule title="Four evenings, four troubles">
+        "The kappa helps with a trouble only if it reaches your request in the right mood, with the right water in its dish. The chart marks where that is."
+      </Rule>
+      <Rule title="The newest comes first">
+        "Each courtesy lands on top of its pile, and each time you listen, it answers the top one. The chart’s line shows where the pile will take it."
+      </Rule>
+      <Rule title="Keep it owing">
+        "As soon as it owes nothing, it ducks under and fills its dish. To add to a pile that it has begun to answer is to cut in, which costs 1 mood."
+      </Rule>
+      <Rule title="You have a pile too">
+        "“+1 owed” means that it will pay you a courtesy back. Whatever you leave unanswered is recalled at your next meeting, and costs 1 mood."
+      </Rule>
+      <Rule title="Mind the incense">
+        "Each courtesy or answer of yours burns one mark. Listening is free. Overnight its dish fills and its mood cools to 5 at most, but both piles stay."
+      </Rule>
+      <Rule title="It can’t resist a bow">
+        "A warm kappa with a low dish will bow itself dry. Refill the dish to earn one favor, or bargain for all that you can ask that night, and a grudge."
+      </Rule>
+    </div>
+  </dialog.Dialog>
+}
+
+view Rule(title: Str, children: view()) {
+  <section><h3>{title}</h3><p>children()</p></section>
+}

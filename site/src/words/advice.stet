@@ -1,0 +1,54 @@
+// Your grandmother's advice, which teaches the game as it's played.
+import ../rules/courtesy { Trouble }
+import ../rules/forecast { forecast }
+import ../rules/game { Game }
+import ./troubles { tale }
+
+table knack(trouble: Trouble) -> Str {
+  :sluice  => "Warm it up before it gets down to your request, and don’t slop its dish."
+  :arm     => "Sake and bows lighten its head. Keep it fond of you, and stop short of a spill."
+  :catfish => "A gourd or a blunt answer makes it cross. A bow or two takes the edge off its wisdom."
+  :ford    => "Stack up bows, with something sweet on top. Only a warm kappa forgets its last drops."
+}
+
+pub fn advice(game: Game) -> Text {
+  if game.is_dry() {
+    return "Anyone can be polite to the strong. Now we shall see."
+  }
+
+  steps = forecast(game)
+  if steps.any(step => step.reply == :spills) {
+    return "Hear it out now, and it will bow itself dry."
+  }
+
+  if steps.any(step => step.reply.is_help()) {
+    return "That pile is just right. Now hush, and listen."
+  }
+
+  if game.incense_left() == 0 { return parting_advice(game) }
+  trouble = game.troubles().last_where(trouble => not game.mended.has(trouble))
+    else return parting_advice(game)
+  if game.temper.mood() is :bitter | :grateful { return "It can’t refuse you now. Ask!" }
+  if not game.has_asked(trouble) {
+    return "A kappa answers the newest courtesy first. So ask about {tale(trouble).title.lower_ascii()}, and then pile courtesies on top."
+  }
+
+  if game.temper.mood() == :cross and trouble.mood != :cross {
+    return "A cross kappa scoffs at praise. Try an apology."
+  }
+
+  knack(trouble)
+}
+
+fn parting_advice(game: Game) -> Text {
+  if game.allows(:listen) { return "Let it finish. Listening costs no incense." }
+  if game.allows(:answer(:gracious)) {
+    return "Answer what you owe before you go. A kappa forgets nothing."
+  }
+
+  if game.temper.mood() == :cross and game.allows(:offer(:apology)) {
+    return "Never leave a kappa cross. Apologize."
+  }
+
+  "A good guest knows when to leave."
+}
