@@ -68,3 +68,11 @@ test "the first screen says what to do, and the rules are a click away" {
   tab.press("escape")
   expect not tab.is_visible("The newest comes first")
 }
+
+test "the sound is off until it's asked for, and the game goes on with it" {
+  tab = open_tab("/")
+  expect tab.attribute("Sound", "aria-pressed") == "false"
+  click_all(tab, ["Sound", "Bow", "Listen"])
+  expect tab.attribute("Sound", "aria-pressed") == "true"
+  expect bubble(tab) == ["The honor is mine."]
+}

@@ -4,6 +4,7 @@ import json { Json }
 import storage
 import ./rules/ending { Ending }
 import ./rules/game { Move, replay }
+import ./sound
 
 data Saved { moves: List<Move> = [], endings: List<Ending> = [] }
 Saved is Json
@@ -31,12 +32,17 @@ pub fn play(move: Move) { play_after(@moves, move) }
 // Makes a move that was chosen after `seen`, unless another tab has taken the story on from there.
 pub fn play_after(take seen: List<Move>, move: Move) {
   @considering = none
-  @saved.change(it => {
+  was_played = @saved.change(it => {
     var next = replay(it.moves)
-    if it.moves != seen or not next.play(move) { return }
+    if it.moves != seen or not next.play(move) { return false }
     it.moves.push(move)
     if next.ending() is some(ending) and not it.endings.has(ending) { it.endings.push(ending) }
+    true
   })
+
+  if was_played {
+    sound.accompany(@game.ledger.events[@fresh_from..], @game.ledger.pile(:kappa).size)
+  }
 }
 
 pub fn start_over() { @saved.change(it => it.moves.clear()) }

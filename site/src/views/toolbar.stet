@@ -2,6 +2,7 @@
 import icons { Icon }
 import widgets/dialog
 import ../rules/ending { Ending }
+import ../sound
 import ../story
 import ./gallery { Gallery }
 import ./help { Help }
@@ -22,6 +23,12 @@ pub view Toolbar() {
     label="Try again"
     disabled={story.moves.is_empty()}
     on.click={@panel = :restart}
+  />
+  <Tool
+    icon={if sound.is_on { icons.volume_2 } else { icons.volume_x }}
+    label="Sound"
+    aria-pressed={sound.is_on}
+    on.click={sound.toggle()}
   />
   match @panel {
     some(:help) => <Help on.close={@panel = none}/>
