@@ -6,7 +6,7 @@
 :root {
   --font-sans: "Iowan Old Style", "Palatino Linotype", Palatino, Georgia, serif;
   --font-heading: var(--font-sans);
-  --font-size: 16px;
+  --font-size: 1rem;
   --radius: 6px;
   --paper: #f2e9d4;
   --sheet: #fbf6e9;
@@ -52,6 +52,11 @@ dialog.broad { width: 56rem; max-width: calc(100vw - 24px) }
   stroke-width: 2.5;
   stroke-linecap: round;
   stroke-linejoin: round;
+}
+
+/* On a short laptop screen, everything shrinks a little so that the buttons stay in view. */
+@media (width >= 760px) and (height < 730px) {
+  html { font-size: 87.5% }
 }
 
 @media (prefers-reduced-motion: reduce) {

@@ -11,3 +11,9 @@ main { display: grid; grid-template-columns: minmax(0, 1fr) 21.5rem; gap: 16px }
   main { grid-template-columns: minmax(0, 1fr); max-width: 900px; margin: auto }
   aside { display: grid; grid-template-columns: repeat(auto-fit, minmax(18rem, 1fr)); grid-auto-rows: minmax(20rem, auto) }
 }
+
+@media (width < 760px) {
+  header { gap: 0 }
+  h1 { font-size: 1.25rem }
+  header :global(.tool) { padding-inline: 9px }
+}

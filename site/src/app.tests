@@ -76,3 +76,15 @@ test "the sound is off until it's asked for, and the game goes on with it" {
   expect tab.attribute("Sound", "aria-pressed") == "true"
   expect bubble(tab) == ["The honor is mine."]
 }
+
+test "the page fits a phone, even with a tall pile" {
+  tab = after(["The blocked sluice", "Question", "Question", "Praise", "Praise", "Apology", "Bow"])
+  tab.resize(each(340, 800), 700)
+  expect not tab.overflows_horizontally(css("html"))
+}
+
+test "clicking at random never breaks the page" {
+  set_time_limit(120s)
+
+  open_tab("/").run_random_steps(80)
+}

@@ -21,3 +21,8 @@ text { fill: var(--faint-ink); font-size: 13px }
 
 figcaption { min-height: 3.4rem; margin: 2px 0 0; color: var(--faint-ink); font-size: 0.88rem; line-height: 1.2 }
 figcaption b { display: block; color: var(--ink); font-size: 0.95rem }
+
+/* In one column the chart comes before the conversation, to be near the buttons. */
+@media (width < 1080px) {
+  .chart { order: -1 }
+}

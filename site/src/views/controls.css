@@ -40,6 +40,8 @@ h2 q, h2 i { margin-left: 4px; font: italic 0.92rem / 1 var(--font-sans); letter
 .move:enabled:active { translate: 0 2px; box-shadow: none }
 .move b { display: flex; align-items: center; gap: 4px }
 .move small { color: inherit; font-size: 0.78rem; font-weight: normal }
+.courtesies span, .courtesies b { white-space: nowrap }
+.courtesies .move { min-height: 3.6rem }
 .listen { height: auto; background: var(--indigo); color: white }
 
 .move:disabled {
@@ -73,4 +75,5 @@ h2 q, h2 i { margin-left: 4px; font: italic 0.92rem / 1 var(--font-sans); letter
 @media (width < 760px) {
   .debts { display: flex; flex-direction: column-reverse; align-items: stretch }
   .requests .cards { grid-template-columns: 1fr 1fr }
+  .move { font-size: 0.88rem }
 }

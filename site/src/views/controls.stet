@@ -1,11 +1,10 @@
 // The moves that you can make.
 import icons { Icon }
-import ../rules/courtesy { Gift, Offer, Trouble }
-import ../rules/forecast { if_answered_next }
+import ../rules/courtesy { Gift, Kind, Offer, Trouble }
 import ../rules/game { Game, Move }
 import ../rules/ledger { Manner }
-import ../rules/temper { Temper }
 import ../story
+import ../words/effects { answer_effect, offer_effect }
 import ../words/gestures { script }
 import ../words/offers { wording }
 import ../words/troubles { tale }
@@ -22,29 +21,6 @@ table offer_title(offer: Offer) -> Text {
   :request(trouble) => tale(trouble).title
 }
 
-fn signed(change: Int) -> Text {
-  if change < 0 { "−{-change}" } else { "+{change}" }
-}
-
-fn changes(before: Temper, after: Temper, adds_debt: Bool = false) -> Text {
-  var parts = List<Text>()
-  if after.liking != before.liking { parts.push("{signed(after.liking - before.liking)} mood") }
-  if after.water != before.water { parts.push("{signed(after.water - before.water)} water") }
-  if adds_debt { parts.push("+1 owed") }
-  if parts.is_empty() { "no change" } else { parts.join(", ") }
-}
-
-fn offer_effect(game: Game, offer: Offer) -> Text {
-  step = if_answered_next(game, offer) else return ""
-  if step.reply == :spills { return "spills the dish" }
-  changes(game.temper, step.after, adds_debt: step.reply.adds is not none)
-}
-
-fn answer_effect(game: Game, manner: Manner) -> Text {
-  var answered = copy game
-  if answered.play(:answer(manner)) { changes(game.temper, answered.temper) } else { "" }
-}
-
 pub view Controls(game: Game) {
   <div class="controls" tabindex="-1">
     if game.is_dry() {
@@ -58,12 +34,20 @@ pub view Controls(game: Game) {
 }
 
 // A move can put a different choice under the pointer, so the second click of a double click is
-// ignored, unless `repeats` says that it could only mean the same again.
-view MoveButton(move: Move, repeats: Bool = false, children: view(), ...button) {
+// ignored, unless it could only mean the same again.
+fn is_repeatable(move: Move) -> Bool {
+  move is :listen | :offer(:bow | :compliment | :question | :apology)
+}
+
+view MoveButton(move: Move, children: view(), ...button) {
   <button
     ...
     disabled={not story.game.allows(move)}
-    on.click={if repeats or event.click_count < 2 { story.play(move) }}
+    on.click={
+      if event.click_count < 2 or (is_repeatable(move) and story.moves.last() == move) {
+        story.play(move)
+      }
+    }
     on.pointerenter={story.consider(move)}
     on.pointerleave={story.consider(none)}
     on.focus={story.consider(move)}
@@ -96,7 +80,7 @@ view Answers(game: Game) {
 view Listen(game: Game) {
   <section>
     <h2>"Hear its reply"</h2>
-    <MoveButton class="move listen" move={:listen} repeats aria-label="Listen">
+    <MoveButton class="move listen" move={:listen} aria-label="Listen">
       <b><Icon name={icons.ear}/>"Listen"</b>
       <small>
         if game.ledger.top(:kappa) is some(id) {
@@ -156,17 +140,27 @@ view Requests(game: Game) {
 }
 
 view OfferButton(offer: Offer, note: Str, count: Size = 1) {
-  <MoveButton
-    class="move offer kind-{offer.kind().name}"
+  <Card
     move={:offer(offer)}
-    repeats={offer is not :gift(_)}
-    aria-label={offer_title(offer)}
-    aria-description={note}
-  >
-    <b>
-      <Icon name={kind_icon(offer.kind())}/>{offer_title(offer)} if count > 1 { " ×{count}" }
-    </b>
-    <small>{note}</small>
+    kind={offer.kind()}
+    icon={kind_icon(offer.kind())}
+    title={if count > 1 { "{offer_title(offer)} ×{count}" } else { offer_title(offer) }}
+    note={note}
+  />
+}
+
+view Card(move: Move, kind: Kind, icon: icons.Drawing, title: Str, note: Str) {
+  live clauses = note.split_text(", ").list().map(clause => Text(clause))
+
+  <MoveButton class="move kind-{kind.name}" move={move} aria-label={title} aria-description={note}>
+    <b><Icon name={icon}/>{title}</b>
+    // The note wraps only at its commas, so that a number stays with its word.
+    <small>
+      for i, clause in @clauses key i {
+        <span>{clause}</span>
+        if i < @clauses.size - 1 { ", " }
+      }
+    </small>
   </MoveButton>
 }
 
@@ -175,16 +169,20 @@ view Mercy() {
     <h3>"The dish is dry"</h3>
     <p>"The river is an arm’s length away, and the kappa can’t lift an arm. It looks at you."</p>
     <div class="cards">
-      <MoveButton class="move offer kind-greeting" move={:refill} aria-label="Refill the dish">
-        <b><Icon name={icons.droplets}/>"Refill the dish"</b>
-        <small>"It will be grateful, and grant the next request that it answers tonight."</small>
-      </MoveButton>
-      <MoveButton class="move offer kind-request" move={:bargain} aria-label="Bargain">
-        <b><Icon name={icons.scroll}/>"Bargain"</b>
-        <small>
-          "It must grant every request that it answers tonight, and will never forgive you."
-        </small>
-      </MoveButton>
+      <Card
+        move={:refill}
+        kind={:greeting}
+        icon={icons.droplets}
+        title="Refill the dish"
+        note="It will be grateful, and grant your next request tonight."
+      />
+      <Card
+        move={:bargain}
+        kind={:request}
+        icon={icons.scroll}
+        title="Bargain"
+        note="It must grant all your requests tonight, and will bear a grudge to the end."
+      />
     </div>
   </section>
 }

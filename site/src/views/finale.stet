@@ -14,13 +14,13 @@ pub view Finale(game: Game, ending: Ending, on.restart) {
 
   task move_focus { Window.focus("finale") }
 
-  <main class="finale" id="finale" tabindex="-1">
+  <main class="finale">
     <Print ending={ending} mended={game.mended} description={epilogue(ending).picture}/>
     <hgroup>
       <p class="bond">
         if ending.is_friendship { "A friendship" } else { "A grudge" }
       </p>
-      <h2>{epilogue(ending).title}</h2>
+      <h2 id="finale" tabindex="-1">{epilogue(ending).title}</h2>
     </hgroup>
     <p class="story">{epilogue(ending).story}</p>
     <button class="primary" on.click={if event.click_count < 2 { on.restart() }}>

@@ -57,3 +57,10 @@ h2 {
 }
 
 @keyframes land { from { translate: 0 -30px; opacity: 0 } }
+
+@media (width < 760px) {
+  .pile { padding: 2px 2px 6px }
+  ol { padding-top: 4px }
+  .stone { padding: 3px 8px; font-size: 0.8rem }
+  h2 { padding: 2px }
+}
