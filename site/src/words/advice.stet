@@ -33,7 +33,8 @@ pub fn advice(game: Game) -> Text {
     return "A kappa answers the newest courtesy first. So ask about {tale(trouble).title.lower_ascii()}, and then pile courtesies on top."
   }
 
-  if game.temper.mood() == :cross and trouble.mood != :cross {
+  will_be_cross = steps.any(step => step.offer == :request(trouble) and step.after.mood() == :cross)
+  if will_be_cross and trouble.mood != :cross {
     return "A cross kappa scoffs at praise. Try an apology."
   }
 

@@ -1,4 +1,4 @@
-import ../rules/game { Move }
+import ../rules/game { Move, replay }
 
 test "the advice leads you through the first evening" {
   var game = Game()
@@ -17,4 +17,10 @@ test "the advice leads you through the first evening" {
     expect advice(game).contains(hint)
     expect game.play(move)
   }
+}
+
+test "an apology is advised only until there's one on the pile" {
+  rude: List<Move> = [:answer(:blunt), :offer(:request(:sluice))]
+  expect advice(replay(rude)).contains("apology")
+  expect not advice(replay(rude + [:offer(:apology)])).contains("apology")
 }
