@@ -95,6 +95,16 @@ pub fn Game.play(edit self, move: Move) -> Bool {
   // What has happened is never rewritten, so a settled courtesy can't open again.
   claim every at, event in before { @ledger.events.get(at) == event }
 
+  // Every courtesy that you pay opens a new debt, which follows the note of your cutting in.
+  spec paid_at = before.size + (if old @is_replying { 1 } else { 0 })
+
+  claim if result and move is :offer(offer) {
+    @ledger.events.get(paid_at) == Event.offered(offer, none) and @ledger.owes(:kappa, paid_at)
+  }
+
+  // You're never blamed for a bargain that you didn't make, or let off one that you did.
+  claim @has_bargained == (old @has_bargained or (result and move == :bargain))
+
   // When you listen, the top of its pile is answered from the mood and water that it has right now.
   claim if result and move == :listen {
     old @ledger.top(:kappa) is some(top)

@@ -59,6 +59,10 @@ pub type Ledger { pub readonly events: List<Event> }
         and every newer in id + 1..time { not was_owed(@events, :kappa, newer, time) }
     }
   }
+  // You only ever answer a courtesy that you owe for.
+  claim every time, event in @events {
+    if event is :answered(id, _) { was_owed(@events, :you, id, time) }
+  }
   // Its reply is the one that its mood and water call for.
   claim every event in @events {
     if event is :replied(id, temper, reply) {
