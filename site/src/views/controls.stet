@@ -122,7 +122,7 @@ view Courtesies(game: Game) {
 
 fn standing(game: Game, trouble: Trouble) -> Text {
   if game.mended.has(trouble) { return "Mended" }
-  dish = trouble.dish.map(dish => ", {dish.name} dish") else ""
+  dish = trouble.dish.map(dish => ", {dish.name} dish") else " mood"
   "{if game.has_asked(trouble) { "Asked. " } else { "" }}Needs {trouble.mood.name}{dish}"
 }
 
