@@ -53,3 +53,8 @@ test "each button says what it would do in the kappa's present state" {
   expect tab.texts(css(".courtesies small"))
     == ["−1 water", "−1 mood", "no change", "+3 mood", "+2 mood"]
 }
+
+test "with no request on the pile, the chart gives the mood after the last reply" {
+  tab = after(["Cucumber", "Bow"])
+  expect tab.texts(css("figcaption b")) == ["It will end up warm."]
+}

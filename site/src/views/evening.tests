@@ -57,3 +57,17 @@ test "a visitor comes when the page said that they would" {
   click_all(tab, ["Apology", "Question"])
   expect kappa_pile(tab) == ["The ferryman’s bow", "Asking its name", "Your apology", "Your sake"]
 }
+
+test "each evening has its own heading, and adds a trouble and a gift" {
+  tab = after([])
+  for _ in 0..3 { skip_to_next_evening(tab) }
+  expect tab.texts(css(".voice-heading"))
+    == ["The first evening", "The second evening", "The third evening", "The fourth evening"]
+  expect tab.texts(css(".trouble small")) == [
+    "Needs warm, full dish",
+    "Needs warm, low dish",
+    "Needs cross, half dish",
+    "Needs grateful mood",
+  ]
+  expect tab.texts(css(".courtesies .kind-gift b")) == ["Cucumber ×2", "Sake", "Gourd"]
+}

@@ -5,6 +5,11 @@ with test_tabs
 
 fn outcome(tab: BrowserTab) -> List<Text> { tab.texts(css(".finale hgroup > *")) }
 
+// Counts the watered paddies, the turning wheels and the crooked houses in the scene.
+fn village(tab: BrowserTab) -> List<Int> {
+  [".watered", ".turning", ".crooked"].map(part => tab.count(css(part)))
+}
+
 test "four well-mannered evenings earn the festival" {
   set_time_limit(120s)
 
@@ -15,14 +20,17 @@ test "four well-mannered evenings earn the festival" {
     "Well, thank you. And yours?",
   ])
   listen(tab, 2)
+  expect village(tab) == [1, 0, 3]
   skip_to_next_evening(tab)
   click_all(tab, ["Observe: so am I.", "The miller’s arm", "Sake", "Praise"])
   listen(tab, 4)
+  expect village(tab) == [1, 1, 3]
   skip_to_next_evening(tab)
   click_all(tab, [
     "How refreshing.", "The great catfish", "Don’t be childish.", "Bow", "Listen", "Gourd",
   ])
   listen(tab, 3)
+  expect village(tab) == [1, 1, 0]
   click_all(tab, ["Apology", "Listen"])
   skip_to_next_evening(tab)
   click_all(tab, ["Horses at the ford", "Bow", "Bow", "Bow", "Listen", "Only a little, thank you."])
@@ -72,5 +80,6 @@ test "a friend who's owed five replies never leaves" {
   for _ in 0..bows { tab.click("Bow") }
   click_all(tab, ["And a finer one to you.", "Say farewell", "Leave"])
   expect tab.count(css(".unreturned li")) == bows + 1
+  expect tab.texts(css(".unreturned li"))[..2] == ["The monk’s riddle", "Your bow"]
   expect outcome(tab)[1] == if bows == 4 { "The Endless Bow" } else { "Fish at the Door" }
 }
