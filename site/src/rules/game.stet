@@ -24,6 +24,8 @@ pub type Game {
   claim @burned <= @evening.incense
 
 pub fn Game.new() -> Game {
+  claim result.ledger.events == [Event.gestured(:good_evening)]
+
   var game = Game {}
   game.begin(:first)
   game
@@ -110,6 +112,29 @@ pub fn Game.play(edit self, move: Move) -> Bool {
     old @ledger.top(:kappa) is some(top)
       and @ledger.events.get(before.size)
         == Event.replied(top, old @temper, reply_to((old @ledger).offer_at(top), old @temper))
+  }
+
+  // When you answer, the top of your pile is settled, in the manner that you chose.
+  claim if result and move is :answer(manner) {
+    old @ledger.top(:you) is some(top)
+      and @ledger.events.get(before.size) == Event.answered(top, manner)
+  }
+
+  // Nothing else is ever settled, on either side, and only going home brings a new meeting.
+  claim every at in before.size..@ledger.events.size {
+    match @ledger.events[at] {
+      :answered(_, _) => move is :answer(_) and at == before.size
+      :replied(_, _, _) => move == :listen and at == before.size
+      :met_again(_) => move == :go_home and at == before.size + 1
+      else => true
+    }
+  }
+
+  // So a debt of yours can't slip away, and go unrecalled.
+  claim every id: Size {
+    if (old @ledger).owes(:you, id) and not @ledger.owes(:you, id) {
+      move is :answer(_) and old @ledger.top(:you) == id
+    }
   }
 
   // When you go home, the next meeting opens by recalling just what you owed as you left.

@@ -76,6 +76,14 @@ test "a refill and a bargain both get the buried request granted" {
   expect bargained.mended == [:sluice] and bargained.temper.mood() == :bitter
 }
 
+test "neither a refill nor a bargain lets you off what you owe" {
+  mercy = each(Move.refill, Move.bargain)
+  ledger = replay(to_spill + [mercy, :go_home]).ledger
+  pearls: List<Gesture> = if mercy == :refill { [:pearl] } else { [] }
+  expect ledger.events.last_where(event => event is :met_again(_)) is some(:met_again(recalled))
+    and recalled.map(id => ledger.gesture_at(id)) == [Gesture.your_family, :sweetfish] + pearls
+}
+
 test "a bargain is remembered to the end" {
   expect replay(to_spill + [:bargain] + List.filled(4, Move.go_home)).ending() == :oath
 }

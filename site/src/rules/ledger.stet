@@ -59,9 +59,12 @@ pub type Ledger { pub readonly events: List<Event> }
         and every newer in id + 1..time { not was_owed(@events, :kappa, newer, time) }
     }
   }
-  // You only ever answer a courtesy that you owe for.
+  // You too only ever answer the most recent courtesy that you owe for.
   claim every time, event in @events {
-    if event is :answered(id, _) { was_owed(@events, :you, id, time) }
+    if event is :answered(id, _) {
+      was_owed(@events, :you, id, time)
+        and every newer in id + 1..time { not was_owed(@events, :you, newer, time) }
+    }
   }
   // Its reply is the one that its mood and water call for.
   claim every event in @events {
@@ -73,6 +76,12 @@ pub type Ledger { pub readonly events: List<Event> }
   claim every time, event in @events {
     if event is :met_again(recalled) {
       every id: Id { recalled.has(id) == was_owed(@events, :you, id, time) }
+    }
+  }
+  // It recalls them from the oldest to the newest, so none is held against you twice in one meeting.
+  claim every event in @events {
+    if event is :met_again(recalled) {
+      every at in 1..recalled.size { recalled[at - 1] < recalled[at] }
     }
   }
 
