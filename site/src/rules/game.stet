@@ -2,7 +2,7 @@
 import ./courtesy { Gesture, Gift, Kind, Offer, Trouble }
 import ./ending { Ending, Parting }
 import ./evenings { Evening, interruption }
-import ./ledger { Event, Ledger, Manner }
+import ./ledger { Event, Ledger, Manner, was_granted }
 import ./replies { after_reply, reply_to }
 import ./temper { Temper, bitter, full_dish, grateful }
 
@@ -22,6 +22,19 @@ pub type Game {
   pub readonly is_over: Bool = false,
 }
   claim @burned <= @evening.incense
+  // A trouble is mended just when the kappa has said yes to it, so it can never come undone.
+  claim every trouble: Trouble { @mended.has(trouble) == was_granted(@ledger.events, trouble) }
+  // None is mended twice, so four entries mean that the village is whole.
+  claim every later in 0..@mended.size {
+    every earlier in 0..later { @mended[earlier] != @mended[later] }
+  }
+  // A request waits on its pile only for a trouble that isn't mended, and only once.
+  claim every id in 0..@ledger.events.size {
+    if @ledger.open_request(id) is some(trouble) {
+      not @mended.has(trouble)
+        and every earlier in 0..id { @ledger.open_request(earlier) != trouble }
+    }
+  }
 
 pub fn Game.new() -> Game {
   claim result.ledger.events == [Event.gestured(:good_evening)]
@@ -173,6 +186,8 @@ fn Game.begin(edit self, evening: Evening) {
 }
 
 fn Game.offer(edit self, offer: Offer) {
+  proved require @allows(:offer(offer))
+
   if @is_replying {
     @ledger.note(:cut_in)
     @temper = @temper.pleased(-1)

@@ -84,6 +84,14 @@ test "neither a refill nor a bargain lets you off what you owe" {
     and recalled.map(id => ledger.gesture_at(id)) == [Gesture.your_family, :sweetfish] + pearls
 }
 
+test "a mended trouble stays mended, however the evening is left" {
+  mend_first: List<Move> = [ask_sluice, cucumber, :listen, :listen, :answer(:gracious)]
+  dry = mend_first + List.filled(3, bow) + List.filled(3, Move.listen)
+  expect replay(dry).is_dry()
+  game = replay(dry + [each(Move.refill, Move.bargain)] + List.filled(each(1..=4), Move.go_home))
+  expect game.mended == [:sluice]
+}
+
 test "a bargain is remembered to the end" {
   expect replay(to_spill + [:bargain] + List.filled(4, Move.go_home)).ending() == :oath
 }

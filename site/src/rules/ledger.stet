@@ -2,7 +2,7 @@
 //
 // Nothing is stored but the events. A courtesy's id is the position of the event that opened it,
 // and each pile is read off the record, so the piles, the transcript and the kappa's memory agree.
-import ./courtesy { Gesture, Offer, Visitor }
+import ./courtesy { Gesture, Offer, Trouble, Visitor }
 import ./replies { Reply, reply_to }
 import ./temper { Temper }
 
@@ -78,7 +78,8 @@ pub type Ledger { pub readonly events: List<Event> }
       every id: Id { recalled.has(id) == was_owed(@events, :you, id, time) }
     }
   }
-  // It recalls them from the oldest to the newest, so none is held against you twice in one meeting.
+  // It recalls them from the oldest to the newest, so none is held against you twice in one
+  // meeting.
   claim every event in @events {
     if event is :met_again(recalled) {
       every at in 1..recalled.size { recalled[at - 1] < recalled[at] }
@@ -119,6 +120,21 @@ pub fn Ledger.top(self, party: Party) -> Id? {
   }
 
   none
+}
+
+// Whether the kappa has ever said yes to a request about `trouble`.
+pub spec fn was_granted(events: [Event], trouble: Trouble) -> Bool {
+  any event in events {
+    event is :replied(id, _, reply)
+      and reply.is_help()
+      and events.get(id) is some(:offered(offer, _))
+      and offer == :request(trouble)
+  }
+}
+
+// The trouble that courtesy `id` asks about, if it's a request that the kappa has yet to answer.
+pub spec fn Ledger.open_request(self, id: Int) -> Trouble? {
+  if @owes(:kappa, id) and @events[id] is :offered(:request(trouble), _) { trouble } else { none }
 }
 
 pub fn Ledger.offer_at(self, id: Id) -> Offer {
