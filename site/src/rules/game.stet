@@ -22,6 +22,8 @@ pub type Game {
   pub readonly is_over: Bool = false,
 }
   claim @burned <= @evening.incense
+  // The bargain that it holds against you is one that's on the record.
+  claim @has_bargained == @ledger.events.has(:happened(:bargained))
   // A trouble is mended just when the kappa has said yes to it, so it can never come undone.
   claim every trouble: Trouble { @mended.has(trouble) == was_granted(@ledger.events, trouble) }
   // None is mended twice, so four entries mean that the village is whole.
@@ -76,6 +78,24 @@ pub fn Game.parting(self) -> Parting {
 }
 
 pub fn Game.ending(self) -> Ending? {
+  spec you_owe = @ledger.pile(:you).size
+  spec kappa_owes = @ledger.pile(:kappa).size
+  spec is_whole = every trouble: Trouble { @mended.has(trouble) }
+
+  claim (result is none) == not @is_over
+
+  // You part friends just when you never bargained, and your debts don't leave it cross.
+  claim if result is some(ending) {
+    ending.is_friendship == (not @has_bargained and @temper.liking - you_owe >= 4)
+  }
+
+  // Each ending is earned as the gallery's clue says. That leaves one friendship and one grudge.
+  claim if result is some(ending) {
+    (ending == :oath) == @has_bargained
+      and (ending == :endless_bow) == (ending.is_friendship and kappa_owes >= 5)
+      and (ending == :festival) == (ending.is_friendship and is_whole and you_owe + kappa_owes == 0)
+  }
+
   if @is_over { @parting().ending() } else { none }
 }
 
@@ -155,6 +175,12 @@ pub fn Game.play(edit self, move: Move) -> Bool {
     @ledger.events.get(before.size + 1) is some(:met_again(recalled))
       and every id: Size { recalled.has(id) == (old @ledger).owes(:you, id) }
   }
+
+  // Only going home ends an evening, and the story ends with the fourth.
+  spec has_left = result and move == :go_home
+
+  claim @is_over == (old @is_over or (has_left and old @evening == :fourth))
+  claim Int(@evening) == Int(old @evening) + (if has_left and not @is_over { 1 } else { 0 })
 
   if not @allows(move) { return false }
   match move {

@@ -96,6 +96,15 @@ test "a bargain is remembered to the end" {
   expect replay(to_spill + [:bargain] + List.filled(4, Move.go_home)).ending() == :oath
 }
 
+test "a parting is friendly if your debts leave its mood at 4, and not at 3" {
+  three_evenings = List.filled(3, 0).flat_map(_ => [Move.answer(:gracious), :go_home])
+
+  // The last evening starts at mood 5, with its greeting unanswered.
+  expect replay(three_evenings + [:go_home]).ending() == :fish_at_the_door
+  expect replay(three_evenings + [bow, bow, :listen, bow, :go_home]).ending() == :empty_river
+  expect replay(three_evenings).ending() is none
+}
+
 test "both piles last overnight, and yours sours the kappa" {
   game = replay([bow, bow, bow, :go_home])
   expect game.ledger.pile(:kappa).size == 3
