@@ -2,7 +2,7 @@
 import ./courtesy { Gesture, Gift, Kind, Offer, Trouble }
 import ./ending { Ending, Parting }
 import ./evenings { Evening, interruption }
-import ./ledger { Event, Ledger, Manner, was_granted }
+import ./ledger { Event, Ledger, Manner, was_bargained, was_granted }
 import ./replies { after_reply, reply_to }
 import ./temper { Temper, bitter, full_dish, grateful }
 
@@ -23,7 +23,7 @@ pub type Game {
 }
   claim @burned <= @evening.incense
   // The bargain that it holds against you is one that's on the record.
-  claim @has_bargained == @ledger.events.has(:happened(:bargained))
+  claim @has_bargained == was_bargained(@ledger.events)
   // A trouble is mended just when the kappa has said yes to it, so it can never come undone.
   claim every trouble: Trouble { @mended.has(trouble) == was_granted(@ledger.events, trouble) }
   // None is mended twice, so four entries mean that the village is whole.
@@ -64,6 +64,8 @@ pub fn Game.evenings(self) -> List<Evening> { Evening.all[..Int(@evening) + 1] }
 pub fn Game.troubles(self) -> List<Trouble> { @evenings().map(evening => evening.trouble) }
 
 pub fn Game.has_asked(self, trouble: Trouble) -> Bool {
+  claim result == any id: Size { @ledger.open_request(id) == trouble }
+
   @ledger.pile(:kappa).any(id => @ledger.offer_at(id) == :request(trouble))
 }
 
@@ -182,6 +184,30 @@ pub fn Game.play(edit self, move: Move) -> Bool {
   claim @is_over == (old @is_over or (has_left and old @evening == :fourth))
   claim Int(@evening) == Int(old @evening) + (if has_left and not @is_over { 1 } else { 0 })
 
+  // Each move does just this to its mood and water.
+  claim if result {
+    match move {
+      :offer(_) => @temper == (old @temper).pleased(if old @is_replying { -1 } else { 0 })
+      :answer(:gracious) => @temper == (old @temper).pleased(1)
+      :answer(:blunt) => @temper == (old @temper).pleased(-1)
+      :listen => follows_reply(old self, self)
+      :refill => @temper.mood() == :grateful and @temper.water == full_dish
+      :bargain => @temper.mood() == :bitter and @temper.water == full_dish
+      :go_home if @is_over => @temper == old @temper
+      :go_home => @temper == (old @temper).next_evening(old @ledger.pile(:you).size)
+    }
+  }
+
+  // No move leaves it dry, except hearing a warm or grateful kappa return a bow with a low dish.
+  claim if result {
+    (@temper.water == 0)
+      == (move == :listen
+        and old @ledger.top(:kappa) is some(top)
+        and (old @ledger).offer_at(top) == :bow
+        and old @temper.liking >= 7
+        and old @temper.water <= 3)
+  }
+
   if not @allows(move) { return false }
   match move {
     :offer(offer) => @offer(offer)
@@ -193,6 +219,17 @@ pub fn Game.play(edit self, move: Move) -> Bool {
   }
 
   true
+}
+
+// Its mood and water are as its reply left them, except that it fills its dish once it owes
+// nothing.
+spec fn follows_reply(before: Game, after: Game) -> Bool {
+  top = before.ledger.top(:kappa) else return false
+  if before.temper.water == 0 { return false }
+  replied = after_reply(before.ledger.offer_at(top), before.temper)
+  dives = after.ledger.top(:kappa) is none and replied.water > 0
+  after.temper.liking == replied.liking
+    and after.temper.water == if dives { full_dish } else { replied.water }
 }
 
 // You're never stuck, and however late it is, a kappa that can stand will return what it owes.
@@ -213,6 +250,10 @@ fn Game.begin(edit self, evening: Evening) {
 
 fn Game.offer(edit self, offer: Offer) {
   proved require @allows(:offer(offer))
+
+  prove if offer is :request(trouble) {
+    not @mended.has(trouble) and every id: Size { @ledger.open_request(id) != trouble }
+  }
 
   if @is_replying {
     @ledger.note(:cut_in)
@@ -246,11 +287,11 @@ fn Game.burn_incense(edit self) {
 }
 
 fn Game.listen(edit self) {
-  offer = @ledger.reply(@temper) else return
-  reply = reply_to(offer, @temper)
-  @temper = after_reply(offer, @temper)
-  if offer is :request(trouble) and reply.is_help() { @mended.push(trouble) }
-  if reply.adds is some(kind) { @ledger.gesture(spare_gesture(@ledger, kind)) }
+  proved require @allows(:listen)
+
+  claim follows_reply(old self, self)
+
+  @reply()
   @is_replying = @ledger.top(:kappa) is not none and not @is_dry()
 
   // Only its debts keep it on the bank.
@@ -258,6 +299,19 @@ fn Game.listen(edit self) {
     @ledger.note(:dived)
     @temper.water = full_dish
   }
+}
+
+fn Game.reply(edit self) {
+  proved require @allows(:listen)
+
+  claim old @ledger.top(:kappa) is some(top)
+    and @temper == after_reply((old @ledger).offer_at(top), old @temper)
+
+  offer = @ledger.reply(@temper) else return
+  reply = reply_to(offer, @temper)
+  @temper = after_reply(offer, @temper)
+  if offer is :request(trouble) and reply.is_help() { @mended.push(trouble) }
+  if reply.adds is some(kind) { @ledger.gesture(spare_gesture(@ledger, kind)) }
 }
 
 // The kappa doesn't repeat itself until it has to.

@@ -85,6 +85,20 @@ pub type Ledger { pub readonly events: List<Event> }
       every at in 1..recalled.size { recalled[at - 1] < recalled[at] }
     }
   }
+  // Only a reply grants a request.
+  claim every method except [reply] {
+    every trouble: Trouble {
+      was_granted(@events, trouble) == was_granted(old @events, trouble)
+    }
+  }
+  // Only an offer opens a request.
+  claim every method except [offer] {
+    every id: Id {
+      @open_request(id) is none or @open_request(id) == (old self).open_request(id)
+    }
+  }
+  // Only a note records a bargain.
+  claim every method except [note] { was_bargained(@events) == was_bargained(old @events) }
 
 pub fn Ledger.new() -> Ledger { Ledger { events: [] } }
 
@@ -94,6 +108,7 @@ pub fn Ledger.owes(self, party: Party, id: Int) -> Bool {
 
 // The courtesies that `party` has yet to answer, from the oldest to the newest.
 pub fn Ledger.pile(self, party: Party) -> List<Id> {
+  claim result == range_list(0, @events.size).filter(id => @owes(party, id))
   claim every id: Id { result.has(id) == @owes(party, id) }
   claim every upper in 0..result.size {
     every lower in 0..upper { result[lower] < result[upper] }
@@ -124,12 +139,20 @@ pub fn Ledger.top(self, party: Party) -> Id? {
 
 // Whether the kappa has ever said yes to a request about `trouble`.
 pub spec fn was_granted(events: [Event], trouble: Trouble) -> Bool {
+  opaque
+
   any event in events {
     event is :replied(id, _, reply)
       and reply.is_help()
       and events.get(id) is some(:offered(offer, _))
       and offer == :request(trouble)
   }
+}
+
+pub spec fn was_bargained(events: [Event]) -> Bool {
+  opaque
+
+  any event in events { event is :happened(:bargained) }
 }
 
 // The trouble that courtesy `id` asks about, if it's a request that the kappa has yet to answer.
@@ -148,14 +171,38 @@ pub fn Ledger.gesture_at(self, id: Id) -> Gesture {
 }
 
 pub fn Ledger.offer(edit self, offer: Offer, visitor: Visitor? = none) {
+  claim @owes(:kappa, old @events.size)
+  claim every id in 0..old @events.size { @open_request(id) == (old self).open_request(id) }
+
   @events.push(:offered(offer, visitor))
 }
 
 pub fn Ledger.gesture(edit self, gesture: Gesture) { @events.push(:gestured(gesture)) }
-pub fn Ledger.note(edit self, incident: Incident) { @events.push(:happened(incident)) }
+
+pub fn Ledger.note(edit self, incident: Incident) {
+  claim was_bargained(@events) == (was_bargained(old @events) or incident == :bargained)
+  claim @top(:kappa) == old @top(:kappa)
+  claim @pile(:you) == old @pile(:you)
+
+  spec before = self
+  @events.push(:happened(incident))
+  proof keeps_pile(before, self, :you, before.events.size)
+}
+
+proof fn keeps_pile(before: Ledger, after: Ledger, party: Party, count: Size) {
+  require every id in 0..count { before.owes(party, id) == after.owes(party, id) }
+
+  claim range_list(0, count).filter(id => before.owes(party, id))
+    == range_list(0, count).filter(id => after.owes(party, id))
+}
 
 // The kappa settles the top of its pile. Returns that courtesy, or none if it owes nothing.
 pub fn Ledger.reply(edit self, temper: Temper) -> Offer? {
+  claim every trouble: Trouble {
+    grants = result == :request(trouble) and reply_to(:request(trouble), temper).is_help()
+    was_granted(@events, trouble) == (was_granted(old @events, trouble) or grants)
+  }
+
   id = try @top(:kappa)
   offer = @offer_at(id)
   @events.push(:replied(id, temper, reply_to(offer, temper)))

@@ -29,12 +29,22 @@ pub table dish_at(water: Water) -> Dish {
   else  => :full
 }
 
-pub fn Temper.mood(self) -> Mood { mood_at(@liking) }
-pub fn Temper.dish(self) -> Dish { dish_at(@water) }
+pub fn Temper.mood(self) -> Mood {
+  claim Int(result) == @liking.ceil_div(3)  // Between the extremes, each mood spans three steps.
+
+  mood_at(@liking)
+}
+
+pub fn Temper.dish(self) -> Dish {
+  claim Int(result) == @water.ceil_div(3)
+
+  dish_at(@water)
+}
 
 // Pleases the kappa, or annoys it if `steps` is negative.
 pub fn Temper.pleased(self, steps: Int) -> Temper {
   claim result.water == @water
+  claim if 1 <= @liking <= 9 { result.liking == min(9, max(1, @liking + steps)) }
 
   // Small talk neither starts nor ends a deep feeling.
   claim (result.mood() == :bitter) == (@mood() == :bitter)
@@ -48,6 +58,7 @@ pub fn Temper.pleased(self, steps: Int) -> Temper {
 pub fn Temper.next_evening(self, unanswered: Size) -> Temper {
   claim result.water == full_dish
   claim result.mood() is :cross | :wary
+  claim result.liking == max(1, (if @liking > 5 { 5 } else { @liking }) - unanswered)
 
   Temper { liking: max(1, min(@liking, 5) - unanswered), water: full_dish }
 }
