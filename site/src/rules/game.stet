@@ -2,7 +2,7 @@
 import ./courtesy { Gesture, Gift, Kind, Offer, Trouble }
 import ./ending { Ending, Parting }
 import ./evenings { Evening, interruption }
-import ./ledger { Event, Ledger, Manner, was_bargained, was_granted }
+import ./ledger { Event, Ledger, Manner, favors_due, was_bargained, was_granted }
 import ./replies { after_reply, reply_to }
 import ./temper { Temper, bitter, full_dish, grateful }
 
@@ -24,6 +24,12 @@ pub type Game {
   claim @burned <= @evening.incense
   // The bargain that it holds against you is one that's on the record.
   claim @has_bargained == was_bargained(@ledger.events)
+  // It's grateful or bitter, and so can't refuse you, just while you have favors coming.
+  claim match favors_due(@ledger.events) {
+    :one_favor => @temper.mood() == :grateful
+    :every_favor => @temper.mood() == :bitter and @temper.water > 0
+    :no_favor => @temper.mood() is :cross | :wary | :warm
+  }
   // A trouble is mended just when the kappa has said yes to it, so it can never come undone.
   claim every trouble: Trouble { @mended.has(trouble) == was_granted(@ledger.events, trouble) }
   // None is mended twice, so four entries mean that the village is whole.
@@ -98,7 +104,16 @@ pub fn Game.ending(self) -> Ending? {
       and (ending == :festival) == (ending.is_friendship and is_whole and you_owe + kappa_owes == 0)
   }
 
+  proof four_different_are_all(@mended)
   if @is_over { @parting().ending() } else { none }
+}
+
+proof fn four_different_are_all(troubles: [Trouble]) {
+  require every later in 0..troubles.size {
+    every earlier in 0..later { troubles[earlier] != troubles[later] }
+  }
+
+  claim (troubles.size == 4) == every trouble: Trouble { troubles.has(trouble) }
 }
 
 fn Game.can_offer(self, offer: Offer) -> Bool {
@@ -155,12 +170,13 @@ pub fn Game.play(edit self, move: Move) -> Bool {
       and @ledger.events.get(before.size) == Event.answered(top, manner)
   }
 
-  // Nothing else is ever settled, on either side, and only going home brings a new meeting.
+  // Nothing else is ever settled, on either side, and no refill or meeting is made up.
   claim every at in before.size..@ledger.events.size {
     match @ledger.events[at] {
       :answered(_, _) => move is :answer(_) and at == before.size
       :replied(_, _, _) => move == :listen and at == before.size
       :met_again(_) => move == :go_home and at == before.size + 1
+      :happened(:refilled) => move == :refill and at == before.size
       else => true
     }
   }
@@ -206,6 +222,18 @@ pub fn Game.play(edit self, move: Move) -> Bool {
         and (old @ledger).offer_at(top) == :bow
         and old @temper.liking >= 7
         and old @temper.water <= 3)
+  }
+
+  // A trouble is mended just by hearing its request answered, with a favor due or in its own mood
+  // and dish. Then it stays mended.
+  claim every trouble: Trouble {
+    is_heard = result
+      and move == :listen
+      and old @ledger.top(:kappa) is some(top)
+      and (old @ledger).offer_at(top) == :request(trouble)
+    is_willing = favors_due(before) != :no_favor
+      or (trouble.mood == old @temper.mood() and trouble.dish == old @temper.dish())
+    @mended.has(trouble) == ((old @mended).has(trouble) or (is_heard and is_willing))
   }
 
   if not @allows(move) { return false }

@@ -92,6 +92,32 @@ test "a mended trouble stays mended, however the evening is left" {
   expect game.mended == [:sluice]
 }
 
+// On the second evening, the dish is emptied with two requests still on the pile.
+const to_spill_on_two_requests: List<Move> = [
+  :answer(:gracious),
+  ask_sluice,
+  :go_home,
+  :offer(:request(:arm)),
+  :answer(:gracious),
+  bow,
+  bow,
+  cucumber,
+] + List.filled(4, Move.listen)
+
+test "a refill earns one favor, and a bargain every favor" {
+  expect replay(to_spill_on_two_requests + [:refill, :listen]).mended == [:arm]
+
+  // After one more bow, the dish is too low for the sluice to be granted on its merits.
+  hear_both: List<Move> = [bow, :listen, :listen, :listen]
+  expect replay(to_spill_on_two_requests + [:refill] + hear_both).mended == [:arm]
+  expect replay(to_spill_on_two_requests + [:bargain] + hear_both).mended == [:arm, :sluice]
+}
+
+test "favors that aren't asked that night are lost" {
+  game = replay(to_spill + [each(Move.refill, Move.bargain), :go_home, :listen])
+  expect game.mended.is_empty() and not game.has_asked(:sluice)
+}
+
 test "a bargain is remembered to the end" {
   expect replay(to_spill + [:bargain] + List.filled(4, Move.go_home)).ending() == :oath
 }

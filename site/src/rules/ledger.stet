@@ -99,6 +99,10 @@ pub type Ledger { pub readonly events: List<Event> }
   }
   // Only a note records a bargain.
   claim every method except [note] { was_bargained(@events) == was_bargained(old @events) }
+  // Small talk neither earns a favor nor spends one.
+  claim every method except [note, reply, meet_again] {
+    favors_due(@events) == favors_due(old @events)
+  }
 
 pub fn Ledger.new() -> Ledger { Ledger { events: [] } }
 
@@ -155,6 +159,23 @@ pub spec fn was_bargained(events: [Event]) -> Bool {
   any event in events { event is :happened(:bargained) }
 }
 
+pub spec type Favors = no_favor | one_favor | every_favor
+
+// The favors that you have coming. A refill earns one and a bargain all, for that night alone.
+pub spec fn favors_due(events: [Event]) -> Favors {
+  opaque
+
+  last = events.last() else return :no_favor
+  due = favors_due(events[..events.size - 1])
+  match last {
+    :happened(:refilled) => :one_favor
+    :happened(:bargained) => :every_favor
+    :replied(_, _, reply) if reply.is_help() and due == :one_favor => :no_favor
+    :met_again(_) => :no_favor
+    else => due
+  }
+}
+
 // The trouble that courtesy `id` asks about, if it's a request that the kappa has yet to answer.
 pub spec fn Ledger.open_request(self, id: Int) -> Trouble? {
   if @owes(:kappa, id) and @events[id] is :offered(:request(trouble), _) { trouble } else { none }
@@ -180,6 +201,7 @@ pub fn Ledger.offer(edit self, offer: Offer, visitor: Visitor? = none) {
 pub fn Ledger.gesture(edit self, gesture: Gesture) { @events.push(:gestured(gesture)) }
 
 pub fn Ledger.note(edit self, incident: Incident) {
+  claim incident is :refilled | :bargained or favors_due(@events) == favors_due(old @events)
   claim was_bargained(@events) == (was_bargained(old @events) or incident == :bargained)
   claim @top(:kappa) == old @top(:kappa)
   claim @pile(:you) == old @pile(:you)
