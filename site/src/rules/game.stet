@@ -54,6 +54,10 @@ pub fn Game.new() -> Game {
 
 // The game that these moves lead to. Any that aren't allowed are passed over.
 pub fn replay(moves: [Move]) -> Game {
+  // The other claims are about calls that return. This makes them cover every list of moves.
+  claim never panics
+  claim terminates
+
   var game = Game()
   for move in moves { _ = game.play(move) }
 
@@ -90,6 +94,7 @@ pub fn Game.ending(self) -> Ending? {
   spec kappa_owes = @ledger.pile(:kappa).size
   spec is_whole = every trouble: Trouble { @mended.has(trouble) }
 
+  claim never panics
   claim (result is none) == not @is_over
 
   // You part friends just when you never bargained, and your debts don't leave it cross.
@@ -141,6 +146,7 @@ pub fn Game.allows(self, move: Move) -> Bool {
 pub fn Game.play(edit self, move: Move) -> Bool {
   spec before = old @ledger.events
 
+  claim never panics
   claim result == old @allows(move)
   claim result or identical(self, old self)
 
