@@ -206,6 +206,24 @@ pub fn Game.play(edit self, move: Move) -> Bool {
   claim @is_over == (old @is_over or (has_left and old @evening == :fourth))
   claim Int(@evening) == Int(old @evening) + (if has_left and not @is_over { 1 } else { 0 })
 
+  // Speaking burns one mark of incense, and each evening lights a new stick.
+  spec is_new_evening = has_left and old @evening != :fourth
+  spec has_spoken = result and move is :offer(_) | :answer(_)
+
+  claim @burned
+    == if is_new_evening {
+      0
+    } else {
+      old @burned + (if has_spoken { 1 } else { 0 })
+    }
+
+  // A gift leaves the basket just when it's given, and each evening adds its own.
+  claim every gift: Gift {
+    brought = if is_new_evening and @evening.gift == gift { 1 } else { 0 }
+    given = if result and move == :offer(:gift(gift)) { 1 } else { 0 }
+    @basket.count_of(gift) == (old @basket).count_of(gift) + brought - given
+  }
+
   // Each move does just this to its mood and water.
   claim if result {
     match move {
@@ -272,6 +290,27 @@ pub proof fn is_never_stuck(game: Game, id: Size) {
   claim if game.ledger.owes(:kappa, id) and not game.is_over and not game.is_dry() {
     game.allows(:listen)
   }
+}
+
+// You have a kappa at your mercy only when it's dry, and then you can't do anything else.
+pub proof fn mercy_needs_a_dry_dish(game: Game, move: Move) {
+  claim if game.allows(move) { (move is :refill | :bargain) == (game.temper.water == 0) }
+}
+
+// While the incense burns, you can answer what you owe, give what you have, and ask about any
+// trouble that has come to light and isn't mended or waiting.
+pub proof fn may_speak_while_incense_burns(game: Game, manner: Manner, offer: Offer) {
+  spec may_speak = not game.is_over and game.temper.water > 0 and game.burned < game.evening.incense
+
+  claim game.allows(:answer(manner)) == (may_speak and any id: Size { game.ledger.owes(:you, id) })
+  claim game.allows(:offer(offer))
+    == (may_speak and match offer {
+      :gift(gift) => game.basket.has(gift)
+      :request(trouble) => Int(trouble) <= Int(game.evening)
+        and not game.mended.has(trouble)
+        and not game.has_asked(trouble)
+      else => true
+    })
 }
 
 fn Game.begin(edit self, evening: Evening) {
