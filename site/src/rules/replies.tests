@@ -56,3 +56,69 @@ test "gratitude is spent on one favor, but an oath goes on binding" {
   expect after_reply(:request(:ford), at(10, 9)).mood() == :warm
   expect after_reply(:request(:ford), at(0, 9)).mood() == :bitter
 }
+
+// What each reply does to the kappa's liking and water, and the courtesy that it adds.
+table effect(reply: Reply) -> (Int, Int, Kind?) {
+  :nods                       => (0, -1, none)
+  :bows                       => (0, -2, none)
+  :bows_deeply or :spills     => (0, -3, none)
+  :bows_and_wonders or :swigs => (-1, -3, none)
+  :guards_dish or :scoffs     => (-1, 0, none)
+  :demurs or :saves_drink     => (1, 0, none)
+  :blushes                    => (2, 0, :compliment)
+  :swoons                     => (3, 0, :compliment)
+  :chats                      => (2, 0, :question)
+  :stalls                     => (0, 2, none)
+  :forgives                   => (3, 0, none)
+  :protests                   => (1, -1, :apology)
+  :eats_crossly               => (2, 0, none)
+  :feasts                     => (3, -1, :gift)
+  :toasts                     => (1, -3, none)
+  :shudders                   => (-3, -1, none)
+  else                        => (0, 0, none)
+}
+
+// The replies to anything but a request, with a low, a half and a full dish.
+fn replies_by_dish(offer: Offer, mood: Mood) -> List<Reply> {
+  match (mood, offer) {
+    (:bitter | :cross, :bow) => [:guards_dish, :nods, :nods]
+    (:bitter, _) => [:stays_cold, :stays_cold, :stays_cold]
+    (:cross, :compliment) => [:scoffs, :scoffs, :scoffs]
+    (:cross, :question) => [:snaps, :snaps, :snaps]
+    (:cross, :apology) => [:forgives, :forgives, :forgives]
+    (:cross, :gift(:cucumber)) => [:eats_crossly, :eats_crossly, :eats_crossly]
+    (:cross, :gift(:sake)) => [:saves_drink, :swigs, :swigs]
+    (:wary, :bow) => [:guards_dish, :bows, :bows]
+    (_, :bow) => [:spills, :bows_and_wonders, :bows_deeply]
+    (_, :compliment) => [:swoons, :blushes, :demurs]
+    (_, :question) => [:stalls, :stalls, :chats]
+    (_, :apology) => [:protests, :protests, :protests]
+    (_, :gift(:cucumber)) => [:feasts, :feasts, :feasts]
+    (_, :gift(:sake)) => [:saves_drink, :toasts, :toasts]
+    else => [:shudders, :shudders, :shudders]
+  }
+}
+
+test "every courtesy gets its reply, with its effect, in every mood and dish" {
+  offer =
+    each(Offer.bow, :compliment, :question, :apology, :gift(:cucumber), :gift(:sake), :gift(:gourd))
+  for liking in 0..=10 {
+    for water in 1..=9 {
+      reply = replies_by_dish(offer, Mood.all[(liking + 2) / 3])[(water - 1) / 3]
+      (pleasure, splash, adds) = effect(reply)
+      expect reply_to(offer, at(liking, water)) == reply and reply.adds == adds
+      expect after_reply(offer, at(liking, water)) == at(
+        if liking is 0 | 10 { liking } else { (liking + pleasure).clamp(1, 9) },
+        if reply == :spills { 0 } else { (water + splash).clamp(1, 9) },
+      )
+    }
+  }
+}
+
+test "a request changes neither mood nor water, unless it spends a favor" {
+  temper = at(each(0..=9), each(1..=9))
+  for trouble in Trouble.all {
+    expect after_reply(:request(trouble), temper) == temper
+    expect after_reply(:request(trouble), at(10, temper.water)) == at(9, temper.water)
+  }
+}

@@ -1,0 +1,115 @@
+// A plain model of the game, with two stacks in place of the ledger. It shares only the choice and
+// effect of a reply with the game, and replies.tests has every case of those.
+import ./courtesy { Gesture, Kind, Offer }
+import ./game { Game, Move }
+import ./ledger { Incident }
+import ./replies { after_reply, reply_to }
+import ./stories { whole_story }
+import ./temper { Temper }
+
+data Model {
+  kappa_owes: List<Offer> = [],
+  you_owe: List<Kind> = [:greeting],
+  temper: Temper = Temper { liking: 4, water: 9 },
+  night: Int = 1,
+  said: Int = 0,
+  has_the_floor: Bool = false,
+  incidents: List<Incident> = [],
+}
+
+fn Model.please(edit self, steps: Int) {
+  if 1 <= @temper.liking <= 9 { @temper.liking = (@temper.liking + steps).clamp(1, 9) }
+}
+
+fn Model.pay(edit self, offer: Offer) {
+  @kappa_owes.push(offer)
+  @has_the_floor = false
+}
+
+fn Model.speak(edit self) {
+  @said += 1
+  match (@night, @said) {
+    (1, 3) | (3, 2) | (4, 7) => @you_owe.push(:question)
+    (2, 5) => @you_owe.push(:apology)
+    (2, 3) => @pay(:bow)
+    (3, 3) => @pay(:gift(:cucumber))
+    (4, 4) => @pay(:question)
+    else => {}
+  }
+}
+
+fn Model.listen(edit self) {
+  offer = @kappa_owes.pop() else panic("there's nothing to listen to")
+  if reply_to(offer, @temper).adds is some(kind) { @you_owe.push(kind) }
+  @temper = after_reply(offer, @temper)
+  @has_the_floor = @kappa_owes.size > 0 and @temper.water > 0
+  if @kappa_owes.is_empty() and @temper.water is 1..=8 {
+    @incidents.push(:dived)
+    @temper.water = 9
+  }
+}
+
+fn Model.play(edit self, move: Move) {
+  match move {
+    :offer(offer) => {
+      if @has_the_floor {
+        @incidents.push(:cut_in)
+        @please(-1)
+      }
+
+      @pay(offer)
+      @speak()
+    }
+    :answer(manner) => {
+      _ = @you_owe.pop() else panic("there's nothing to answer")
+      @please(if manner == :gracious { 1 } else { -1 })
+      @speak()
+    }
+    :listen => @listen()
+    :refill => {
+      @incidents.push(:refilled)
+      @you_owe.push(:gift)
+      @temper = Temper { liking: 10, water: 9 }
+    }
+    :bargain => {
+      @incidents.push(:bargained)
+      @temper = Temper { liking: 0, water: 9 }
+    }
+    :go_home => {
+      @incidents.push(:went_home)
+      if @night == 4 { return }
+      @temper = Temper { liking: max(1, min(@temper.liking, 5) - @you_owe.size), water: 9 }
+      @you_owe.push(:greeting)
+      @night += 1
+      @said = 0
+      @has_the_floor = false
+    }
+  }
+}
+
+fn as_model(game: Game) -> Model {
+  ledger = game.ledger
+  Model {
+    kappa_owes: ledger.pile(:kappa).map(id => ledger.offer_at(id)),
+    you_owe: ledger.pile(:you).map(id => ledger.gesture_at(id).kind),
+    temper: game.temper,
+    night: Int(game.evening) + 1,
+    said: game.burned,
+    has_the_floor: game.is_replying,
+    incidents: ledger.events.filter_map(event => if event is :happened(incident) {
+      some(incident)
+    } else {
+      none
+    }),
+  }
+}
+
+test "the game agrees with the model after every move" (seed: u32) {
+  var game = Game(), model = Model {}
+  for move in whole_story(seed) {
+    expect game.play(move)
+    model.play(move)
+    expect as_model(game) == model
+    expect game.incense_left() == 6 + model.night - model.said
+  }
+}

@@ -1,0 +1,44 @@
+// Whole stories for generated tests. A plain list of random moves goes home too soon to pile much
+// up, and almost never empties the dish.
+import random
+import ./courtesy { Gift, Trouble }
+import ./game { Game, Move }
+
+pub const all_moves: List<Move> = [
+  Move.listen,
+  :refill,
+  :bargain,
+  :go_home,
+  :answer(:gracious),
+  :answer(:blunt),
+]
+  + [Move.offer(:bow), :offer(:compliment), :offer(:question), :offer(:apology)]
+  + Gift.all.map(gift => Move.offer(:gift(gift)))
+  + Trouble.all.map(trouble => Move.offer(:request(trouble)))
+
+table weight(move: Move) -> Size {
+  :offer(:bow) or :answer(:gracious) => 12
+  :listen                            => 8
+  :offer(_) or :refill               => 3
+  else                               => 1
+}
+
+// The moves of a polite player who bows a lot, from the first greeting to the farewell.
+pub fn whole_story(seed: u32) -> List<Move> {
+  var rng = random.new(seed), game = Game(), moves = List<Move>()
+  while not game.is_over {
+    choices =
+      all_moves.filter(move => game.allows(move)).flat_map(move => List.filled(weight(move), move))
+    move = choices[rng.below(choices.size)]
+    _ = game.play(move)
+    moves.push(move)
+  }
+
+  moves
+}
+
+test "the stories often empty the dish, and then go both ways" {
+  stories = List.filled_by(100, seed => whole_story(u32(seed)))
+  expect stories.count(moves => moves.has(:refill)) >= 10
+  expect stories.count(moves => moves.has(:bargain)) >= 10
+}
