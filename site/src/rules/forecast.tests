@@ -1,4 +1,5 @@
 import ./game { Move, replay }
+import ./stories { whole_story }
 
 test "a forecast comes true" (moves: List<Move>, offers: List<Offer>) {
   var game = replay(moves + offers.map(offer => Move.offer(offer)))
@@ -17,4 +18,24 @@ test "a forecast comes true" (moves: List<Move>, offers: List<Offer>) {
 test "an offer's effect counts the cost of cutting in" {
   game = replay([:offer(:bow), :offer(:bow), :listen])
   expect if_answered_next(game, :compliment)?.after == Temper { liking: 2, water: 7 }
+}
+
+test "at every point of a story, the kappa follows the forecast to its end" (seed: u32) {
+  var game = Game()
+  for move in whole_story(seed) {
+    var heard = copy game
+    for foretold in forecast(game) {
+      expect heard.ledger.top(:kappa).map(id => heard.ledger.offer_at(id)) == foretold.offer
+      start = heard.ledger.events.size
+      expect heard.play(:listen)
+      expect heard.ledger.events[start] is :replied(_, _, reply) and reply == foretold.reply
+
+      // The forecast stops short of its dive.
+      water = if heard.ledger.events.last() == :happened(:dived) { 9 } else { foretold.after.water }
+      expect heard.temper == Temper { ..foretold.after, water }
+    }
+
+    expect not heard.allows(:listen)
+    _ = game.play(move)
+  }
 }

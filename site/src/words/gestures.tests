@@ -2,3 +2,35 @@ test "no two of the kappa's courtesies are labeled or remembered alike" {
   expect Set.of(Gesture.all.map(gesture => script(gesture).label)).size == Gesture.all.size
   expect Set.of(Gesture.all.map(gesture => script(gesture).memory)).size == Gesture.all.size
 }
+
+table subject(gesture: Gesture) -> Str {
+  :good_evening  => "evening"
+  :wave          => "wav"
+  :handshake     => "hand"
+  :moon_greeting => "moon"
+  :your_family   => "mother"
+  :wrestling     => "wrestle"
+  :coming_back   => "spring"
+  :being_dry     => "hurt"
+  :roofs         => "rain"
+  :pickles       => "pickles"
+  :your_hat      => "your hat"
+  :your_ankles   => "ankles"
+  :your_voice    => "voice"
+  :sandal        => "sandal"
+  :dripping      => "dripping"
+  :its_tone      => "tone"
+  :apologizing   => "apologizing"
+  :sweetfish     => "sweetfish"
+  :pebble        => "pebble"
+  :snail         => "snail"
+  :pearl         => "pearl"
+}
+
+test "each memory is of the courtesy that was paid" {
+  for gesture in Gesture.all {
+    words = script(gesture)
+    expect words.memory.contains(subject(gesture))
+    expect "{words.label} {words.speech}".contains(subject(gesture))
+  }
+}
