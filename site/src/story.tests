@@ -1,4 +1,4 @@
-import test_tabs { css, open_tab, wait }
+import test_tabs { BrowserTab, css, open_tab, wait }
 import ./helpers {
   after, after_spill, click_all, kappa_pile, skip_to_next_evening, skip_to_the_end, your_pile,
 }
@@ -65,9 +65,38 @@ test "an ending goes into the gallery once, and stays there" {
   tab = after([])
   skip_to_the_end(tab)
   click_all(tab, ["Try again", "Redo this evening", "Kneel by the river"])
+  expect tab.is_visible("Endings 1/5")
   skip_to_the_end(tab)
   click_all(tab, ["Play again", "Endings 1/5"])
   expect tab.texts(css(".gallery h3"))
     == ["A friendship", "A friendship", "A friendship", "A grudge", "The Empty Rock"]
   expect tab.count(css(".gallery .print")) == 1
+}
+
+fn open_save(moves: Str) -> BrowserTab {
+  tab = open_tab("/")
+  tab.store(:local, "manners-at-the-river", "\{\"moves\":[{moves}]}")
+  tab.reload()
+  tab
+}
+
+// A save has moves that are refused if it was edited, or made under other rules.
+test "the last evening can be redone, even if the save goes on after the farewell" {
+  tab = open_save(`"go_home","go_home","go_home","go_home","listen"`)
+  click_all(tab, ["Try again", "Redo this evening"])
+  expect tab.is_visible("Evening 4 of 4 · 10 things left to say")
+}
+
+test "a redo goes back past an attempt to leave a dry kappa" {
+  offers = `{"offer":"bow"},{"offer":"bow"},{"offer":"bow"},{"offer":{"gift":"cucumber"}}`
+  listens = `"listen","listen","listen","listen"`
+  tab = open_save([`{"answer":"gracious"}`, offers, listens, `"go_home"`].join(","))
+  expect tab.is_visible("The dish is dry")
+  click_all(tab, ["Try again", "Redo this evening"])
+  expect tab.is_visible("Evening 1 of 4 · 7 things left to say")
+}
+
+test "a meeting opens with the kappa's memories, even if the save's last move is refused" {
+  tab = open_save(`"go_home","listen"`)
+  expect tab.texts(css(".arrival li")) == ["On the first evening, I wished you good evening."]
 }

@@ -1,0 +1,54 @@
+// What the browser keeps. A save that was edited, or made under other rules, can hold moves that
+// are refused, so these functions go by what each move does, and not by its name.
+import json { Json }
+import ./ending { Ending }
+import ./game { Game, Move, replay }
+
+pub type Saved { pub readonly moves: List<Move> = [], pub readonly endings: List<Ending> = [] }
+  // An ending that you've seen is never taken away.
+  claim every method { (old @endings).is_prefix_of(@endings) }
+
+pub Saved is Json
+
+pub fn Saved.new() -> Saved { Saved {} }
+
+// Makes a move that was chosen after `seen`. Returns false if it isn't allowed, or if the story is
+// no longer there.
+pub fn Saved.play_after(edit self, seen: [Move], move: Move) -> Bool {
+  claim if result {
+    old @moves == seen and @moves == seen + [move]
+  } else {
+    identical(self, old self)
+  }
+
+  var next = replay(@moves)
+  if @moves != seen or not next.play(move) { return false }
+  @moves.push(move)
+  if next.ending() is some(ending) and not @endings.has(ending) { @endings.push(ending) }
+  true
+}
+
+pub fn Saved.start_over(edit self) { @moves.clear() }
+
+// Takes back the moves of the latest evening, including a farewell that ended it.
+pub fn Saved.restart_evening(edit self) {
+  claim @moves.is_prefix_of(old @moves)
+
+  var game = Game(), kept = 0
+  for at, move in @moves {
+    if game.play(move) and move == :go_home and not game.is_over { kept = at + 1 }
+  }
+
+  @moves.truncate(kept)
+}
+
+// The events from this position on came of the latest move that was allowed.
+pub fn Saved.fresh_from(self) -> Size {
+  var game = Game(), start: Size = 0
+  for move in @moves {
+    before = game.ledger.events.size
+    if game.play(move) { start = before }
+  }
+
+  start
+}
