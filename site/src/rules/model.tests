@@ -1,14 +1,14 @@
 // A plain model of the game, with two stacks in place of the ledger. It shares only the choice and
 // effect of a reply with the game, and replies.tests has every case of those.
-import ./courtesy { Gesture, Kind, Offer }
+import ./courtesy { Kind, Offer, Visitor }
 import ./game { Game, Move }
-import ./ledger { Incident }
+import ./ledger { Event, Incident }
 import ./replies { after_reply, reply_to }
 import ./stories { whole_story }
 import ./temper { Temper }
 
 data Model {
-  kappa_owes: List<Offer> = [],
+  kappa_owes: List<Event> = [],
   you_owe: List<Kind> = [:greeting],
   temper: Temper = Temper { liking: 4, water: 9 },
   night: Int = 1,
@@ -21,8 +21,8 @@ fn Model.please(edit self, steps: Int) {
   if 1 <= @temper.liking <= 9 { @temper.liking = (@temper.liking + steps).clamp(1, 9) }
 }
 
-fn Model.pay(edit self, offer: Offer) {
-  @kappa_owes.push(offer)
+fn Model.pay(edit self, offer: Offer, visitor: Visitor? = none) {
+  @kappa_owes.push(:offered(offer, visitor))
   @has_the_floor = false
 }
 
@@ -31,15 +31,15 @@ fn Model.speak(edit self) {
   match (@night, @said) {
     (1, 3) | (3, 2) | (4, 7) => @you_owe.push(:question)
     (2, 5) => @you_owe.push(:apology)
-    (2, 3) => @pay(:bow)
-    (3, 3) => @pay(:gift(:cucumber))
-    (4, 4) => @pay(:question)
+    (2, 3) => @pay(:bow, visitor: :ferryman)
+    (3, 3) => @pay(:gift(:cucumber), visitor: :child)
+    (4, 4) => @pay(:question, visitor: :monk)
     else => {}
   }
 }
 
 fn Model.listen(edit self) {
-  offer = @kappa_owes.pop() else panic("there's nothing to listen to")
+  some(:offered(offer, _)) = @kappa_owes.pop() else panic("there's nothing to listen to")
   if reply_to(offer, @temper).adds is some(kind) { @you_owe.push(kind) }
   @temper = after_reply(offer, @temper)
   @has_the_floor = @kappa_owes.size > 0 and @temper.water > 0
@@ -90,7 +90,7 @@ fn Model.play(edit self, move: Move) {
 fn as_model(game: Game) -> Model {
   ledger = game.ledger
   Model {
-    kappa_owes: ledger.pile(:kappa).map(id => ledger.offer_at(id)),
+    kappa_owes: ledger.pile(:kappa).map(id => ledger.events[id]),
     you_owe: ledger.pile(:you).map(id => ledger.gesture_at(id).kind),
     temper: game.temper,
     night: Int(game.evening) + 1,
