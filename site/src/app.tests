@@ -60,6 +60,27 @@ test "a double click doesn't answer the courtesy underneath as well" {
   expect your_pile(tab) == ["Its good evening"]
 }
 
+test "a double click that spills the dish doesn't strike a bargain as well" {
+  tab = after(["Good evening to you.", "Bow", "Bow", "Bow", "Cucumber"])
+  listen(tab, 3)
+  tab.double_click("Listen")
+  expect tab.is_visible("The dish is dry")
+}
+
+test "a double click bows twice, and listens twice" {
+  tab = after(["Praise"])
+  tab.double_click("Bow")
+  expect kappa_pile(tab) == ["Your bow", "Your bow", "Praise for its shell"]
+  tab.double_click("Listen")
+  expect kappa_pile(tab) == ["Praise for its shell"]
+}
+
+test "a gift that's been given says so" {
+  tab = after(["Cucumber"])
+  expect tab.is_disabled("Cucumber")
+    and tab.texts(css(".courtesies .kind-gift small")) == ["none left"]
+}
+
 test "the first screen says what to do, and the rules are a click away" {
   tab = open_tab("/")
   expect tab.has_text(css(".advice"), "ask about the blocked sluice")

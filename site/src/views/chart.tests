@@ -1,5 +1,5 @@
 import test_tabs { css }
-import ../helpers { after, click_all, listen, skip_to_next_evening }
+import ../helpers { after, click_all, listen, skip_to_next_evening, your_pile }
 
 with test_tabs
 
@@ -22,6 +22,13 @@ test "pointing at a courtesy shows where it would lead, until it's paid" {
   expect tab.is_visible("The blocked sluice: it will refuse.") and tab.count(css(".stop")) == 2
   tab.click("Praise")
   expect tab.count(css(".stop")) == 3
+}
+
+test "pointing at an answer shows where it would lead, and settles nothing" {
+  tab = after(["The blocked sluice", "Question"])
+  tab.hover("Good evening to you.")
+  expect tab.texts(css("figcaption b")) == ["The blocked sluice: it will help."]
+  expect your_pile(tab) == ["Its good evening"]
 }
 
 test "the chart warns of a spill" {

@@ -35,6 +35,13 @@ test "each meeting recalls just what's still unanswered, with the evening that i
   ]
 }
 
+test "you're warned before you leave even one courtesy unanswered" {
+  tab = after(["Bow", "Go home"])
+  expect tab.is_visible(
+    "You still owe 1 answer, and each will cost 1 mood. The kappa still owes 1 reply. The incense is still burning."
+  )
+}
+
 test "nothing is recalled if everything was answered" {
   tab = after(["Yes, yes.", "Go home", "Leave"])
   expect tab.texts(css(".arrival q")) == ["You left nothing unanswered. I checked twice."]
@@ -56,6 +63,7 @@ test "a visitor comes when the page said that they would" {
   expect tab.is_visible("After 2 more, the ferryman will bow to it.")
   click_all(tab, ["Apology", "Question"])
   expect kappa_pile(tab) == ["The ferryman’s bow", "Asking its name", "Your apology", "Your sake"]
+  expect tab.is_visible("After 2 more, the kappa will interrupt.")
 }
 
 test "each evening has its own heading, and adds a trouble and a gift" {
