@@ -58,6 +58,8 @@ test "ignoring the kappa earns a grudge that lists every slight, and you can pla
   tab = after([])
   skip_to_the_end(tab)
   expect outcome(tab) == ["A grudge", "The Empty Rock"]
+  expect drawn(tab, ".finale") == [:empty_river]
+  expect tab.texts(css(".remembered q")) == ["You left 4 courtesies unanswered."]
   expect tab.texts(css(".remembered li")) == [
     "On the first evening, I wished you good evening.",
     "On the second evening, I waved to you.",
@@ -82,4 +84,28 @@ test "a friend who's owed five replies never leaves" {
   expect tab.count(css(".unreturned li")) == bows + 1
   expect tab.texts(css(".unreturned li"))[..2] == ["The monk’s riddle", "Your bow"]
   expect outcome(tab)[1] == if bows == 4 { "The Endless Bow" } else { "Fish at the Door" }
+  expect drawn(tab, ".finale") == [if bows == 4 { Ending.endless_bow } else { :fish_at_the_door }]
+}
+
+// Something that's drawn in this ending's picture, and in no other's.
+table emblem(ending: Ending) -> Str {
+  :festival         => ".firework"
+  :fish_at_the_door => ".footprint"
+  :endless_bow      => ".second"
+  :oath             => ".seal"
+  :empty_river      => "> .eyes"
+}
+
+fn drawn(tab: BrowserTab, within: Str) -> List<Ending> {
+  Ending.all.filter(ending => tab.count(css("{within} .print {emblem(ending)}")) > 0)
+}
+
+test "each ending has its own picture in the gallery" {
+  tab = after([])
+  for ending in Ending.all {
+    tab.store(:local, "manners-at-the-river", "\{\"endings\":[\"{ending.name}\"]}")
+    tab.reload()
+    tab.click("Endings 1/5")
+    expect drawn(tab, ".gallery") == [ending]
+  }
 }
