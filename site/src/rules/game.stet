@@ -43,6 +43,10 @@ pub type Game {
         and every earlier in 0..id { @ledger.open_request(earlier) != trouble }
     }
   }
+  // What has happened is never rewritten, so a settled courtesy can't open again.
+  claim every pub method {
+    every at, event in old @ledger.events { @ledger.events.get(at) == event }
+  }
 
 pub fn Game.new() -> Game {
   claim result.ledger.events == [Event.gestured(:good_evening)]
@@ -149,9 +153,6 @@ pub fn Game.play(edit self, move: Move) -> Bool {
   claim never panics
   claim result == old @allows(move)
   claim result or identical(self, old self)
-
-  // What has happened is never rewritten, so a settled courtesy can't open again.
-  claim every at, event in before { @ledger.events.get(at) == event }
 
   // Every courtesy that you pay opens a new debt, which follows the note of your cutting in.
   spec paid_at = before.size + (if old @is_replying { 1 } else { 0 })
