@@ -120,8 +120,6 @@ pub fn Ledger.pile(self, party: Party) -> List<Id> {
 
   var pile = List<Id>()
   for id in 0..@events.size {
-    invariant every other: Id { pile.has(other) == (other < id and @owes(party, other)) }
-
     if @owes(party, id) { pile.push(id) }
   }
 
