@@ -67,6 +67,13 @@ test "a double click that spills the dish doesn't strike a bargain as well" {
   expect tab.is_visible("The dish is dry")
 }
 
+test "a double click on a refill doesn't pay the courtesy that appears under it" {
+  tab = after_spill()
+  tab.resize(1280, 1400)
+  tab.double_click("Refill the dish")
+  expect kappa_pile(tab) == ["The blocked sluice"] and tab.is_visible("Mood 10: grateful")
+}
+
 test "a double click bows twice, and listens twice" {
   tab = after(["Praise"])
   tab.double_click("Bow")
