@@ -15,21 +15,47 @@ Ask for help, pile courtesies on top of the request, and then **Listen** as the 
 
 ## What's proved
 
-These hold for any sequence of moves, in calls that return. That the code never panics isn't proved.
+These hold for any sequence of moves. Playing one never makes the rules panic or hang.
 
-- The kappa only ever answers the most recent courtesy that it owes for, and chooses its reply by the mood and water that it has at that moment.
-- Each courtesy, on either side, is settled at most once. No move rewrites what has happened, and a move that's refused changes nothing.
-- Each new meeting opens by recalling all that you owed as you left, and nothing else.
-- Every courtesy that you pay opens a debt. You can always hear one answered, unless the dish is dry or the story is over.
-- Each pile holds just the open courtesies, in order.
-- It agrees to a request just when it's in that trouble's mood and dish, or is grateful, or is bound by a bargain.
-- The only reply that empties the dish is a bow from a warm or grateful kappa that's low on water.
-- A parting is friendly just when you never bargained, and its mood, less one for each answer that you owe, is 4 or more.
-- Until the end you always have a move.
+**Manners**
+
+- The kappa only ever answers the most recent courtesy that it owes for, and chooses its reply by the mood and water that it has at that moment. You answer your own pile from the top too.
+- Each courtesy, on either side, is settled at most once. Listening settles one of its debts, answering settles one of yours, and no other move settles any.
+- Each new meeting opens by recalling all that you owed as you left, once each, and nothing else.
+- Every courtesy that you pay opens a debt. Each pile holds just the open courtesies, in order.
+- No move rewrites what has happened, and a move that's refused changes nothing.
+
+**Mood, water and favors**
+
+- After a reply, its mood and water are as that reply leaves them, except that it fills its dish if it now owes nothing and isn't dry.
+- A gracious answer adds 1 mood, and a blunt one or cutting in costs 1, between 1 and 9, unless it's grateful or bitter. Overnight its dish fills, and its mood cools to 5 at most, less 1 for each answer that you owe, but not below 1.
+- The only move that empties the dish is hearing a bow returned by a warm or grateful kappa that's low on water. Only then can you refill or bargain, and then you must.
+- A refill earns one favor and a bargain every favor, for that night alone. It's grateful or bitter just while those are due.
+- A trouble is mended just when its request is heard with a favor due, or in that trouble's mood and dish. It's mended once, and stays mended.
+
+**Moves and endings**
+
+- Until the end you always have a move. Unless the dish is dry, you can hear any debt answered, and while incense is left you can answer or pay a courtesy, which burns one mark.
+- You can give only what's in the basket, and that uses it up. You can ask only about a trouble that has come to light, and isn't mended or already waiting.
+- The story ends just when you leave the fourth evening. The game's ending is a friendship just when you never bargained, and its mood, less one for each answer that you owe, is 4 or more.
+- A bargain ends in the oath, and any other grudge in the empty rock. A friendship is the endless bow if it owes five replies or more, the festival if all four troubles are mended and nothing is owed, and otherwise fish at the door.
+- Making a move, redoing an evening and starting over all keep the endings in the save.
+
+### Where the proofs stop
+
+- They cover the values in site/src/rules, and nothing that the page draws or the browser stores. The forecast, the save, the words and the views aren't proved free of panics, and keep their run-time guards.
+- The rules about a move are claims on `Game.play`, which is today the only way for another module to change a game. A second way would be held only to the claims below `type Game` and `type Ledger`.
+- The claims take the tables as they find them: which reply goes with which mood and dish, how far it moves each, what each trouble needs, and which gift each evening brings.
+- They say what cutting in costs, but not when you're cutting in. They say what becomes of a debt, but not which ones the kappa and the visitors add.
 
 ## What's only tested
 
-How far each reply moves mood and water, and which one is chosen apart from the cases above. When a courtesy may be paid, incense, gifts, interruptions and the list of mended troubles. Which of the five endings you get, and that each can be reached. The forecast, saving, and two tabs at once. All that the page says and draws, including the words and the evening given for each memory. How the animations look and how the notes sound aren't tested.
+- **Replies:** every courtesy but a request, in every mood and dish, against a second table. What each trouble needs has examples.
+- **Cutting in, interruptions and the courtesies that the kappa adds:** generated whole stories, against a plain model after every move.
+- **The forecast, the evening given for each memory, and where a redo goes back to:** all through such stories.
+- **By examples on the page:** that it shows the game's piles, memories and ending, that each of the five endings can be reached and has its own picture, the gifts, saving, a damaged save, two tabs at once and double clicks.
+
+How the animations look and how the notes sound aren't tested, and nor is most of the dialogue's wording.
 
 ## Where the brief was silent
 
@@ -37,12 +63,12 @@ How far each reply moves mood and water, and which one is chosen apart from the 
 - A meeting is an evening. A reload carries on with the same one.
 - The kappa's debts also last overnight. You may part for good while it still owes some, and the ending lists them.
 - A refusal settles a request. To ask again is a new courtesy.
-- A refill earns one favor that night. A bargain gets every favor that night, and always ends in a grudge. You can't leave a dry kappa.
+- A refill earns one favor that night, and a second refill before you've used it doesn't add another. A bargain gets every favor that night, and always ends in a grudge. You can't leave a dry kappa.
 - **Try again** takes back an evening or the whole story, as if it hadn't happened. The endings that you've seen are kept.
-- The browser saves the list of your moves, so a change to the rules would change a story that's under way.
+- The browser saves the list of your moves, so a change to the rules would change a story that's under way. A saved move that isn't allowed is passed over.
 
 ## The code
 
-It's in site/src. rules/ has the game and its claims, and ledger.stet is the place to start. words/ has the script, art/ the drawings and views/ the parts of the screen. story.stet keeps the saved moves.
+It's in site/src. rules/ has the game and its claims, and ledger.stet is the place to start. words/ has the script, art/ the drawings and views/ the parts of the screen. story.stet keeps the save of rules/save.stet in the browser.
 
 The page uses Stet's look, dialogs and icons. It leaves out tooltips, since each button prints its effect where a finger can see it too, and toasts, since all news belongs in the conversation. It has no tabs, since the chart and the conversation are read together, and no shortcuts, since every move is a button on one screen. It doesn't need extra/undo, because dropping saved moves does that job and outlasts a reload.
