@@ -100,3 +100,21 @@ test "a meeting opens with the kappa's memories, even if the save's last move is
   tab = open_save(`"go_home","listen"`)
   expect tab.texts(css(".arrival li")) == ["On the first evening, I wished you good evening."]
 }
+
+test "a redo that was left open doesn't take back an evening that another tab has played since" {
+  first = after(["Bow", "Try again"])
+  second = after([])
+  skip_to_next_evening(second)
+  second.click("Sake")
+  wait(1s)
+  first.click("Redo this evening")
+  expect kappa_pile(first) == ["Your sake", "Your bow"]
+}
+
+test "playing again from a tab that slept doesn't erase the story that another has begun" {
+  tab = after([])
+  skip_to_the_end(tab)
+  tab.store(:local, "manners-at-the-river", `{"moves":[{"offer":"bow"}]}`, is_heard: false)
+  tab.click("Play again")
+  expect kappa_pile(tab) == ["Your bow"]
+}
