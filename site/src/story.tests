@@ -118,3 +118,28 @@ test "playing again from a tab that slept doesn't erase the story that another h
   tab.click("Play again")
   expect kappa_pile(tab) == ["Your bow"]
 }
+
+test "no button changes a story that its tab hasn't seen" {
+  set_time_limit(120s)
+
+  begun = `{"offer":"bow"}`
+  ended = `"go_home","go_home","go_home","go_home"`
+  (here, opener) =
+    each((begun, ""), (begun, "Go home"), (begun, "Try again"), (ended, ""), (ended, "Try again"))
+  buttons = if opener == "" { "button:enabled" } else { "dialog button:enabled" }
+  elsewhere = `{"moves":[{"offer":"question"}],"endings":[]}`
+
+  tab = open_save(here)
+  if opener != "" { tab.click(opener) }
+  labels = tab.texts(css(buttons))
+  expect not labels.is_empty()
+  for label in labels {
+    tab.store(:local, "manners-at-the-river", elsewhere, is_heard: false)
+    tab.click(css(buttons, text: label))
+    expect tab.stored(:local, "manners-at-the-river") == elsewhere
+
+    tab.store(:local, "manners-at-the-river", "\{\"moves\":[{here}]}")
+    tab.reload()
+    if opener != "" { tab.click(opener) }
+  }
+}
