@@ -13,7 +13,7 @@ view Page() {
   <div class="page light">
     <header><h1>"Manners at the River"</h1><Toolbar/></header>
     if story.game.ending() is some(ending) {
-      <Finale game={story.game} ending={ending} on.restart={story.start_over()}/>
+      <Finale game={story.game} ending={ending} on.restart={story.take_back(story.moves, :story)}/>
     } else {
       <Meeting/>
     }

@@ -2,7 +2,7 @@
 // text can put it in a state that breaks the rules.
 import storage
 import ./rules/game { Move, replay }
-import ./rules/save { Saved }
+import ./rules/save { Extent, Saved }
 import ./sound
 
 live saved = storage.slot("manners-at-the-river", Saved())
@@ -29,5 +29,7 @@ pub fn play_after(take seen: List<Move>, move: Move) {
   }
 }
 
-pub fn start_over() { @saved.change(it => it.start_over()) }
-pub fn restart_evening() { @saved.change(it => it.restart_evening()) }
+// This too does nothing if another tab has taken the story on from `seen`.
+pub fn take_back(take seen: List<Move>, extent: Extent) {
+  @saved.change(it => it.take_back(seen, extent))
+}

@@ -28,18 +28,26 @@ pub fn Saved.play_after(edit self, seen: [Move], move: Move) -> Bool {
   true
 }
 
-pub fn Saved.start_over(edit self) { @moves.clear() }
+// How much to take back. The latest evening includes a farewell that ended it.
+pub type Extent = evening | story
 
-// Takes back the moves of the latest evening, including a farewell that ended it.
-pub fn Saved.restart_evening(edit self) {
+// Does nothing if the story has gone on from `seen`, so only moves that you saw can be lost.
+pub fn Saved.take_back(edit self, seen: [Move], extent: Extent) {
+  claim old @moves == seen or identical(self, old self)
   claim @moves.is_prefix_of(old @moves)
+  claim if old @moves == seen and extent == :story { @moves.is_empty() }
 
-  var game = Game(), kept = 0
-  for at, move in @moves {
-    if game.play(move) and move == :go_home and not game.is_over { kept = at + 1 }
+  if @moves != seen { return }
+  @moves.truncate(if extent == :story { 0 } else { start_of_evening(seen) })
+}
+
+fn start_of_evening(moves: [Move]) -> Size {
+  var game = Game(), start: Size = 0
+  for at, move in moves {
+    if game.play(move) and move == :go_home and not game.is_over { start = at + 1 }
   }
 
-  @moves.truncate(kept)
+  start
 }
 
 // The events from this position on came of the latest move that was allowed.

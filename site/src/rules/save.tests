@@ -11,7 +11,7 @@ test "a redo returns to the game as it was when the evening began" (seed: u32, s
 
     var saved = Saved { moves }
     expect saved.fresh_from() == start
-    saved.restart_evening()
+    saved.take_back(moves, :evening)
     expect replay(saved.moves) == at_dusk
   }
 }
@@ -21,7 +21,7 @@ test "a story saves each move, and its ending once" (seed: u32) {
   ending = replay(story).ending() else panic("the story isn't over")
   var saved = Saved()
   for _ in 0..2 {
-    saved.start_over()
+    saved.take_back(story, :story)
     for at, move in story { expect saved.play_after(story[..at], move) }
     expect saved.moves == story and saved.endings == [ending]
   }

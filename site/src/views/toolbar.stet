@@ -45,6 +45,8 @@ view Tool(icon: icons.Drawing, label: Str, ...button) {
 }
 
 view Restart(on.close) {
+  var seen = story.moves  // The story as it was when this dialog opened.
+
   <dialog.Dialog aria-label="Turn back the river" on.close={on.close()}>
     <div class="stack">
       <h2>"Turn back the river?"</h2>
@@ -53,7 +55,7 @@ view Restart(on.close) {
         <button
           class="primary"
           on.click={
-            story.restart_evening()
+            story.take_back(@seen, :evening)
             on.close()
           }
         >
@@ -61,7 +63,7 @@ view Restart(on.close) {
         </button>
         <button
           on.click={
-            story.start_over()
+            story.take_back(@seen, :story)
             on.close()
           }
         >
