@@ -143,3 +143,14 @@ test "no button changes a story that its tab hasn't seen" {
     if opener != "" { tab.click(opener) }
   }
 }
+
+// Under other rules, the same moves led to the oath.
+test "the ending on the screen is in the gallery, even if the save was made with another" {
+  tab = open_tab("/")
+  save = `{"moves":["go_home","go_home","go_home","go_home"],"endings":["oath"]}`
+  tab.store(:local, "manners-at-the-river", save)
+  tab.reload()
+  expect tab.is_visible("The Empty Rock") and tab.is_visible("Endings 2/5")
+  tab.click("Play again")
+  expect tab.is_visible("Endings 2/5")
+}
