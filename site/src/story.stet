@@ -8,7 +8,7 @@ import ./sound
 live saved = storage.slot("manners-at-the-river", Saved())
 
 pub live moves = @saved.value.moves
-pub live endings_seen = @saved.value.endings
+pub live endings_seen = @saved.value.endings_seen()
 pub live game = replay(@moves)
 
 // The events from this position on came of the latest move.

@@ -7,10 +7,25 @@ import ./game { Game, Move, replay }
 pub type Saved { pub readonly moves: List<Move> = [], pub readonly endings: List<Ending> = [] }
   // An ending that you've seen is never taken away.
   claim every method { (old @endings).is_prefix_of(@endings) }
+  // The gallery keeps what it had, and gains just the ending that the story has reached.
+  claim every method {
+    every ending: Ending {
+      @endings_seen().has(ending)
+        == (old @endings_seen().has(ending) or replay(@moves).ending() == ending)
+    }
+  }
 
 pub Saved is Json
 
 pub fn Saved.new() -> Saved { Saved {} }
+
+pub fn Saved.endings_seen(self) -> List<Ending> {
+  claim every ending: Ending {
+    result.has(ending) == (@endings.has(ending) or replay(@moves).ending() == ending)
+  }
+
+  @endings
+}
 
 // Makes a move that was chosen after `seen`. Returns false if it isn't allowed, or if the story is
 // no longer there.
