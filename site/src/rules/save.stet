@@ -19,12 +19,14 @@ pub Saved is Json
 
 pub fn Saved.new() -> Saved { Saved {} }
 
+// Under other rules the moves may have led elsewhere, so their ending isn't always on the list.
 pub fn Saved.endings_seen(self) -> List<Ending> {
   claim every ending: Ending {
     result.has(ending) == (@endings.has(ending) or replay(@moves).ending() == ending)
   }
 
-  @endings
+  ending = replay(@moves).ending() else return @endings
+  if @endings.has(ending) { @endings } else { @endings + [ending] }
 }
 
 // Makes a move that was chosen after `seen`. Returns false if it isn't allowed, or if the story is
@@ -39,7 +41,7 @@ pub fn Saved.play_after(edit self, seen: [Move], move: Move) -> Bool {
   var next = replay(@moves)
   if @moves != seen or not next.play(move) { return false }
   @moves.push(move)
-  if next.ending() is some(ending) and not @endings.has(ending) { @endings.push(ending) }
+  @endings = @endings_seen()
   true
 }
 
@@ -53,6 +55,7 @@ pub fn Saved.take_back(edit self, seen: [Move], extent: Extent) {
   claim if old @moves == seen and extent == :story { @moves.is_empty() }
 
   if @moves != seen { return }
+  @endings = @endings_seen()
   @moves.truncate(if extent == :story { 0 } else { start_of_evening(seen) })
 }
 
