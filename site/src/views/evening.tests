@@ -79,3 +79,16 @@ test "each evening has its own heading, and adds a trouble and a gift" {
   ]
   expect tab.texts(css(".courtesies .kind-gift b")) == ["Cucumber ×2", "Sake", "Gourd"]
 }
+
+test "an evening opens at its news on a phone, however much the kappa remembers" {
+  tab = after([])
+  tab.resize(360, 560)
+  for _ in 0..2 {
+    click_all(tab, ["Bow", "Bow", "Bow"])
+    skip_to_next_evening(tab)
+  }
+
+  click_all(tab, ["Bow", "Bow", "Go home", "Leave"])
+  expect tab.count(css(".arrival li")) == 5
+  expect tab.bounding_box(css(".arrival h2")).y >= tab.bounding_box(css("dialog")).y
+}
