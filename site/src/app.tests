@@ -1,4 +1,4 @@
-import test_tabs { css, open_tab }
+import test_tabs { BrowserTab, css, open_tab, wait }
 import ./helpers { after, after_spill, bubble, click_all, kappa_pile, listen, your_pile }
 
 with test_tabs
@@ -109,6 +109,27 @@ test "the page fits a phone, even with a tall pile" {
   tab = after(["The blocked sluice", "Question", "Question", "Praise", "Praise", "Apology", "Bow"])
   tab.resize(each(340, 800), 700)
   expect not tab.overflows_horizontally(css("html"))
+}
+
+// Whether all of `part` is in the open dialog's frame, without scrolling.
+fn dialog_shows(tab: BrowserTab, part: Str) -> Bool {
+  frame = tab.bounding_box(css("dialog"))
+  box = tab.bounding_box(css("dialog {part}"))
+  frame.y <= box.y and box.y + box.height <= frame.y + frame.height
+}
+
+test "on a small screen, every dialog opens with its heading and its focus in sight" {
+  set_time_limit(120s)
+
+  tab = after(["Bow", "Bow", "Bow"])
+  (width, height) = each((340, 480), (640, 320))
+  tab.resize(width, height)
+  for opener in ["How to play", "Endings 0/5", "Try again", "Go home", "Leave"] {
+    tab.click(opener)
+    wait(500ms)
+    expect dialog_shows(tab, "h2") and dialog_shows(tab, ":focus")
+    if opener != "Go home" { tab.press("escape") }
+  }
 }
 
 test "clicking at random never breaks the page" {
