@@ -20,6 +20,15 @@
 .arrival h3 { margin: 0 0 4px; color: var(--moss) }
 .arrival ul { margin: 4px 0 0; color: #93301d }
 
+/* The button gets the focus, and a dialog would open scrolled to it if it were out of sight. */
+.arrival footer {
+  position: sticky;
+  bottom: 0;
+  padding-top: 10px;
+  background: var(--sheet);
+  box-shadow: 0 2rem var(--sheet);
+}
+
 @keyframes curl { to { scale: -1 1 } }
 
 @media (width < 760px) {

@@ -113,7 +113,9 @@ pub view Arrival(game: Game, recalled: [Id]) {
             for id in recalled { <li>{memory(game.ledger, id)}</li> }
           </ul>
         </section>
-        <button class="primary" on.click={@is_open = false}>"Kneel by the river"</button>
+        <footer>
+          <button class="primary" on.click={@is_open = false}>"Kneel by the river"</button>
+        </footer>
       </div>
     </dialog.Dialog>
   }
