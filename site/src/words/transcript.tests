@@ -16,6 +16,17 @@ test "a memory names the evening that it comes from" {
   ]
 }
 
+test "after two refills, the kappa doesn't recall two pearls as its only one" {
+  bows = List.filled(3, Move.offer(:bow))
+  mercy = List.filled(4, Move.listen) + [Move.refill]
+  first = [Move.answer(:gracious)] + bows + [Move.offer(:gift(:cucumber))] + mercy
+  sweeteners: List<Move> = [:offer(:question), :offer(:question), :offer(:apology)]
+  second = [Move.go_home] + bows + sweeteners + [:listen, :listen] + mercy
+  ledger = replay(first + second).ledger
+  pearls = ledger.pile(:you).map(id => memory(ledger, id)).filter(told => told.contains("pearl"))
+  expect pearls.size == 2 and not pearls.any(told => told.contains("only"))
+}
+
 test "each meeting tells what's unanswered, with the evening on which it was said" (seed: u32) {
   var game = Game()
   var unanswered: List<Text> = ["On the first evening, I wished you good evening."]
