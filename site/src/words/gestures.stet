@@ -191,8 +191,8 @@ pub fn script(gesture: Gesture) -> Script {
     }
     :pearl => Script {
       label: "Its gift of a pearl",
-      speech: "Please, take this pearl. It is all that I have that isn’t alive.",
-      memory: "offered you my only pearl",
+      speech: "Please, take this pearl. Most of what I own is still alive.",
+      memory: "offered you a pearl",
       gracious: Exchange { you: "It was only water.", kappa: "It is never only water." },
       blunt: Exchange {
         you: "It is rather small.",
