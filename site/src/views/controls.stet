@@ -122,8 +122,10 @@ view Courtesies(game: Game) {
 
 fn standing(game: Game, trouble: Trouble) -> Text {
   if game.mended.has(trouble) { return "Mended" }
+  asked = if game.has_asked(trouble) { "Asked. " } else { "" }
+  if game.temper.mood() is :bitter | :grateful { return "{asked}Granted if heard next" }
   dish = trouble.dish.map(dish => ", {dish.name} dish") else " mood"
-  "{if game.has_asked(trouble) { "Asked. " } else { "" }}Needs {trouble.mood.name}{dish}"
+  "{asked}Needs {trouble.mood.name}{dish}"
 }
 
 view Requests(game: Game) {
@@ -174,7 +176,7 @@ view Mercy() {
         kind={:greeting}
         icon={icons.droplets}
         title="Refill the dish"
-        note="It will be grateful, and grant your next request tonight."
+        note="It will be grateful, and grant the next request that it reaches tonight."
       />
       <Card
         move={:bargain}
