@@ -52,6 +52,15 @@ pub type Ledger { pub readonly events: List<Event> }
       }
     }
   }
+  // Nobody answers the same courtesy twice, whatever `settles` counts as settling it.
+  claim every later in 0..@events.size {
+    every earlier in 0..later {
+      if @events[earlier] is :replied(first, _, _) | :answered(first, _)
+          and @events[later] is :replied(second, _, _) | :answered(second, _) {
+        first != second
+      }
+    }
+  }
   // The kappa only ever answers the most recent courtesy that it owes for.
   claim every time, event in @events {
     if event is :replied(id, _, _) {
@@ -108,6 +117,17 @@ pub fn Ledger.new() -> Ledger { Ledger { events: [] } }
 
 pub fn Ledger.owes(self, party: Party, id: Int) -> Bool {
   was_owed(@events, party, id, @events.size)
+}
+
+// The other claims share `owes` with the code, so this says what it has to mean: every courtesy is
+// owed for by whoever it was paid to, until they give any answer to it.
+pub proof fn owes_until_answered(ledger: Ledger, id: Id) {
+  claim ledger.owes(:you, id)
+    == (ledger.events.get(id) is some(:gestured(_))
+      and not any event in ledger.events { event is :answered(answered, _) and answered == id })
+  claim ledger.owes(:kappa, id)
+    == (ledger.events.get(id) is some(:offered(_, _))
+      and not any event in ledger.events { event is :replied(answered, _, _) and answered == id })
 }
 
 // The courtesies that `party` has yet to answer, from the oldest to the newest.
