@@ -50,6 +50,7 @@ pub type Game {
 
 pub fn Game.new() -> Game {
   claim result.ledger.events == [Event.gestured(:good_evening)]
+  claim not result.is_replying
 
   var game = Game {}
   game.begin(:first)
@@ -161,6 +162,17 @@ pub fn Game.play(edit self, move: Move) -> Bool {
     @ledger.events.get(paid_at) == Event.offered(offer, none) and @ledger.owes(:kappa, paid_at)
   }
 
+  // A courtesy of yours cuts in from when it has replied and still owes, until it spills, someone
+  // adds to its pile or the evening ends.
+  claim if result and not @is_over {
+    @is_replying == match move {
+      :listen => @ledger.top(:kappa) is not none and @temper.water > 0
+      :answer(_) => old @is_replying and @ledger.events.last() is not some(:offered(_, _))
+      :refill | :bargain => old @is_replying
+      :offer(_) | :go_home => false
+    }
+  }
+
   // You're never blamed for a bargain that you didn't make, or let off one that you did.
   claim @has_bargained == (old @has_bargained or (result and move == :bargain))
 
@@ -177,13 +189,14 @@ pub fn Game.play(edit self, move: Move) -> Bool {
       and @ledger.events.get(before.size) == Event.answered(top, manner)
   }
 
-  // Nothing else is ever settled, on either side, and no refill or meeting is made up.
+  // Nothing else is ever settled, on either side, and no refill, meeting or slight is made up.
   claim every at in before.size..@ledger.events.size {
     match @ledger.events[at] {
       :answered(_, _) => move is :answer(_) and at == before.size
       :replied(_, _, _) => move == :listen and at == before.size
       :met_again(_) => move == :go_home and at == before.size + 1
       :happened(:refilled) => move == :refill and at == before.size
+      :happened(:cut_in) => move is :offer(_) and old @is_replying and at == before.size
       else => true
     }
   }
@@ -291,6 +304,11 @@ pub proof fn is_never_stuck(game: Game, id: Size) {
   claim if game.ledger.owes(:kappa, id) and not game.is_over and not game.is_dry() {
     game.allows(:listen)
   }
+}
+
+// Nothing can be said or heard after the farewell, so an ending can't turn into another.
+pub proof fn the_end_is_final(game: Game, move: Move) {
+  claim if game.is_over { not game.allows(move) }
 }
 
 // You have a kappa at your mercy only when it's dry, and then you can't do anything else.
