@@ -208,6 +208,37 @@ pub fn Game.play(edit self, move: Move) -> Bool {
     }
   }
 
+  // No courtesy is paid in your name, and the kappa and the visitors add one at most.
+  claim every at in before.size..@ledger.events.size {
+    match @ledger.events[at] {
+      :offered(_, none) => move is :offer(_) and at == paid_at
+      :offered(_, _) | :gestured(_) => at == added_at(move, before, @ledger.events)
+      else => true
+    }
+  }
+
+  // That's the interruption that's due, what a reply adds, thanks for a refill, or a new greeting.
+  claim if result {
+    added = @ledger.events.get(added_at(move, before, @ledger.events))
+    adds_none = added is not some(:offered(_, some(_)) | :gestured(_))
+    match move {
+      :offer(_) | :answer(_) => match interruption(@evening, @burned) {
+        some(:visitor(visitor)) => added == Event.offered(visitor.offer, visitor)
+        some(:kappa(gesture)) => added == Event.gestured(gesture)
+        none => adds_none
+      }
+      :listen => if @ledger.events.get(before.size) is some(:replied(_, _, reply))
+          and reply.adds is some(kind) {
+        added is some(:gestured(gesture)) and gesture.kind == kind
+      } else {
+        adds_none
+      }
+      :refill => added == Event.gestured(:pearl)
+      :go_home if not @is_over => added == Event.gestured(@evening.greeting)
+      :go_home | :bargain => adds_none
+    }
+  }
+
   // When you go home, the next meeting opens by recalling just what you owed as you left.
   claim if result and move == :go_home and old @evening != :fourth {
     @ledger.events.get(before.size + 1) is some(:met_again(recalled))
@@ -296,6 +327,11 @@ spec fn follows_reply(before: Game, after: Game) -> Bool {
   dives = after.ledger.top(:kappa) is none and replied.water > 0
   after.temper.liking == replied.liking
     and after.temper.water == if dives { full_dish } else { replied.water }
+}
+
+// Where a move records a courtesy that isn't yours: straight after a reply, and otherwise last.
+spec fn added_at(move: Move, before: [Event], after: [Event]) -> Int {
+  if move == :listen { before.size + 1 } else { after.size - 1 }
 }
 
 // You're never stuck, and however late it is, a kappa that can stand will return what it owes.
