@@ -32,14 +32,10 @@ pub fn Saved.endings_seen(self) -> List<Ending> {
 // Makes a move that was chosen after `seen`. Returns false if it isn't allowed, or if the story is
 // no longer there.
 pub fn Saved.play_after(edit self, seen: [Move], move: Move) -> Bool {
-  claim if result {
-    old @moves == seen and @moves == seen + [move]
-  } else {
-    identical(self, old self)
-  }
+  claim result == (old @moves == seen and replay(old @moves).allows(move))
+  claim if result { @moves == seen + [move] } else { identical(self, old self) }
 
-  var next = replay(@moves)
-  if @moves != seen or not next.play(move) { return false }
+  if @moves != seen or not replay(@moves).allows(move) { return false }
   @moves.push(move)
   @endings = @endings_seen()
   true
