@@ -9,6 +9,17 @@ A conversation puzzle in HTML and SVG. You have four evenings to get a kappa's h
 
 It's written in Stet, whose pages are experimental, and has been tried only in Chromium.
 
+## Questions for the owner
+
+The brief doesn't settle these, and each can cost a player something.
+
+1. **Should a second refill earn a second favor?** If you refill again before you've used the first, you still have just one. They could add up.
+2. **Should a spill with no incense left let you ask for something?** If no request is waiting, the refill's favor lapses, and a bargain buys only the grudge, though both buttons speak of requests. They could warn you, or requests could then be free.
+3. **Should a debt count if you had no incense to answer it?** Replies can add such debts, or sour the kappa, so on the last evening Grandmother's "Let it finish" can turn a friendship into the empty rock. Those answers could be free, or she could tell you to leave.
+4. **Must the kappa return every courtesy before the end?** You may part for good while it still owes some, and the ending lists them. If it had to finish first, there would be no endless bow.
+5. **Should the chart and the buttons show its dive?** They give the water after its last reply, though it fills its dish at once if it then owes nothing.
+6. **Should more of a damaged save be kept?** One unknown move makes it all unreadable, and the page starts afresh, gallery too, without a word. The old text is only set aside in the browser. The endings could be saved apart. A browser that's killed can also lose its last minute of moves.
+
 ## How to play
 
 Ask for help, pile courtesies on top of the request, and then **Listen** as the kappa works its way down. The chart shows where the pile will take its mood and water, and pointing at a button shows what that would change. The kappa pays you courtesies too, and remembers those that you don't answer. If a warm kappa bows with a low dish, it spills, and you can refill the dish or bargain.
@@ -22,7 +33,9 @@ These hold for any sequence of moves. Playing one never makes the rules panic or
 - The kappa only ever answers the most recent courtesy that it owes for, and chooses its reply by the mood and water that it has at that moment. You answer your own pile from the top too.
 - Each courtesy, on either side, is settled at most once. Listening settles one of its debts, answering settles one of yours, and no other move settles any.
 - Each new meeting opens by recalling all that you owed as you left, once each, and nothing else.
-- Every courtesy that you pay opens a debt. Each pile holds just the open courtesies, in order.
+- Every courtesy, whoever pays it, opens a debt that lasts until it's answered in any way. Each pile holds just the open courtesies, in order.
+- No courtesy is paid in your name. The kappa and the visitors add just the interruption that's due, the kind of courtesy that a reply calls for, a pearl for a refill and a greeting each evening.
+- A courtesy of yours cuts in from when the kappa has replied and still owes, until it spills, someone adds to its pile or the evening ends.
 - No move rewrites what has happened, and a move that's refused changes nothing.
 
 **Mood, water and favors**
@@ -37,23 +50,26 @@ These hold for any sequence of moves. Playing one never makes the rules panic or
 
 - Until the end you always have a move. Unless the dish is dry, you can hear any debt answered, and while incense is left you can answer or pay a courtesy, which burns one mark.
 - You can give only what's in the basket, and that uses it up. You can ask only about a trouble that has come to light, and isn't mended or already waiting.
-- The story ends just when you leave the fourth evening. The game's ending is a friendship just when you never bargained, and its mood, less one for each answer that you owe, is 4 or more.
+- The story ends just when you leave the fourth evening, and no move is allowed after that. The game's ending is a friendship just when you never bargained, and its mood, less one for each answer that you owe, is 4 or more.
 - A bargain ends in the oath, and any other grudge in the empty rock. A friendship is the endless bow if it owes five replies or more, the festival if all four troubles are mended and nothing is owed, and otherwise fish at the door.
-- Making a move, redoing an evening and starting over all keep the endings in the save.
+
+**The save**
+
+- A move, a redo or a fresh start changes nothing if the save no longer holds the story in which you chose it. Otherwise a move is saved just when it's allowed.
+- Each of those keeps the endings that you've seen, and adds just the one that the story has reached.
 
 ### Where the proofs stop
 
-- They cover the values in site/src/rules, and nothing that the page draws or the browser stores. The forecast, the save, the words and the views aren't proved free of panics, and keep their run-time guards.
+- They cover the values in site/src/rules, and nothing that the page draws or the browser stores. That the page names the right story when it changes the save is only tested, and so is replaying the saved moves in order. The forecast, the save, the words and the views aren't proved free of panics, and keep their run-time guards.
 - The rules about a move are claims on `Game.play`, which is today the only way for another module to change a game. A second way would be held only to the claims below `type Game` and `type Ledger`.
-- The claims take the tables as they find them: which reply goes with which mood and dish, how far it moves each, what each trouble needs, and which gift each evening brings.
-- They say what cutting in costs, but not when you're cutting in. They say what becomes of a debt, but not which ones the kappa and the visitors add.
+- The claims take the tables as they find them: which reply goes with which mood and dish, how far it moves each, what it adds, what each trouble needs, and each evening's gift, incense and interruptions. Nor do they give the mood, water and basket that a story starts with.
 
 ## What's only tested
 
-- **Replies:** every courtesy but a request, in every mood and dish, against a second table. What each trouble needs has examples.
-- **Cutting in, interruptions and the courtesies that the kappa adds:** generated whole stories, against a plain model after every move.
-- **The forecast, the evening given for each memory, and where a redo goes back to:** all through such stories.
-- **By examples on the page:** that it shows the game's piles, memories and ending, that each of the five endings can be reached and has its own picture, the gifts, saving, a damaged save, two tabs at once and double clicks.
+- **Replies:** every courtesy but a request, in every mood and dish, against a second table. That was written from the first, as the brief has no numbers, so it only catches a change. What each trouble needs has examples.
+- **The opening mood and water, the incense, and who interrupts when:** generated whole stories, against a plain model after every move.
+- **The forecast, what each request's button says, the evening given for each memory, and where a redo goes back to:** all through such stories.
+- **By examples on the page:** that it shows the game's piles, memories and ending, that each of the five endings can be reached and has its own picture, the gifts, saving, a damaged save, two tabs at once, double clicks, and that dialogs open at their headings on a small screen.
 
 How the animations look and how the notes sound aren't tested, and nor is most of the dialogue's wording.
 
@@ -61,10 +77,11 @@ How the animations look and how the notes sound aren't tested, and nor is most o
 
 - You answer your own pile from the top too, so interruptions bury debts on both sides.
 - A meeting is an evening. A reload carries on with the same one.
-- The kappa's debts also last overnight. You may part for good while it still owes some, and the ending lists them.
+- The kappa's debts also last overnight.
 - A refusal settles a request. To ask again is a new courtesy.
-- A refill earns one favor that night, and a second refill before you've used it doesn't add another. A bargain gets every favor that night, and always ends in a grudge. You can't leave a dry kappa.
+- A refill earns one favor that night, which goes to the next request that the kappa reaches, even one that it would have granted anyway. A bargain gets every favor that night, and always ends in a grudge. You can't leave a dry kappa.
 - **Try again** takes back an evening or the whole story, as if it hadn't happened. The endings that you've seen are kept.
+- Tabs share one story. If another tab has taken it on since you were offered a choice, yours is dropped, and you're shown the newer story.
 - The browser saves the list of your moves, so a change to the rules would change a story that's under way. A saved move that isn't allowed is passed over.
 
 ## The code
