@@ -1,7 +1,7 @@
 // Whole stories for generated tests. A plain list of random moves goes home too soon to pile much
 // up, and almost never empties the dish.
 import random
-import ./courtesy { Gift, Trouble }
+import ./courtesy { Gift, Offer, Trouble }
 import ./game { Game, Move }
 
 pub const all_moves: List<Move> = [
@@ -15,6 +15,13 @@ pub const all_moves: List<Move> = [
   + [Move.offer(:bow), :offer(:compliment), :offer(:question), :offer(:apology)]
   + Gift.all.map(gift => Move.offer(:gift(gift)))
   + Trouble.all.map(trouble => Move.offer(:request(trouble)))
+
+// Three evenings of answering the greeting and going home, and then the fourth greeting's answer.
+pub const last_night: List<Move> =
+  List.filled_by(7, at => if at % 2 == 0 { Move.answer(:gracious) } else { :go_home })
+
+pub fn offers(count: Size, offer: Offer) -> List<Move> { List.filled(count, Move.offer(offer)) }
+pub fn listens(count: Size) -> List<Move> { List.filled(count, Move.listen) }
 
 table weight(move: Move) -> Size {
   :offer(:bow) or :answer(:gracious) => 12
