@@ -2,7 +2,7 @@
 // up, and almost never empties the dish.
 import random
 import ./courtesy { Gift, Offer, Trouble }
-import ./game { Game, Move }
+import ./game { Game, Move, replay }
 
 pub const all_moves: List<Move> = [
   Move.listen,
@@ -42,6 +42,38 @@ pub fn whole_story(seed: u32) -> List<Move> {
   }
 
   moves
+}
+
+// The moves of a player who comes to the last night as a friend, talks until the incense is gone,
+// and only then listens. Few whole stories have that much riding on their last pile.
+pub fn late_pile(seed: u32) -> List<Move> {
+  var rng = random.new(seed), game = replay(last_night), moves = last_night
+  while game.incense_left() > 0 {
+    choices = all_moves.filter(move => move is :offer(_) | :answer(_) and game.allows(move))
+      .flat_map(move => List.filled(weight(move), move))
+    move = choices[rng.below(choices.size)]
+    _ = game.play(move)
+    moves.push(move)
+  }
+
+  moves + hearing_out(game)
+}
+
+// The moves that hear the whole pile, refilling at any spill.
+pub fn hearing_out(take game: Game) -> List<Move> {
+  var moves = List<Move>()
+  for _ in game.ledger.pile(:kappa) {
+    for move in [Move.listen, :refill] {
+      if game.play(move) { moves.push(move) }
+    }
+  }
+
+  moves
+}
+
+// Each point that a story passes through, as the moves that lead there.
+pub fn moments(story: [Move]) -> List<List<Move>> {
+  List.filled_by(story.size + 1, count => story[..count])
 }
 
 test "the stories often empty the dish, and then go both ways" {

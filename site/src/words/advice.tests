@@ -1,5 +1,5 @@
 import ../rules/game { Move, replay }
-import ../rules/stories { last_night, offers }
+import ../rules/stories { hearing_out, last_night, late_pile, moments, offers, whole_story }
 
 test "the advice leads you through the first evening" {
   var game = Game()
@@ -39,4 +39,45 @@ test "she says so if they would also mend a trouble" {
 test "she lets it finish if you'd still part friends" {
   expect advice(replay(last_night + offers(9, :compliment)))
     == "Let it finish. Listening costs no incense."
+}
+
+data Stakes { costs_friendship: Bool, mends: Bool, spills: Bool }
+
+// Plays the story both ways from here: leaving at once, and hearing the pile first.
+fn stakes(moves: [Move]) -> Stakes {
+  hearing = hearing_out(replay(moves))
+  left = replay(moves + [:go_home])
+  stayed = replay(moves + hearing + [:go_home])
+  Stakes {
+    costs_friendship: left.ending()?.is_friendship == true
+      and stayed.ending()?.is_friendship == false,
+    mends: stayed.mended != left.mended,
+    spills: hearing.has(:refill),
+  }
+}
+
+test "she warns, and says no more, just when only listening is left and it would cost a friend" (
+  seed: u32,
+) {
+  for moves in moments(whole_story(seed)) + moments(late_pile(seed)) {
+    game = replay(moves)
+    said = advice(game)
+    if game.incense_left() == 0 and stakes(moves).costs_friendship {
+      gain = if stakes(moves).mends { "mend a trouble, but " } else { "" }
+      expect said == "Listening on would {gain}cost the friendship. Leave now."
+    } else {
+      expect not said.contains("friendship")
+    }
+  }
+}
+
+test "the late piles often cost a friendship, with and without a mending or a spill" {
+  costly = List
+    .filled_by(300, seed => stakes(late_pile(u32(seed))[..last_night.size + 9]))
+    .filter(it => it.costs_friendship)
+  for mends in [true, false] {
+    for spills in [true, false] {
+      expect costly.has(Stakes { costs_friendship: true, mends, spills })
+    }
+  }
 }
