@@ -24,6 +24,10 @@ The brief doesn't settle these, and each can cost a player something.
 
 Ask for help, pile courtesies on top of the request, and then **Listen** as the kappa works its way down. The chart shows where the pile will take its mood and water, and pointing at a button shows what that would change. The kappa pays you courtesies too, and remembers those that you don't answer. If a warm kappa bows with a low dish, it spills, and you can refill the dish or bargain.
 
+## What the page foretells
+
+- **Grandmother** advises leaving if, on the last evening with no incense left, a farewell now would be a friendship, and one after hearing the whole pile, refilling at any spill, would be a grudge. That outranks her other advice, and she says if listening would also mend a trouble. You can't leave a dry kappa, so then she waits until it has water.
+
 ## What's proved
 
 These hold for any sequence of moves. Playing one never makes the rules panic or hang.

@@ -1,5 +1,6 @@
 // Looks ahead by playing on a copy of the game, so that you can plan.
 import ./courtesy { Offer }
+import ./ending { Ending }
 import ./game { Game }
 import ./replies { Reply, after_reply, reply_to }
 import ./temper { Temper }
@@ -24,4 +25,17 @@ pub fn forecast(take game: Game) -> List<Step> {
 // What `offer` would do if you made it now and nothing buried it, or none if you can't make it.
 pub fn if_answered_next(take game: Game, offer: Offer) -> Step? {
   if game.play(:offer(offer)) { step(offer, game.temper) } else { none }
+}
+
+// The game once you've heard the whole pile, refilling at any spill.
+pub fn heard_out(take game: Game) -> Game {
+  while game.play(:listen) or game.play(:refill) {}
+
+  game
+}
+
+// The ending that you'd get by leaving now, or none if you can't leave or there's another evening.
+pub fn farewell(take game: Game) -> Ending? {
+  _ = game.play(:go_home)
+  game.ending()
 }

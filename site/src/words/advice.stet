@@ -1,6 +1,6 @@
 // Your grandmother's advice, which teaches the game as it's played.
 import ../rules/courtesy { Trouble }
-import ../rules/forecast { forecast }
+import ../rules/forecast { farewell, forecast, heard_out }
 import ../rules/game { Game }
 import ./troubles { tale }
 
@@ -12,6 +12,7 @@ table knack(trouble: Trouble) -> Str {
 }
 
 pub fn advice(game: Game) -> Text {
+  if warning(game) is some(words) { return words }
   if game.is_dry() {
     return "Anyone can be polite to the strong. Now we shall see."
   }
@@ -39,6 +40,15 @@ pub fn advice(game: Game) -> Text {
   }
 
   knack(trouble)
+}
+
+// With the last incense gone, you can't make up for a reply that sours the kappa or adds a debt.
+fn warning(game: Game) -> Text? {
+  if game.incense_left() > 0 or farewell(game)?.is_friendship != true { return none }
+  heard = heard_out(game)
+  if farewell(heard)?.is_friendship == true { return none }
+  gain = if heard.mended.size > game.mended.size { "mend a trouble, but " } else { "" }
+  "Listening on would {gain}cost the friendship. Leave now."
 }
 
 fn parting_advice(game: Game) -> Text {
