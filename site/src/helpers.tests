@@ -1,4 +1,6 @@
+import json { Json }
 import test_tabs { BrowserTab, css, open_tab }
+import ./rules/game { Move }
 
 pub fn click_all(tab: BrowserTab, labels: [Str]) {
   for label in labels { tab.click(label) }
@@ -8,6 +10,19 @@ pub fn click_all(tab: BrowserTab, labels: [Str]) {
 pub fn after(labels: [Str]) -> BrowserTab {
   tab = open_tab("/")
   click_all(tab, labels)
+  tab
+}
+
+data Story is Json { moves: List<Move> }
+
+// Puts the page at the end of these moves, as if another tab had made them.
+pub fn go_to(tab: BrowserTab, moves: [Move]) {
+  tab.store(:local, "manners-at-the-river", json.encode(Story { moves }))
+}
+
+pub fn open_at(moves: [Move]) -> BrowserTab {
+  tab = open_tab("/")
+  go_to(tab, moves)
   tab
 }
 

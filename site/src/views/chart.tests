@@ -1,5 +1,6 @@
 import test_tabs { css }
-import ../helpers { after, click_all, listen, skip_to_next_evening, your_pile }
+import ../helpers { after, click_all, listen, open_at, skip_to_next_evening, your_pile }
+import ../rules/stories { last_night, offers }
 
 with test_tabs
 
@@ -64,4 +65,26 @@ test "each button says what it would do in the kappa's present state" {
 test "with no request on the pile, the chart gives the mood after the last reply" {
   tab = after(["Cucumber", "Bow"])
   expect tab.texts(css("figcaption b")) == ["It will end up warm."]
+}
+
+test "a pile that ends up warm can still leave you owing too much to part friends" {
+  tab = open_at(last_night + offers(9, :apology))
+  expect tab.texts(css("figcaption > *"))
+    == ["It will end up warm.", "You would owe 10 answers.", "You would not part friends."]
+  expect tab.texts(css(".advice q")) == ["Listening on would cost the friendship. Leave now."]
+}
+
+test "so can a pile that mends a trouble" {
+  tab = open_at(last_night + offers(1, :request(:arm)) + offers(8, :apology))
+  expect tab.texts(css("figcaption > *")) == [
+    "The miller’s arm: it will help.",
+    "You would owe 9 answers.",
+    "You would not part friends.",
+  ]
+}
+
+test "the chart says if you'd part friends in spite of your debts" {
+  tab = open_at(last_night + offers(9, :compliment))
+  expect tab.texts(css("figcaption > *"))
+    == ["It will end up warm.", "You would owe 2 answers.", "You would part friends."]
 }

@@ -1,5 +1,6 @@
 import test_tabs { css }
-import ../helpers { after, click_all, kappa_pile, skip_to_next_evening, your_pile }
+import ../helpers { after, click_all, go_to, kappa_pile, open_at, skip_to_next_evening, your_pile }
+import ../rules/stories { last_night, listens, offers }
 
 with test_tabs
 
@@ -91,4 +92,38 @@ test "an evening opens at its news on a phone, however much the kappa remembers"
   click_all(tab, ["Bow", "Bow", "Go home", "Leave"])
   expect tab.count(css(".arrival li")) == 5
   expect tab.bounding_box(css(".arrival h2")).y >= tab.bounding_box(css("dialog")).y
+}
+
+test "the farewell says whether you'd part friends, without naming the ending" {
+  (heard, detail, ending) = each(
+    (
+      0,
+      "You would part friends. You still owe 1 answer, and each will cost 1 mood. The kappa still owes 10 replies.",
+      "The Endless Bow",
+    ),
+    (
+      10,
+      "You would not part friends. You still owe 10 answers, and each will cost 1 mood.",
+      "The Empty Rock",
+    ),
+  )
+  tab = open_at(last_night + offers(9, :apology) + listens(heard))
+  tab.click("Say farewell")
+  expect tab.texts(css("dialog p")) == [detail]
+  tab.click("Leave")
+  expect tab.is_visible(ending)
+}
+
+test "with no loose ends, the farewell asks first just if it would end in a grudge" {
+  all_heard = last_night + offers(6, :compliment) + listens(7)
+  all_answered = all_heard + [:answer(:blunt), :answer(:blunt)]
+  tab = open_at(all_answered + [:offer(:compliment), :listen])
+  tab.click("Say farewell")
+  expect tab.is_visible("Fish at the Door")
+
+  // The gourd makes it cross, and then it scoffs at the praise.
+  soured = last_night + offers(7, :compliment) + [:answer(:blunt), :offer(:gift(:gourd))]
+  go_to(tab, soured + listens(9))
+  tab.click("Say farewell")
+  expect tab.texts(css("dialog p")) == ["You would not part friends."]
 }
