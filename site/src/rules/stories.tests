@@ -49,7 +49,8 @@ pub fn whole_story(seed: u32) -> List<Move> {
 pub fn late_pile(seed: u32) -> List<Move> {
   var rng = random.new(seed), game = replay(last_night), moves = last_night
   while game.incense_left() > 0 {
-    choices = all_moves.filter(move => move is :offer(_) | :answer(_) and game.allows(move))
+    choices = all_moves
+      .filter(move => move is :offer(_) | :answer(_) and game.allows(move))
       .flat_map(move => List.filled(weight(move), move))
     move = choices[rng.below(choices.size)]
     _ = game.play(move)
@@ -71,9 +72,14 @@ pub fn hearing_out(take game: Game) -> List<Move> {
   moves
 }
 
-// Each point that a story passes through, as the moves that lead there.
-pub fn moments(story: [Move]) -> List<List<Move>> {
-  List.filled_by(story.size + 1, count => story[..count])
+// Each point of a whole story and of a late pile, as the moves that lead there.
+pub fn moments(seed: u32) -> List<List<Move>> {
+  var found = List<List<Move>>()
+  for story in [whole_story(seed), late_pile(seed) + [:go_home]] {
+    for count in 0..story.size { found.push(story[..count]) }
+  }
+
+  found
 }
 
 test "the stories often empty the dish, and then go both ways" {

@@ -46,6 +46,9 @@ fn verdict(steps: [Step]) -> Text {
   if outcomes.is_empty() { "It will end up {last.after.mood().name}." } else { outcomes.join(" ") }
 }
 
+// What would come of hearing the pile out, with the verdict first.
+fn caption(game: Game) -> List<Text> { [verdict(forecast(game))] }
+
 fn supposing(take game: Game, move: Move?) -> Game {
   if move is some(made) and made is :offer(_) | :answer(_) { _ = game.play(made) }
   game
@@ -93,7 +96,9 @@ pub view Chart(game: Game, considering: Move?) {
         } else {
           "If you hear it out now:"
         }
-        <b>{verdict(@steps)}</b>
+        for i, sentence in caption(@supposed) key i {
+          if i == 0 { <b>{sentence}</b> } else { <span>"{sentence} "</span> }
+        }
       }
     </figcaption>
   </figure>

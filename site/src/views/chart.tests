@@ -1,6 +1,7 @@
 import test_tabs { css }
 import ../helpers { after, click_all, listen, open_at, skip_to_next_evening, your_pile }
-import ../rules/stories { last_night, offers }
+import ../rules/game { replay }
+import ../rules/stories { hearing_out, last_night, moments, offers }
 
 with test_tabs
 
@@ -87,4 +88,20 @@ test "the chart says if you'd part friends in spite of your debts" {
   tab = open_at(last_night + offers(9, :compliment))
   expect tab.texts(css("figcaption > *"))
     == ["It will end up warm.", "You would owe 2 answers.", "You would part friends."]
+}
+
+test "the chart gives the debts and the parting that hearing the pile out leads to" (seed: u32) {
+  for moves in moments(seed) {
+    hearing = hearing_out(replay(moves))
+    var expected = List<Text>()
+    if not hearing.is_empty() and not hearing.has(:refill) {
+      debts = replay(moves + hearing).ledger.pile(:you).size
+      expected.push("You would owe {debts.with_noun("answer")}.")
+      if replay(moves + hearing + [:go_home]).ending() is some(ending) {
+        expected.push("You would {if ending.is_friendship { "" } else { "not " }}part friends.")
+      }
+    }
+
+    expect caption(replay(moves)).filter(sentence => sentence.starts_with("You")) == expected
+  }
 }

@@ -1,6 +1,7 @@
 import test_tabs { css }
 import ../helpers { after, click_all, go_to, kappa_pile, open_at, skip_to_next_evening, your_pile }
-import ../rules/stories { last_night, listens, offers }
+import ../rules/game { replay }
+import ../rules/stories { last_night, listens, moments, offers }
 
 with test_tabs
 
@@ -126,4 +127,16 @@ test "with no loose ends, the farewell asks first just if it would end in a grud
   go_to(tab, soured + listens(9))
   tab.click("Say farewell")
   expect tab.texts(css("dialog p")) == ["You would not part friends."]
+}
+
+// The page asks just when there's something to say here.
+test "a farewell that asks foretells the parting, and only a friend's doesn't ask" (seed: u32) {
+  for moves in moments(seed) {
+    said = loose_ends(replay(moves))
+    match replay(moves + [:go_home]).ending()?.is_friendship {
+      some(true) => expect said.is_empty() or said.starts_with("You would part friends. ")
+      some(false) => expect said.starts_with("You would not part friends.")
+      none => expect not said.contains("friends")
+    }
+  }
 }

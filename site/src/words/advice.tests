@@ -1,5 +1,5 @@
 import ../rules/game { Move, replay }
-import ../rules/stories { hearing_out, last_night, late_pile, moments, offers, whole_story }
+import ../rules/stories { hearing_out, last_night, late_pile, moments, offers }
 
 test "the advice leads you through the first evening" {
   var game = Game()
@@ -59,7 +59,7 @@ fn stakes(moves: [Move]) -> Stakes {
 test "she warns, and says no more, just when only listening is left and it would cost a friend" (
   seed: u32,
 ) {
-  for moves in moments(whole_story(seed)) + moments(late_pile(seed)) {
+  for moves in moments(seed) {
     game = replay(moves)
     said = advice(game)
     if game.incense_left() == 0 and stakes(moves).costs_friendship {
