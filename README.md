@@ -27,6 +27,8 @@ Ask for help, pile courtesies on top of the request, and then **Listen** as the 
 ## What the page foretells
 
 - **Grandmother** advises leaving if, on the last evening with no incense left, a farewell now would be a friendship, and one after hearing the whole pile, refilling at any spill, would be a grudge. That outranks her other advice, and she says if listening would also mend a trouble. You can't leave a dry kappa, so then she waits until it has water.
+- **The chart** says how many answers you'd owe after hearing the pile out, unless it's empty or will spill. On the last evening it also says whether you'd part friends if you left then.
+- **Say farewell** asks first if there are loose ends, or if it would end in a grudge. Whenever it asks, it says whether you'd part friends, without naming the ending.
 
 ## What's proved
 

@@ -19,8 +19,9 @@ text { fill: var(--faint-ink); font-size: 13px }
 .here { fill: #86b566; stroke: var(--ink); stroke-width: 1.5; stroke-linecap: round; transition: translate 0.5s }
 .here ellipse { fill: #4db0e0 }
 
-figcaption { min-height: 3.4rem; margin: 2px 0 0; color: var(--faint-ink); font-size: 0.88rem; line-height: 1.2 }
+figcaption { min-height: 5.5rem; margin: 2px 0 0; color: var(--faint-ink); font-size: 0.88rem; line-height: 1.2 }
 figcaption b { display: block; color: var(--ink); font-size: 0.95rem }
+figcaption span { color: var(--ink) }
 
 /* In one column the chart comes before the conversation, to be near the buttons. */
 @media (width < 1080px) {

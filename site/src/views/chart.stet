@@ -1,8 +1,9 @@
 // A map of the kappa's mood against its water, with the course that its pile will take it on.
 import ../rules/courtesy { Trouble }
-import ../rules/forecast { Step, forecast }
+import ../rules/forecast { Step, forecast, heard_out }
 import ../rules/game { Game, Move }
 import ../rules/temper { Dish, Mood, Temper }
+import ../words/effects { farewell_effect }
 import ../words/troubles { tale }
 
 // A band of the chart is three cells across, except at the extremes.
@@ -47,7 +48,16 @@ fn verdict(steps: [Step]) -> Text {
 }
 
 // What would come of hearing the pile out, with the verdict first.
-fn caption(game: Game) -> List<Text> { [verdict(forecast(game))] }
+fn caption(game: Game) -> List<Text> {
+  steps = forecast(game)
+  var sentences: List<Text> = [verdict(steps)]
+  if steps.is_empty() or steps.any(step => step.reply == :spills) { return sentences }
+
+  heard = heard_out(game)
+  sentences.push("You would owe {heard.ledger.pile(:you).size.with_noun("answer")}.")
+  if farewell_effect(heard) is some(parting) { sentences.push(parting) }
+  sentences
+}
 
 fn supposing(take game: Game, move: Move?) -> Game {
   if move is some(made) and made is :offer(_) | :answer(_) { _ = game.play(made) }

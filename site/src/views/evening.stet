@@ -2,9 +2,11 @@
 import icons { Icon }
 import widgets/dialog
 import ../rules/evenings { Interruption, interruption }
+import ../rules/forecast { farewell }
 import ../rules/game { Game }
 import ../rules/ledger { Id }
 import ../story
+import ../words/effects { farewell_effect }
 import ../words/transcript { heading, memory, tally }
 import ../words/troubles { tale }
 
@@ -37,6 +39,10 @@ fn loose_ends(game: Game) -> Text {
   }
 
   if game.incense_left() > 0 { notes.push("The incense is still burning.") }
+
+  // A grudge is reason enough to ask first, and a friendship isn't.
+  if notes.is_empty() and farewell(game)?.is_friendship == true { return "" }
+  if farewell_effect(game) is some(effect) { notes.insert(0, effect) }
   notes.join(" ")
 }
 

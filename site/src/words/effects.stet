@@ -1,6 +1,6 @@
 // What a move would do to the kappa, as its button says it.
 import ../rules/courtesy { Offer }
-import ../rules/forecast { if_answered_next }
+import ../rules/forecast { farewell, if_answered_next }
 import ../rules/game { Game }
 import ../rules/ledger { Manner }
 import ../rules/temper { Temper }
@@ -26,4 +26,10 @@ pub fn offer_effect(game: Game, offer: Offer) -> Text {
 pub fn answer_effect(game: Game, manner: Manner) -> Text {
   var answered = copy game
   if answered.play(:answer(manner)) { changes(game.temper, answered.temper) } else { "" }
+}
+
+// This is none if leaving now wouldn't end the story.
+pub fn farewell_effect(game: Game) -> Text? {
+  ending = try farewell(game)
+  if ending.is_friendship { "You would part friends." } else { "You would not part friends." }
 }
