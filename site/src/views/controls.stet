@@ -4,7 +4,7 @@ import ../rules/courtesy { Gift, Kind, Offer, Trouble }
 import ../rules/game { Game, Move }
 import ../rules/ledger { Manner }
 import ../story
-import ../words/effects { answer_effect, offer_effect }
+import ../words/effects { answer_effect, bargain_effect, offer_effect, refill_effect }
 import ../words/gestures { script }
 import ../words/offers { wording }
 import ../words/troubles { tale }
@@ -24,7 +24,7 @@ table offer_title(offer: Offer) -> Text {
 pub view Controls(game: Game) {
   <div class="controls" tabindex="-1">
     if game.is_dry() {
-      <Mercy/>
+      <Mercy game={game}/>
     } else {
       <div class="debts"><Answers game={game}/><Listen game={game}/></div>
       <Courtesies game={game}/>
@@ -166,7 +166,7 @@ view Card(move: Move, kind: Kind, icon: icons.Drawing, title: Str, note: Str) {
   </MoveButton>
 }
 
-view Mercy() {
+view Mercy(game: Game) {
   <section class="mercy sheet">
     <h3>"The dish is dry"</h3>
     <p>"The river is an arm’s length away, and the kappa can’t lift an arm. It looks at you."</p>
@@ -176,14 +176,14 @@ view Mercy() {
         kind={:greeting}
         icon={icons.droplets}
         title="Refill the dish"
-        note="It will be grateful, and grant the next request that it reaches tonight."
+        note={refill_effect(game)}
       />
       <Card
         move={:bargain}
         kind={:request}
         icon={icons.scroll}
         title="Bargain"
-        note="It must grant all your requests tonight, and will bear a grudge to the end."
+        note={bargain_effect(game)}
       />
     </div>
   </section>

@@ -33,3 +33,11 @@ pub fn farewell_effect(game: Game) -> Text? {
   ending = try farewell(game)
   if ending.is_friendship { "You would part friends." } else { "You would not part friends." }
 }
+
+pub fn refill_effect(_game: Game) -> Text {
+  "It will be grateful, and grant the next request that it reaches tonight."
+}
+
+pub fn bargain_effect(_game: Game) -> Text {
+  "It must grant all your requests tonight, and will bear a grudge to the end."
+}

@@ -1,4 +1,7 @@
+import ../rules/courtesy { Trouble }
 import ../rules/game { Move, replay }
+import ../rules/stories { hearing_out, listens, moments, offers }
+import ./troubles { tale }
 
 test "the bow's button warns of a spill just when the bow would cause one" {
   bow = Move.offer(:bow)
@@ -8,4 +11,55 @@ test "the bow's button warns of a spill just when the bow would cause one" {
   low = pile + [:listen, :listen, :listen]
   expect offer_effect(replay(low), :bow) == "−2 mood"
   expect offer_effect(replay(low + [:answer(:gracious)]), :bow) == "spills the dish"
+}
+
+// The troubles that are mended, in order, by making `more` moves and then hearing the pile out.
+fn mended_by(moves: [Move], more: [Move]) -> List<Trouble> {
+  heard = replay(moves + more + hearing_out(replay(moves + more)))
+  heard.mended[replay(moves).mended.size..]
+}
+
+// Makes each choice over a dry dish, and compares the help that comes with what its button said.
+fn check_promises(moves: [Move]) {
+  game = replay(moves)
+  expect game.is_dry()
+  for (choice, note) in [(Move.refill, refill_effect(game)), (Move.bargain, bargain_effect(game))] {
+    granted = mended_by(moves, [choice])
+    for trouble in Trouble.all {
+      is_favored = if choice == :refill { granted.first() == trouble } else { granted.has(trouble) }
+      expect note.contains(tale(trouble).title.lower_ascii()) == is_favored
+    }
+
+    can_help =
+      Trouble.all.any(it => not mended_by(moves, [choice, :offer(:request(it))]).is_empty())
+    expect note.contains("grant") == can_help
+    expect note.contains("No help can come of it tonight") == not can_help
+    expect note.contains("You have yet to ask") == (can_help and granted.is_empty())
+    expect note.contains("grudge") == (choice == :bargain)
+  }
+}
+
+test "a dry dish's buttons promise just the help that comes of them" (seed: u32) {
+  for moves in moments(seed) {
+    if replay(moves).is_dry() { check_promises(moves) }
+  }
+}
+
+const gracious: List<Move> = [:answer(:gracious)]
+
+test "no help is promised if there's incense, but no trouble left to ask about" {
+  mending = gracious + [Move.offer(:request(:sluice)), :offer(:gift(:cucumber))] + listens(2)
+  moves = mending + offers(3, :bow) + listens(3)
+  expect replay(moves).incense_left() == 1
+  expect bargain_effect(replay(moves)).starts_with("No help")
+  check_promises(moves)
+}
+
+test "the request that a refill names is granted, even if the dish must be refilled again" {
+  first_evening =
+    gracious + [Move.offer(:request(:sluice)), :offer(:bow)] + gracious + offers(3, :bow)
+  second_evening = gracious + offers(2, :bow) + [:offer(:gift(:cucumber))] + listens(4)
+  moves = first_evening + [Move.go_home] + second_evening
+  expect hearing_out(replay(moves + [:refill])).has(:refill)
+  check_promises(moves)
 }
