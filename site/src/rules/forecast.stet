@@ -1,7 +1,7 @@
 // Looks ahead by playing on a copy of the game, so that you can plan.
-import ./courtesy { Offer }
+import ./courtesy { Offer, Trouble }
 import ./ending { Ending }
-import ./game { Game }
+import ./game { Game, Move }
 import ./replies { Reply, after_reply, reply_to }
 import ./temper { Temper }
 
@@ -38,4 +38,19 @@ pub fn heard_out(take game: Game) -> Game {
 pub fn farewell(take game: Game) -> Ending? {
   _ = game.play(:go_home)
   game.ending()
+}
+
+// The troubles whose requests are on the kappa's pile, in the order that it will reach them.
+pub fn requests_waiting(game: Game) -> List<Trouble> {
+  var troubles = List<Trouble>()
+  for id in reverse game.ledger.pile(:kappa) {
+    if game.ledger.offer_at(id) is :request(trouble) { troubles.push(trouble) }
+  }
+
+  troubles
+}
+
+// Whether you could make a new request once you'd made `move`.
+pub fn can_ask_after(take game: Game, move: Move) -> Bool {
+  game.play(move) and Trouble.all.any(trouble => game.allows(:offer(:request(trouble))))
 }

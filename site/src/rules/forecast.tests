@@ -1,4 +1,4 @@
-import ./game { Move, replay }
+import ./game { replay }
 import ./stories { whole_story }
 
 test "a forecast comes true" (moves: List<Move>, offers: List<Offer>) {

@@ -12,7 +12,7 @@ test "a request doesn't say that it needs a mood and a dish when a favor is due"
 // The favor goes to the topmost request, which needn't be the next that you make.
 test "a refill promises its favor to the next request that's heard" with test_tabs {
   expect after_spill().texts(css(".mercy small")).first()
-    == "It will be grateful, and grant the next request that it reaches tonight: the blocked sluice."
+    == "It will be grateful. It will grant the next request that it reaches tonight: the blocked sluice."
 }
 
 fn mercy_after(bows: Size) -> List<Text> {
@@ -32,7 +32,7 @@ test "a dry dish promises no help if no request is waiting and no incense is lef
 
 test "a dry dish says that you have yet to ask, if you still can" with test_tabs {
   expect mercy_after(3) == [
-    "It will be grateful, and grant the next request that it reaches tonight. You have yet to ask.",
+    "It will be grateful. It will grant the next request that it reaches tonight. You have yet to ask.",
     "It must grant all your requests tonight. You have yet to ask. It will bear a grudge to the end.",
   ]
 }
@@ -43,7 +43,7 @@ test "a refill names the topmost request, and a bargain names them all" with tes
   click_all(tab, ["Observe: so am I.", "The miller’s arm", "Bow", "Bow", "Cucumber"])
   listen(tab, 4)
   expect tab.texts(css(".mercy small")) == [
-    "It will be grateful, and grant the next request that it reaches tonight: the miller’s arm.",
+    "It will be grateful. It will grant the next request that it reaches tonight: the miller’s arm.",
     "It must grant all your requests tonight: the miller’s arm and the blocked sluice. It will bear a grudge to the end.",
   ]
 }

@@ -1,9 +1,10 @@
 // What a move would do to the kappa, as its button says it.
-import ../rules/courtesy { Offer }
-import ../rules/forecast { farewell, if_answered_next }
-import ../rules/game { Game }
+import ../rules/courtesy { Offer, Trouble }
+import ../rules/forecast { can_ask_after, farewell, if_answered_next, requests_waiting }
+import ../rules/game { Game, Move }
 import ../rules/ledger { Manner }
 import ../rules/temper { Temper }
+import ./troubles { tale }
 
 fn signed(change: Int) -> Text {
   if change < 0 { "−{-change}" } else { "+{change}" }
@@ -34,10 +35,30 @@ pub fn farewell_effect(game: Game) -> Text? {
   if ending.is_friendship { "You would part friends." } else { "You would not part friends." }
 }
 
-pub fn refill_effect(_game: Game) -> Text {
-  "It will be grateful, and grant the next request that it reaches tonight."
+fn names(troubles: [Trouble]) -> Text {
+  var titles = troubles.map(trouble => tale(trouble).title.lower_ascii())
+  last = titles.pop() else return ""
+  if titles.is_empty() { last } else { "{titles.join(", ")} and {last}" }
 }
 
-pub fn bargain_effect(_game: Game) -> Text {
-  "It must grant all your requests tonight, and will bear a grudge to the end."
+// Makes the `promise` of a choice over a dry dish only if there's a request that it could go to.
+fn help_from(game: Game, choice: Move, promise: Str) -> Text {
+  waiting = requests_waiting(game)
+  if not waiting.is_empty() {
+    "{promise}: {names(if choice == :refill { waiting[..1] } else { waiting })}."
+  } else if can_ask_after(game, choice) {
+    "{promise}. You have yet to ask."
+  } else {
+    "No help can come of it tonight."
+  }
+}
+
+pub fn refill_effect(game: Game) -> Text {
+  help = help_from(game, :refill, "It will grant the next request that it reaches tonight")
+  "It will be grateful. {help}"
+}
+
+pub fn bargain_effect(game: Game) -> Text {
+  help = help_from(game, :bargain, "It must grant all your requests tonight")
+  "{help} It will bear a grudge to the end."
 }

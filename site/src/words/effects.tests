@@ -1,7 +1,5 @@
-import ../rules/courtesy { Trouble }
-import ../rules/game { Move, replay }
+import ../rules/game { replay }
 import ../rules/stories { hearing_out, listens, moments, offers }
-import ./troubles { tale }
 
 test "the bow's button warns of a spill just when the bow would cause one" {
   bow = Move.offer(:bow)
@@ -63,3 +61,6 @@ test "the request that a refill names is granted, even if the dish must be refil
   expect hearing_out(replay(moves + [:refill])).has(:refill)
   check_promises(moves)
 }
+
+expect names([:ford, :arm, :sluice])
+  == "horses at the ford, the miller’s arm and the blocked sluice"
