@@ -38,6 +38,28 @@ test "the chart warns of a spill" {
   expect tab.texts(css("figcaption b")) == ["It will spill!"]
 }
 
+test "the chart shows no dive or debts beyond a spill" {
+  tab = open_at([Move.answer(:gracious)] + offers(each(3, 5), :bow) + offers(1, :gift(:cucumber)))
+  expect tab.texts(css("figcaption > *")) == ["It will spill!"] and tab.count(css(".dive")) == 0
+}
+
+test "the dive is the chart's last leg, and is on the button of a courtesy that it would follow" {
+  tab = after([])
+  expect tab.attribute("Bow", "aria-description") == "−2 water, then fills its dish"
+  tab.click("Bow")
+  expect tab.attribute("Bow", "aria-description") == "−2 water"
+  tab.click("Bow")
+
+  // The stops are at water 7 and 5, and the dive goes on to 9, all at mood 4.
+  expect tab.attribute(css(".course"), "points") == "302,122 302,122 250,122 198,122"
+  expect tab.count(css(".stop")) == 2 and tab.count(css(".dive")) == 1
+  expect tab.attribute(css(".dive path"), "d") == "M198,122 Q250,146 302,122"
+  expect tab.texts(css("figcaption > *"))
+    == ["It will end up wary.", "It will then dive and fill its dish.", "You would owe 1 answer."]
+  listen(tab, 2)
+  expect tab.is_visible("Water 9: full") and tab.count(css(".dive")) == 0
+}
+
 test "each trouble is marked where the kappa will help, until it's mended" {
   tab = after(["The blocked sluice", "Cucumber"])
   expect tab.attribute(css(".goal rect"), "x") == "237"
@@ -52,15 +74,15 @@ test "each button says what it would do in the kappa's present state" {
   tab = after([])
   expect tab.texts(css(".answers small")) == ["+1 mood", "−1 mood"]
   expect tab.texts(css(".courtesies small")) == [
-    "−2 water",
+    "−2 water, then fills its dish",
     "+1 mood",
     "+2 mood, +1 owed",
-    "+1 mood, −1 water, +1 owed",
-    "+3 mood, −1 water, +1 owed",
+    "+1 mood, −1 water, +1 owed, then fills its dish",
+    "+3 mood, −1 water, +1 owed, then fills its dish",
   ]
   tab.click("Yes, yes.")
   expect tab.texts(css(".courtesies small"))
-    == ["−1 water", "−1 mood", "no change", "+3 mood", "+2 mood"]
+    == ["−1 water, then fills its dish", "−1 mood", "no change", "+3 mood", "+2 mood"]
 }
 
 test "with no request on the pile, the chart gives the mood after the last reply" {
@@ -88,6 +110,7 @@ test "the chart says if you'd part friends in spite of your debts" {
   tab = open_at(last_night + offers(9, :compliment))
   expect tab.texts(css("figcaption > *"))
     == ["It will end up warm.", "You would owe 2 answers.", "You would part friends."]
+  expect tab.count(css(".dive")) == 0
 }
 
 test "the chart gives the debts and the parting that hearing the pile out leads to" (seed: u32) {
