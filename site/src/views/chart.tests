@@ -1,7 +1,7 @@
 import test_tabs { css }
 import ../helpers { after, click_all, listen, open_at, skip_to_next_evening, your_pile }
 import ../rules/game { replay }
-import ../rules/stories { hearing_out, last_night, moments, offers }
+import ../rules/stories { hearing_out, last_night, listens, moments, offers }
 
 with test_tabs
 
@@ -126,5 +126,14 @@ test "the chart gives the debts and the parting that hearing the pile out leads 
     }
 
     expect caption(replay(moves)).filter(sentence => sentence.starts_with("You")) == expected
+  }
+}
+
+test "the chart speaks of a dive just when listening alone ends in one" (seed: u32) {
+  for moves in moments(seed) {
+    game = replay(moves)
+    heard = replay(moves + listens(game.ledger.pile(:kappa).size))
+    dived = heard.ledger.events[game.ledger.events.size..].has(:happened(:dived))
+    expect caption(game).has("It will then dive and fill its dish.") == dived
   }
 }

@@ -1,5 +1,5 @@
 import ../rules/game { replay }
-import ../rules/stories { hearing_out, listens, moments, offers }
+import ../rules/stories { all_moves, hearing_out, listens, moments, offers }
 
 test "the bow's button warns of a spill just when the bow would cause one" {
   bow = Move.offer(:bow)
@@ -9,6 +9,26 @@ test "the bow's button warns of a spill just when the bow would cause one" {
   low = pile + [:listen, :listen, :listen]
   expect offer_effect(replay(low), :bow) == "−2 mood"
   expect offer_effect(replay(low + [:answer(:gracious)]), :bow) == "spills the dish"
+}
+
+test "a courtesy's button speaks of a dive just when one follows its reply" (seed: u32) {
+  for moves in moments(seed) {
+    game = replay(moves)
+    for move in all_moves {
+      :offer(offer) = move else continue
+      var heard = copy game
+      if not heard.play(move) { continue }
+      while heard.ledger.top(:kappa) != game.ledger.top(:kappa) and heard.play(:listen) {}
+
+      dived = heard.ledger.events.last() == :happened(:dived)
+      expect offer_effect(game, offer).ends_with(", then fills its dish") == dived
+    }
+  }
+}
+
+test "the dive follows your praise if the ferryman's bow will land on top of it" {
+  game = replay([:go_home, :answer(:gracious), :answer(:gracious)])
+  expect offer_effect(game, :compliment) == "+1 mood, then fills its dish"
 }
 
 // The troubles that are mended, in order, by making `more` moves and then hearing the pile out.
