@@ -28,6 +28,7 @@ Ask for help, pile courtesies on top of the request, and then **Listen** as the 
 
 - **Grandmother** advises leaving if, on the last evening with no incense left, a farewell now would be a friendship, and one after hearing the whole pile, refilling at any spill, would be a grudge. That outranks her other advice, and she says if listening would also mend a trouble. You can't leave a dry kappa, so then she waits until it has water.
 - **The chart** says how many answers you'd owe after hearing the pile out, unless it's empty or will spill. On the last evening it also says whether you'd part friends if you left then.
+- **A dive** is the chart's last leg, dotted and blue, and is in its words too. The chart stops at a spill, so it shows none beyond one. A courtesy's button says "then fills its dish" if a dive would follow its reply, even if a visitor's courtesy will be answered first. A request's button only says what it needs.
 - **Say farewell** asks first if there are loose ends, or if it would end in a grudge. Whenever it asks, it says whether you'd part friends, without naming the ending.
 - **Over a dry dish,** "Refill the dish" names the topmost request that's waiting, and "Bargain" names them all. If there's none, both say that you have yet to ask, or, with no incense or no trouble left to ask about, that no help can come of it tonight. Both stay available, and "Bargain" always warns of the grudge.
 

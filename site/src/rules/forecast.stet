@@ -5,18 +5,21 @@ import ./game { Game, Move }
 import ./replies { Reply, after_reply, reply_to }
 import ./temper { Temper }
 
-pub data Step { offer: Offer, reply: Reply, after: Temper }
+// `after` is as the reply leaves the kappa. If it then `dives`, it comes up with a full dish.
+pub data Step { offer: Offer, reply: Reply, after: Temper, dives: Bool }
 
-fn step(offer: Offer, temper: Temper) -> Step {
-  Step { offer, reply: reply_to(offer, temper), after: after_reply(offer, temper) }
+fn step(offer: Offer, temper: Temper, dives: Bool) -> Step {
+  Step { offer, reply: reply_to(offer, temper), after: after_reply(offer, temper), dives }
 }
 
 // The replies that you'd hear if you listened until the pile or the dish was empty.
 pub fn forecast(take game: Game) -> List<Step> {
   var steps = List<Step>()
   while game.allows(:listen) and game.ledger.top(:kappa) is some(top) {
-    steps.push(step(game.ledger.offer_at(top), game.temper))
+    before = game.temper
     _ = game.play(:listen)
+    dives = game.ledger.events.last() == :happened(:dived)
+    steps.push(step(game.ledger.offer_at(top), before, dives))
   }
 
   steps
@@ -24,7 +27,11 @@ pub fn forecast(take game: Game) -> List<Step> {
 
 // What `offer` would do if you made it now and nothing buried it, or none if you can't make it.
 pub fn if_answered_next(take game: Game, offer: Offer) -> Step? {
-  if game.play(:offer(offer)) { step(offer, game.temper) } else { none }
+  is_at_bottom = game.ledger.top(:kappa) is none
+  if not game.play(:offer(offer)) { return none }
+
+  // A dive can only follow the last reply, and does so even if a visitor has to be answered first.
+  step(offer, game.temper, is_at_bottom and forecast(game).any(heard => heard.dives))
 }
 
 // The game once you've heard the whole pile, refilling at any spill.

@@ -30,8 +30,8 @@ test "at every point of a story, the kappa follows the forecast to its end" (see
       expect heard.play(:listen)
       expect heard.ledger.events[start] is :replied(_, _, reply) and reply == foretold.reply
 
-      // The forecast stops short of its dive.
-      water = if heard.ledger.events.last() == :happened(:dived) { 9 } else { foretold.after.water }
+      expect foretold.dives == (heard.temper != foretold.after)
+      water = if foretold.dives { 9 } else { foretold.after.water }
       expect heard.temper == Temper { ..foretold.after, water }
     }
 

@@ -14,6 +14,8 @@ text { fill: var(--faint-ink); font-size: 13px }
 
 .course { fill: none; stroke: var(--ink); stroke-width: 2; stroke-linejoin: round }
 .supposed { stroke-dasharray: 4 3 }
+.dive { fill: none; stroke: var(--river); stroke-width: 2; stroke-linecap: round }
+.dive path { stroke-width: 3.5; stroke-dasharray: 0 6 }
 .stop { fill: var(--kind); stroke: var(--ink); stroke-width: 1.5 }
 .stop.kind-request { fill: var(--vermilion) }
 .here { fill: #86b566; stroke: var(--ink); stroke-width: 1.5; stroke-linecap: round; transition: translate 0.5s }
@@ -21,7 +23,7 @@ text { fill: var(--faint-ink); font-size: 13px }
 
 figcaption { min-height: 5.5rem; margin: 2px 0 0; color: var(--faint-ink); font-size: 0.88rem; line-height: 1.2 }
 figcaption b { display: block; color: var(--ink); font-size: 0.95rem }
-figcaption span { color: var(--ink) }
+figcaption span { display: block; color: var(--ink) }
 
 /* In one column the chart comes before the conversation, to be near the buttons. */
 @media (width < 1080px) {

@@ -2,7 +2,7 @@
 import ../rules/courtesy { Trouble }
 import ../rules/forecast { Step, forecast, heard_out }
 import ../rules/game { Game, Move }
-import ../rules/temper { Dish, Mood, Temper }
+import ../rules/temper { Dish, Mood, Temper, full_dish }
 import ../words/effects { farewell_effect }
 import ../words/troubles { tale }
 
@@ -52,6 +52,7 @@ fn caption(game: Game) -> List<Text> {
   steps = forecast(game)
   var sentences: List<Text> = [verdict(steps)]
   if steps.is_empty() or steps.any(step => step.reply == :spills) { return sentences }
+  if steps.any(step => step.dives) { sentences.push("It will then dive and fill its dish.") }
 
   heard = heard_out(game)
   sentences.push("You would owe {heard.ledger.pile(:you).size.with_noun("answer")}.")
@@ -84,6 +85,7 @@ pub view Chart(game: Game, considering: Move?) {
       }
       <polyline class="course" class.supposed={@is_supposed} points={@course.join(" ")}/>
       for i, step in @steps key i {
+        if step.dives { <Dive from={step.after}/> }
         <circle
           class="stop kind-{step.offer.kind().name}"
           cx={x(step.after.water)}
@@ -107,11 +109,23 @@ pub view Chart(game: Game, considering: Move?) {
           "If you hear it out now:"
         }
         for i, sentence in caption(@supposed) key i {
-          if i == 0 { <b>{sentence}</b> } else { <span>"{sentence} "</span> }
+          if i == 0 { <b>{sentence}</b> } else { <span>{sentence}</span> }
         }
       }
     </figcaption>
   </figure>
+}
+
+// The dive is curved, since it often goes back along the course. Its ripple is wide enough to show
+// around the kappa.
+view Dive(from: Temper) {
+  to = Temper { ..from, water: full_dish }
+  middle = (x(from.water) + x(to.water)) / 2
+
+  <g class="dive">
+    <path d="M{point(from)} Q{middle},{y(to.liking) + 24} {point(to)}"/>
+    <circle cx={x(to.water)} cy={y(to.liking)} r="12"/>
+  </g>
 }
 
 view Grid() {

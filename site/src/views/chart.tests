@@ -92,8 +92,12 @@ test "with no request on the pile, the chart gives the mood after the last reply
 
 test "a pile that ends up warm can still leave you owing too much to part friends" {
   tab = open_at(last_night + offers(9, :apology))
-  expect tab.texts(css("figcaption > *"))
-    == ["It will end up warm.", "You would owe 10 answers.", "You would not part friends."]
+  expect tab.texts(css("figcaption > *")) == [
+    "It will end up warm.",
+    "It will then dive and fill its dish.",
+    "You would owe 10 answers.",
+    "You would not part friends.",
+  ]
   expect tab.texts(css(".advice q")) == ["Listening on would cost the friendship. Leave now."]
 }
 
@@ -101,6 +105,7 @@ test "so can a pile that mends a trouble" {
   tab = open_at(last_night + offers(1, :request(:arm)) + offers(8, :apology))
   expect tab.texts(css("figcaption > *")) == [
     "The miller’s arm: it will help.",
+    "It will then dive and fill its dish.",
     "You would owe 9 answers.",
     "You would not part friends.",
   ]
@@ -111,6 +116,18 @@ test "the chart says if you'd part friends in spite of your debts" {
   expect tab.texts(css("figcaption > *"))
     == ["It will end up warm.", "You would owe 2 answers.", "You would part friends."]
   expect tab.count(css(".dive")) == 0
+}
+
+test "the dive, the debts and the parting follow the courtesy that you point at" {
+  tab = open_at(last_night)
+  expect tab.texts(css("figcaption > *")) == ["It has nothing to answer."]
+  tab.hover("Praise")
+  expect tab.texts(css("figcaption span"))
+    == ["You would owe 0 answers.", "You would part friends."]
+  expect tab.count(css(".dive")) == 0
+  tab.hover("Gourd")
+  expect tab.texts(css("figcaption span")).last() == "You would not part friends."
+  expect tab.count(css(".dive")) == 1
 }
 
 test "the chart gives the debts and the parting that hearing the pile out leads to" (seed: u32) {

@@ -41,7 +41,7 @@ h2 q, h2 i { margin-left: 4px; font: italic 0.92rem / 1 var(--font-sans); letter
 .move b { display: flex; align-items: center; gap: 4px }
 .move small { color: inherit; font-size: 0.78rem; font-weight: normal }
 .courtesies span, .courtesies b { white-space: nowrap }
-.courtesies .move { min-height: 3.6rem }
+.courtesies .move { min-height: 4.4rem }
 .listen { height: auto; background: var(--indigo); color: white }
 
 .move:disabled {

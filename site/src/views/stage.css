@@ -2,7 +2,7 @@
   position: relative;
   display: grid;
   grid-template: "yours talk theirs" minmax(0, 1fr) / 12.2rem minmax(0, 1fr) 12.2rem;
-  height: clamp(345px, 100dvh - 24.5rem, 440px);
+  height: clamp(345px, 100dvh - 25.3rem, 440px);
   overflow: hidden;
   border: 2px solid var(--ink);
   border-radius: var(--radius);

@@ -21,7 +21,8 @@ fn changes(before: Temper, after: Temper, adds_debt: Bool = false) -> Text {
 pub fn offer_effect(game: Game, offer: Offer) -> Text {
   step = if_answered_next(game, offer) else return ""
   if step.reply == :spills { return "spills the dish" }
-  changes(game.temper, step.after, adds_debt: step.reply.adds is not none)
+  effect = changes(game.temper, step.after, adds_debt: step.reply.adds is not none)
+  if step.dives { "{effect}, then fills its dish" } else { effect }
 }
 
 pub fn answer_effect(game: Game, manner: Manner) -> Text {
