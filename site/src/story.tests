@@ -39,12 +39,31 @@ test "a save that was tampered with can't settle a courtesy twice" {
   expect tab.texts(css(".conversation small")) == ["Settled: Your bow"]
 }
 
-test "a save that can't be read gives way to a new story" {
+const notice = "Some of your save couldn’t be read, and was lost."
+
+test "a save that can't be read gives way to a new story, with a notice" {
   tab = open_tab("/")
-  tab.store(:local, "manners-at-the-river", "gourd")
+  expect not tab.is_visible(notice)
+  tab.store(:local, "manners-at-the-river", "gourd", is_heard: false)
   tab.reload()
+  expect tab.is_visible(notice)
   tab.click("Bow")
   expect kappa_pile(tab) == ["Your bow"]
+}
+
+const damaged =
+  `{"moves":[{"offer":"bow"},"dance","listen"],"endings":["oath","picnic","festival"]}`
+
+test "a save with an unknown move keeps the moves before it, and the endings that can be read" {
+  tab = open_tab("/")
+  tab.store(:local, "manners-at-the-river", damaged, is_heard: false)
+  tab.reload()
+  expect tab.is_visible("Endings 2/5") and kappa_pile(tab) == ["Your bow"]
+  expect tab.is_visible(notice)
+  tab.click("Listen")
+  tab.reload()
+  expect tab.texts(css(".conversation small")) == ["Settled: Your bow"]
+  expect tab.is_visible("Endings 2/5") and not tab.is_visible(notice)
 }
 
 test "redoing an evening keeps the ones before it, and starting over doesn't" {
