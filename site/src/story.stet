@@ -2,10 +2,10 @@
 // text can put it in a state that breaks the rules.
 import storage
 import ./rules/game { Move, replay }
-import ./rules/save { Extent, Saved }
+import ./rules/save { Extent, Saved, read_save }
 import ./sound
 
-live saved = storage.slot("manners-at-the-river", Saved())
+live saved = storage.slot("manners-at-the-river", Saved(), from_text: read_save)
 
 pub live moves = @saved.value.moves
 pub live endings_seen = @saved.value.endings_seen()

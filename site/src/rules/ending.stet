@@ -1,4 +1,5 @@
 // How the story ends.
+import json { Json }
 import ./courtesy { Trouble }
 import ./temper { Temper, mood_at }
 
@@ -9,6 +10,8 @@ pub table Ending   | is_friendship: Bool {
   oath             | false
   empty_river      | false
 }
+
+pub Ending is Json
 
 // A kappa that's left owing this many courtesies follows you home to return them.
 pub const endless_pile = 5

@@ -1,4 +1,5 @@
 // The game: which moves you have, and what each one does.
+import json { Json }
 import ./courtesy { Gesture, Gift, Kind, Offer, Trouble }
 import ./ending { Ending, Parting }
 import ./evenings { Evening, interruption }
@@ -7,6 +8,8 @@ import ./replies { after_reply, reply_to }
 import ./temper { Temper, bitter, full_dish, grateful }
 
 pub type Move = offer(Offer) | answer(Manner) | listen | refill | bargain | go_home
+
+pub Move is Json
 
 pub type Game {
   pub readonly ledger: Ledger = Ledger(),

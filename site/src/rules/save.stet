@@ -19,6 +19,8 @@ pub Saved is Json
 
 pub fn Saved.new() -> Saved { Saved {} }
 
+pub fn read_save(text: Str) -> Saved? { json.try_decode<Saved>(text) }
+
 // Under other rules the moves may have led elsewhere, so their ending isn't always on the list.
 pub fn Saved.endings_seen(self) -> List<Ending> {
   claim every ending: Ending {

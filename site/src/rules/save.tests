@@ -33,3 +33,49 @@ test "a move isn't saved if it's refused, or was chosen in another story of the 
   expect not saved.play_after([:offer(:question)], :listen)
   expect saved.play_after([:offer(:bow)], :listen)
 }
+
+test "a save reads back as it was written" (moves: List<Move>, endings: List<Ending>) {
+  saved = Saved { moves, endings }
+  expect read_save(json.encode(saved)) == saved
+}
+
+// None of these is a move, an ending or a list of them.
+table Junk | text: Str {
+  word     | `"dance"`
+  offer    | `{"offer":{"gift":"melon"}}`
+  number   | "1e999"
+  null     | "null"
+  nested   | `[["listen"]]`
+  repeated | `{"offer":"bow","offer":"bow"}`
+  torn     | `"\ud83d"`
+}
+
+// A list in JSON, with junk between its two parts.
+fn spoiled<T: Json>(before: [T], junk: Junk, after: [T]) -> Text {
+  items =
+    before.map(item => json.encode(item)) + [Text(junk.text)] + after.map(item => json.encode(item))
+  "[{items.join(",")}]"
+}
+
+fn save_text(moves: Str, endings: Str) -> Text { "\{\"moves\":{moves},\"endings\":{endings}}" }
+
+test "junk in a save costs the moves after it, and no ending" (
+  moves: List<Move>,
+  later_moves: List<Move>,
+  endings: List<Ending>,
+  later_endings: List<Ending>,
+  junk: Junk,
+) {
+  bad_moves = spoiled(moves, junk, later_moves)
+  bad_endings = spoiled(endings, junk, later_endings)
+  kept = Saved { moves, endings: endings + later_endings }
+  for (text, expected) in [
+    (save_text(bad_moves, bad_endings), kept),
+    (save_text(bad_moves, json.encode(kept.endings)), kept),
+    (save_text(json.encode(moves), bad_endings), kept),
+    (save_text(junk.text, json.encode(endings)), Saved { endings }),
+    (save_text(json.encode(moves), junk.text), Saved { moves }),
+  ] {
+    expect read_save(text) == expected
+  }
+}
