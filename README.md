@@ -91,9 +91,10 @@ How the animations look and how the notes sound aren't tested, and nor is most o
 - **Try again** takes back an evening or the whole story, as if it hadn't happened. The endings that you've seen are kept.
 - Tabs share one story. If another tab has taken it on since you were offered a choice, yours is dropped, and you're shown the newer story.
 - The browser saves the list of your moves, so a change to the rules would change a story that's under way. A saved move that isn't allowed is passed over.
+- A damaged save keeps the endings that can be read, and carries on from the moves before the first unreadable one. Text that isn't a save at all, which includes broken JSON, starts afresh. If anything couldn't be read, even an unknown field, a notice says that some of the save was lost. It stays until it's dismissed, and comes back on each visit until you play on.
 
 ## The code
 
 It's in site/src. rules/ has the game and its claims, and ledger.stet is the place to start. words/ has the script, art/ the drawings and views/ the parts of the screen. story.stet keeps the save of rules/save.stet in the browser.
 
-The page uses Stet's look, dialogs and icons. It leaves out tooltips, since each button prints its effect where a finger can see it too, and toasts, since all news belongs in the conversation. It has no tabs, since the chart and the conversation are read together, and no shortcuts, since every move is a button on one screen. It doesn't need extra/undo, because dropping saved moves does that job and outlasts a reload.
+The page uses Stet's look, dialogs and icons, and a toast for a damaged save. The story's own news belongs in the conversation. It leaves out tooltips, since each button prints its effect where a finger can see it too. It has no tabs, since the chart and the conversation are read together, and no shortcuts, since every move is a button on one screen. It doesn't need extra/undo, because dropping saved moves does that job and outlasts a reload.

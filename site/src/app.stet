@@ -1,4 +1,5 @@
 import widgets/dialog
+import widgets/toasts
 import ./story
 import ./views/chart { Chart }
 import ./views/controls { Controls }
@@ -18,6 +19,7 @@ view Page() {
       <Meeting/>
     }
     <dialog.ConfirmDialog/>
+    <toasts.ToastList/>
   </div>
 }
 

@@ -1,11 +1,14 @@
 // The story so far. Only the moves are saved, and the game is worked out from them, so no saved
 // text can put it in a state that breaks the rules.
 import storage
+import widgets/toasts
 import ./rules/game { Move, replay }
-import ./rules/save { Extent, Saved, read_save }
+import ./rules/save { Extent, Saved, is_damaged, read_save }
 import ./sound
 
-live saved = storage.slot("manners-at-the-river", Saved(), from_text: read_save)
+const save_key = "manners-at-the-river"
+
+live saved = storage.slot(save_key, Saved(), from_text: read_save)
 
 pub live moves = @saved.value.moves
 pub live endings_seen = @saved.value.endings_seen()
@@ -24,6 +27,7 @@ pub fn play(move: Move) { play_after(@moves, move) }
 // Makes a move that was chosen after `seen`, unless another tab has taken the story on from there.
 pub fn play_after(take seen: List<Move>, move: Move) {
   @considering = none
+  report_damage()
   if @saved.change(it => it.play_after(seen, move)) {
     sound.accompany(@game.ledger.events[@fresh_from..], @game.ledger.pile(:kappa).size)
   }
@@ -31,5 +35,23 @@ pub fn play_after(take seen: List<Move>, move: Move) {
 
 // This too does nothing if another tab has taken the story on from `seen`.
 pub fn take_back(take seen: List<Move>, extent: Extent) {
+  report_damage()
   @saved.change(it => it.take_back(seen, extent))
+}
+
+task check_on_opening { report_damage() }
+
+live other_tabs = storage.watch(save_key, on.outside_change: report_damage())
+
+var last_checked: Text? = none
+
+// Call this before each change too. That writes over the damage, and a tab that slept may not have
+// heard of it.
+fn report_damage() {
+  text = Storage.get(:local, save_key) else return
+  if text != @last_checked and is_damaged(text) {
+    toasts.show("Some of your save couldn’t be read, and was lost.", kind: :warning, duration: 0s)
+  }
+
+  @last_checked = text
 }

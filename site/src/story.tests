@@ -37,6 +37,7 @@ test "a save that was tampered with can't settle a courtesy twice" {
   tab.store(:local, "manners-at-the-river", `{"moves":[{"offer":"bow"},"listen","listen"]}`)
   tab.reload()
   expect tab.texts(css(".conversation small")) == ["Settled: Your bow"]
+  expect not tab.is_visible(notice)
 }
 
 const notice = "Some of your save couldn’t be read, and was lost."
@@ -64,6 +65,24 @@ test "a save with an unknown move keeps the moves before it, and the endings tha
   tab.reload()
   expect tab.texts(css(".conversation small")) == ["Settled: Your bow"]
   expect tab.is_visible("Endings 2/5") and not tab.is_visible(notice)
+}
+
+test "a save that's damaged while the page is open gets one notice, even in a tab that slept" {
+  tab = after(["Bow"])
+  is_heard = each(true, false)
+  tab.store(:local, "manners-at-the-river", damaged, is_heard: is_heard)
+  expect tab.is_visible(notice) == is_heard
+  click_all(tab, each(["Listen", "Bow"], ["Try again", "Start over"]))
+  expect tab.is_visible(notice) and tab.is_visible("Endings 2/5")
+  tab.click("Dismiss")
+  wait(1s)
+  expect not tab.is_visible(notice)
+}
+
+test "the notice stays, even if the readable moves end at a new evening or at the farewell" {
+  tab = open_save(`"go_home",`.repeat(each(1, 4)) + `"dance"`)
+  wait(1m)
+  expect tab.is_visible(notice)
 }
 
 test "redoing an evening keeps the ones before it, and starting over doesn't" {

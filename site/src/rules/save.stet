@@ -1,6 +1,6 @@
 // What the browser keeps. A save that was edited, or made under other rules, can hold moves that
 // are refused, so these functions go by what each move does, and not by its name.
-import json { Json }
+import json { Json, RawJson }
 import ./ending { Ending }
 import ./game { Game, Move, replay }
 
@@ -19,7 +19,29 @@ pub Saved is Json
 
 pub fn Saved.new() -> Saved { Saved {} }
 
-pub fn read_save(text: Str) -> Saved? { json.try_decode<Saved>(text) }
+data Unread is Json { moves: RawJson?, endings: RawJson? }
+
+fn items(list: RawJson?) -> List<RawJson> {
+  unread = list else return []
+  json.try_decode<List<RawJson>>(unread.text()) else []
+}
+
+// Keeps every ending that can be read, and the moves before the first that can't, since the later
+// ones were chosen in a story that had it. Returns none if the text isn't a save at all.
+pub fn read_save(text: Str) -> Saved? {
+  unread = try json.try_decode<Unread>(text)
+  var moves = List<Move>()
+  for item in items(unread.moves) { moves.push(json.try_decode<Move>(item.text()) else break) }
+
+  endings = items(unread.endings).filter_map(item => json.try_decode<Ending>(item.text()))
+  Saved { moves, endings }
+}
+
+// Whether the text has anything that `read_save` leaves out.
+pub fn is_damaged(text: Str) -> Bool {
+  _ = json.decode_strict<Saved>(text) catch _ { return true }
+  false
+}
 
 // Under other rules the moves may have led elsewhere, so their ending isn't always on the list.
 pub fn Saved.endings_seen(self) -> List<Ending> {

@@ -36,7 +36,7 @@ test "a move isn't saved if it's refused, or was chosen in another story of the 
 
 test "a save reads back as it was written" (moves: List<Move>, endings: List<Ending>) {
   saved = Saved { moves, endings }
-  expect read_save(json.encode(saved)) == saved
+  expect read_save(json.encode(saved)) == saved and not is_damaged(json.encode(saved))
 }
 
 // None of these is a move, an ending or a list of them.
@@ -76,6 +76,11 @@ test "junk in a save costs the moves after it, and no ending" (
     (save_text(junk.text, json.encode(endings)), Saved { endings }),
     (save_text(json.encode(moves), junk.text), Saved { moves }),
   ] {
-    expect read_save(text) == expected
+    expect read_save(text) == expected and is_damaged(text)
   }
+}
+
+test "text that isn't a save leaves nothing to carry on from, and counts as damage" {
+  text = each("gourd", "", "null", `["listen"]`, `{"gourd":1}`, `{"moves":["go_home","lis`)
+  expect (read_save(text) else Saved()) == Saved() and is_damaged(text)
 }
