@@ -61,6 +61,11 @@ These hold for any sequence of moves. Playing one never makes the rules panic or
 - The story ends just when you leave the fourth evening, and no move is allowed after that. The game's ending is a friendship just when you never bargained, and its mood, less one for each answer that you owe, is 4 or more.
 - A bargain ends in the oath, and any other grudge in the empty rock. A friendship is the endless bow if it owes five replies or more, the festival if all four troubles are mended and nothing is owed, and otherwise fish at the door.
 
+**Looking ahead**
+
+- With no incense left, Grandmother tells you to leave whenever a farewell now would be a friendship, and one after her look ahead a grudge. That look ends on the same evening with its pile empty and water in its dish, and burns no incense and makes no bargain. That it matches your listening is only tested.
+- The requests that are found to be waiting are just those on its pile. Their order, and what the buttons say of them, are only tested.
+
 **The save**
 
 - A move, a redo or a fresh start changes nothing if the save no longer holds the story in which you chose it. Otherwise a move is saved just when it's allowed.
@@ -68,7 +73,7 @@ These hold for any sequence of moves. Playing one never makes the rules panic or
 
 ### Where the proofs stop
 
-- They cover the values in site/src/rules, and nothing that the page draws or the browser stores. That the page names the right story when it changes the save is only tested, and so is replaying the saved moves in order. The forecast, the save, the words and the views aren't proved free of panics, and keep their run-time guards.
+- They cover the values in site/src/rules and that one piece of advice, and nothing that the page draws or the browser stores. That the page names the right story when it changes the save is only tested, and so are reading the save and replaying its moves in order. The forecast, the save, the words and the views aren't proved free of panics, and keep their run-time guards.
 - The rules about a move are claims on `Game.play`, which is today the only way for another module to change a game. A second way would be held only to the claims below `type Game` and `type Ledger`.
 - The claims take the tables as they find them: which reply goes with which mood and dish, how far it moves each, what it adds, what each trouble needs, and each evening's gift, incense and interruptions. Nor do they give the mood, water and basket that a story starts with.
 
@@ -77,7 +82,9 @@ These hold for any sequence of moves. Playing one never makes the rules panic or
 - **Replies:** every courtesy but a request, in every mood and dish, against a second table. That was written from the first, as the brief has no numbers, so it only catches a change. What each trouble needs has examples.
 - **The opening mood and water, the incense, and who interrupts when:** generated whole stories, against a plain model after every move.
 - **The forecast, what each request's button says, the evening given for each memory, and where a redo goes back to:** all through such stories.
-- **By examples on the page:** that it shows the game's piles, memories and ending, that each of the five endings can be reached and has its own picture, the gifts, saving, a damaged save, two tabs at once, double clicks, and that dialogs open at their headings on a small screen.
+- **What the page foretells:** the words of Grandmother's warning, the chart's dive, debts and parting, the buttons' dive, the dry dish and the farewell, against playing on from every point of such stories, and of generated last nights.
+- **Reading a damaged save:** generated saves, with junk among their moves and endings.
+- **By examples on the page:** that it shows the game's piles, memories and ending, that each of the five endings can be reached and has its own picture, the gifts, the drawing of the dive, saving, a damaged save, two tabs at once, double clicks, and that dialogs open at their headings on a small screen.
 
 How the animations look and how the notes sound aren't tested, and nor is most of the dialogue's wording.
 

@@ -36,6 +36,10 @@ pub fn if_answered_next(take game: Game, offer: Offer) -> Step? {
 
 // The game once you've heard the whole pile, refilling at any spill.
 pub fn heard_out(take game: Game) -> Game {
+  claim result.is_over or (result.ledger.top(:kappa) is none and not result.is_dry())
+  claim result.evening == old game.evening and result.is_over == old game.is_over
+  claim result.burned == old game.burned and result.has_bargained == old game.has_bargained
+
   while game.play(:listen) or game.play(:refill) {}
 
   game
@@ -43,18 +47,19 @@ pub fn heard_out(take game: Game) -> Game {
 
 // The ending that you'd get by leaving now, or none if you can't leave or there's another evening.
 pub fn farewell(take game: Game) -> Ending? {
+  claim (result is not none)
+    == old (game.is_over or (game.evening == :fourth and not game.is_dry()))
+
   _ = game.play(:go_home)
   game.ending()
 }
 
 // The troubles whose requests are on the kappa's pile, in the order that it will reach them.
 pub fn requests_waiting(game: Game) -> List<Trouble> {
-  var troubles = List<Trouble>()
-  for id in reverse game.ledger.pile(:kappa) {
-    if game.ledger.offer_at(id) is :request(trouble) { troubles.push(trouble) }
-  }
+  claim every trouble: Trouble { result.has(trouble) == game.has_asked(trouble) }
 
-  troubles
+  offers = game.ledger.pile(:kappa).reversed().map(id => game.ledger.offer_at(id))
+  offers.filter_map(offer => if offer is :request(trouble) { some(trouble) } else { none })
 }
 
 // Whether you could make a new request once you'd made `move`.

@@ -12,6 +12,13 @@ table knack(trouble: Trouble) -> Str {
 }
 
 pub fn advice(game: Game) -> Text {
+  // When all that's left is to listen or leave, she never talks you out of a friendship.
+  claim if game.incense_left() == 0
+      and farewell(game)?.is_friendship == true
+      and farewell(heard_out(game))?.is_friendship == false {
+    result.ends_with("cost the friendship. Leave now.")
+  }
+
   if warning(game) is some(words) { return words }
   if game.is_dry() {
     return "Anyone can be polite to the strong. Now we shall see."
