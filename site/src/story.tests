@@ -192,3 +192,12 @@ test "the ending on the screen is in the gallery, even if the save was made with
   tab.click("Play again")
   expect tab.is_visible("Endings 2/5")
 }
+
+// Only the saved list outlasts a change of rules, since the moves may then lead elsewhere.
+test "an ending that today's rules give to an old story is saved as soon as it's seen" {
+  tab = open_tab("/")
+  moves = `{"moves":["go_home","go_home","go_home","go_home"],`
+  tab.store(:local, "manners-at-the-river", moves + `"endings":["oath"]}`)
+  tab.reload()
+  expect tab.stored(:local, "manners-at-the-river") == moves + `"endings":["oath","empty_river"]}`
+}
