@@ -9,22 +9,13 @@ A conversation puzzle in HTML and SVG. You have four evenings to get a kappa's h
 
 It's written in Stet, whose pages are experimental, and has been tried only in Chromium.
 
-## Questions for the owner
-
-The brief doesn't settle these, and each can cost a player something.
-
-1. **Should a second refill earn a second favor?** If you refill again before you've used the first, you still have just one. They could add up.
-2. **Should a spill with no incense left let you ask for something?** If no request is waiting, the refill's favor lapses, and a bargain buys only the grudge, though both buttons speak of requests. They could warn you, or requests could then be free.
-3. **Should a debt count if you had no incense to answer it?** Replies can add such debts, or sour the kappa, so on the last evening Grandmother's "Let it finish" can turn a friendship into the empty rock. Those answers could be free, or she could tell you to leave.
-4. **Must the kappa return every courtesy before the end?** You may part for good while it still owes some, and the ending lists them. If it had to finish first, there would be no endless bow.
-5. **Should the chart and the buttons show its dive?** They give the water after its last reply, though it fills its dish at once if it then owes nothing.
-6. **Should more of a damaged save be kept?** One unknown move makes it all unreadable, and the page starts afresh, gallery too, without a word. The old text is only set aside in the browser. The endings could be saved apart. A browser that's killed can also lose its last minute of moves.
-
 ## How to play
 
 Ask for help, pile courtesies on top of the request, and then **Listen** as the kappa works its way down. The chart shows where the pile will take its mood and water, and pointing at a button shows what that would change. The kappa pays you courtesies too, and remembers those that you don't answer. If a warm kappa bows with a low dish, it spills, and you can refill the dish or bargain.
 
 ## What the page foretells
+
+What the chart, the dry dish's buttons and the farewell say will happen is what happens when you do that.
 
 - **Grandmother** advises leaving if, on the last evening with no incense left, a farewell now would be a friendship, and one after hearing the whole pile, refilling at any spill, would be a grudge. That outranks her other advice, and she says if listening would also mend a trouble. You can't leave a dry kappa, so then she waits until it has water.
 - **The chart** says how many answers you'd owe after hearing the pile out, unless it's empty or will spill. On the last evening it also says whether you'd part friends if you left then.
@@ -92,13 +83,14 @@ How the animations look and how the notes sound aren't tested, and nor is most o
 
 - You answer your own pile from the top too, so interruptions bury debts on both sides.
 - A meeting is an evening. A reload carries on with the same one.
-- The kappa's debts also last overnight.
+- The kappa's debts also last overnight. The story may end while it still owes: it never declines a debt, but you may walk away.
+- Requests and answers always burn incense, and a debt counts even if you had none left to answer it.
 - A refusal settles a request. To ask again is a new courtesy.
-- A refill earns one favor that night, which goes to the next request that the kappa reaches, even one that it would have granted anyway. A bargain gets every favor that night, and always ends in a grudge. You can't leave a dry kappa.
+- A refill earns one favor that night, which goes to the next request that the kappa reaches, even one that it would have granted anyway. Favors don't add up, so a second refill before then still leaves you one. A bargain gets every favor that night, and always ends in a grudge. You can't leave a dry kappa.
 - **Try again** takes back an evening or the whole story, as if it hadn't happened. The endings that you've seen are kept.
 - Tabs share one story. If another tab has taken it on since you were offered a choice, yours is dropped, and you're shown the newer story.
-- The browser saves the list of your moves, so a change to the rules would change a story that's under way. A saved move that isn't allowed is passed over.
-- A damaged save keeps the endings that can be read, and carries on from the moves before the first unreadable one. Text that isn't a save at all, which includes broken JSON, starts afresh. If anything couldn't be read, even an unknown field, a notice says that some of the save was lost. It stays until it's dismissed, and comes back on each visit until you play on.
+- The browser saves the list of your moves, and a story under way is replayed under today's rules. A saved move that isn't allowed is passed over. The gallery outlasts any change of rules. A browser that's killed can lose its last minute of moves.
+- A damaged save keeps the endings that can be read, and carries on from the moves before the first unreadable one. Text that isn't a save at all, which includes broken JSON, starts afresh. If anything couldn't be read, even an unknown field, a notice says that some of the save was lost. It stays until it's dismissed, and comes back on each visit until the story is next saved.
 
 ## The code
 

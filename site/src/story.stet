@@ -39,7 +39,12 @@ pub fn take_back(take seen: List<Move>, extent: Extent) {
   @saved.change(it => it.take_back(seen, extent))
 }
 
-task check_on_opening { report_damage() }
+task check_on_opening {
+  report_damage()
+
+  // Today's rules may have given an old story a new ending, which has to outlast them too.
+  if @endings_seen != @saved.value.endings { @saved.change(it => it.keep_ending()) }
+}
 
 live other_tabs = storage.watch(save_key, on.outside_change: report_damage())
 

@@ -196,8 +196,8 @@ test "the ending on the screen is in the gallery, even if the save was made with
 // Only the saved list outlasts a change of rules, since the moves may then lead elsewhere.
 test "an ending that today's rules give to an old story is saved as soon as it's seen" {
   tab = open_tab("/")
-  moves = `{"moves":["go_home","go_home","go_home","go_home"],`
-  tab.store(:local, "manners-at-the-river", moves + `"endings":["oath"]}`)
+  opening = `{"moves":["go_home","go_home","go_home","go_home"],`
+  tab.store(:local, "manners-at-the-river", opening + `"endings":["oath"]}`)
   tab.reload()
-  expect tab.stored(:local, "manners-at-the-river") == moves + `"endings":["oath","empty_river"]}`
+  expect tab.stored(:local, "manners-at-the-river") == opening + `"endings":["oath","empty_river"]}`
 }

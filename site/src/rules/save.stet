@@ -53,6 +53,8 @@ pub fn Saved.endings_seen(self) -> List<Ending> {
   if @endings.has(ending) { @endings } else { @endings + [ending] }
 }
 
+pub fn Saved.keep_ending(edit self) { @endings = @endings_seen() }
+
 // Makes a move that was chosen after `seen`. Returns false if it isn't allowed, or if the story is
 // no longer there.
 pub fn Saved.play_after(edit self, seen: [Move], move: Move) -> Bool {
