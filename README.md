@@ -54,7 +54,7 @@ These hold for any sequence of moves. Playing one never makes the rules panic or
 
 **Looking ahead**
 
-- With no incense left, Grandmother tells you to leave whenever a farewell now would be a friendship, and one after her look ahead a grudge. That look ends on the same evening with its pile empty and water in its dish, and burns no incense and makes no bargain. That it matches your listening is only tested.
+- With no incense left, Grandmother tells you to leave whenever a farewell now would be a friendship, and one after her look ahead a grudge. She looks to the same evening, with the kappa's pile empty, water in its dish, and no more incense burned or bargain made. That she gets there as your listening would is only tested.
 - The requests that are found to be waiting are just those on its pile. Their order, and what the buttons say of them, are only tested.
 
 **The save**

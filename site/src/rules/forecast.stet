@@ -49,6 +49,9 @@ pub fn heard_out(take game: Game) -> Game {
 pub fn farewell(take game: Game) -> Ending? {
   claim (result is not none)
     == old (game.is_over or (game.evening == :fourth and not game.is_dry()))
+  claim if result is some(ending) {
+    ending.is_friendship == old game.parting().ending().is_friendship
+  }
 
   _ = game.play(:go_home)
   game.ending()
