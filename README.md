@@ -23,6 +23,20 @@ What the chart, the dry dish's buttons and the farewell say will happen is what 
 - **Say farewell** asks first if there are loose ends, or if it would end in a grudge. Whenever it asks, it says whether you'd part friends, without naming the ending.
 - **Over a dry dish,** "Refill the dish" names the topmost request that's waiting, and "Bargain" names them all. If there's none, both say that you have yet to ask, or, with no incense or no trouble left to ask about, that no help can come of it tonight. Both stay available, and "Bargain" always warns of the grudge.
 
+## Spring nights
+
+The kappa returns for twelve short puzzles. A night is one evening under the story's rules of play, with its own troubles, opening mood, water, piles, basket, interruptions and incense. Three are open at first, and each night that's won opens the next that's closed.
+
+- **You win** by going home with the night's troubles mended, both piles empty, no bargain made and a mood of 4 or more. Par is the fewest marks that any win burns. Leaving shows the marks, the par and the lantern, or every reason that you lost.
+- **Lanterns.** A win at par without asking Grandmother lights a gold one, and any other win a paper one. Each night keeps its best. Twelve of either kind earn a picture, which hangs in the list and isn't an ending.
+- **The chart** says whether you'd win wherever the last evening's says whether you'd part friends. **Go home** asks first just when you'd lose, and says why. **Bargain** warns that it loses the night.
+- **Ask Grandmother** burns nothing. She names a move that begins a cheapest win and the marks that it burns in all, or says that going home would win, or that no win is left. Her words go at your next move or a reload, but that you asked lasts for the attempt.
+- **One attempt is under way at a time,** and you can switch between it and the story. Choosing its night in the list carries on with it, and choosing another drops it. **Try again** restarts the night at once, and forgets that you asked. No night changes the story or its gallery, and "Start over" changes nothing of spring.
+- **Tabs** share the attempt, and whether it or the story is showing. A move, a question to Grandmother, a restart or a new night is dropped if another tab has gone on since it was offered.
+- **A damaged save** keeps each lantern that can be read, and the attempt's moves before the first unreadable one. An attempt at an unknown night is dropped, and one that can't say whether you asked counts as having asked. Lanterns outlast any change of rules, as endings do.
+
+Where the chart is below the buttons, as on a phone, a strip with the mood, the water and the chart's verdict stays at the top of the screen, in the story and in spring.
+
 ## What's proved
 
 These hold for any sequence of moves. Playing one never makes the rules panic or hang.
