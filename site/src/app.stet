@@ -32,13 +32,15 @@ view Meeting() {
       <Controls game={story.game}/>
     </div>
     <aside>
-      <Conversation ledger={story.game.ledger} fresh_from={story.fresh_from}/>
+      <Conversation game={story.game} fresh_from={story.fresh_from}/>
       <Chart game={story.game} considering={story.considering}/>
     </aside>
   </main>
   for at, event in story.game.ledger.events key at {
-    if at >= story.fresh_from and event is :met_again(recalled) {
-      <Arrival game={story.game} recalled={recalled}/>
+    if at >= story.fresh_from
+        and event is :met_again(recalled)
+        and story.game.occasion is :story(evening) {
+      <Arrival game={story.game} evening={evening} recalled={recalled}/>
     }
   }
 }

@@ -37,7 +37,7 @@ pub fn if_answered_next(take game: Game, offer: Offer) -> Step? {
 // The game once you've heard the whole pile, refilling at any spill.
 pub fn heard_out(take game: Game) -> Game {
   claim result.is_over or (result.ledger.top(:kappa) is none and not result.is_dry())
-  claim result.evening == old game.evening and result.is_over == old game.is_over
+  claim result.occasion == old game.occasion and result.is_over == old game.is_over
   claim result.burned == old game.burned and result.has_bargained == old game.has_bargained
 
   while game.play(:listen) or game.play(:refill) {}
@@ -45,10 +45,10 @@ pub fn heard_out(take game: Game) -> Game {
   game
 }
 
-// The ending that you'd get by leaving now, or none if you can't leave or there's another evening.
+// The ending that you'd get by leaving now, or none if you can't or that wouldn't end the story.
 pub fn farewell(take game: Game) -> Ending? {
   claim (result is not none)
-    == old (game.is_over or (game.evening == :fourth and not game.is_dry()))
+    == old (game.ending() is not none or (game.occasion == :story(:fourth) and not game.is_dry()))
   claim if result is some(ending) {
     ending.is_friendship == old game.parting().ending().is_friendship
   }

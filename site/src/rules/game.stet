@@ -2,8 +2,10 @@
 import json { Json }
 import ./courtesy { Gesture, Gift, Kind, Offer, Trouble }
 import ./ending { Ending, Parting }
-import ./evenings { Evening, interruption }
+import ./evenings { Evening }
 import ./ledger { Event, Ledger, Manner, favors_due, was_bargained, was_granted }
+import ./nights { Night, night_troubles, opening_gestures, opening_offers }
+import ./occasion { Occasion }
 import ./replies { after_reply, reply_to }
 import ./temper { Temper, bitter, full_dish, grateful }
 
@@ -13,7 +15,7 @@ pub Move is Json
 
 pub type Game {
   pub readonly ledger: Ledger = Ledger(),
-  pub readonly evening: Evening = :first,
+  pub readonly occasion: Occasion = :story(:first),
   pub readonly burned: Size = 0,
   pub readonly temper: Temper = Temper { liking: 4, water: full_dish },
   pub readonly basket: List<Gift> = [],
@@ -24,7 +26,7 @@ pub type Game {
   pub readonly has_bargained: Bool = false,
   pub readonly is_over: Bool = false,
 }
-  claim @burned <= @evening.incense
+  claim @burned <= @occasion.incense()
   // The bargain that it holds against you is one that's on the record.
   claim @has_bargained == was_bargained(@ledger.events)
   // It's grateful or bitter, and so can't refuse you, just while you have favors coming.
@@ -60,26 +62,36 @@ pub fn Game.new() -> Game {
   game
 }
 
-// The game that these moves lead to. Any that aren't allowed are passed over.
-pub fn replay(moves: [Move]) -> Game {
+pub fn Game.in_spring(night: Night) -> Game {
+  var ledger = Ledger()
+  for offer in opening_offers(night) { ledger.offer(offer) }
+  for gesture in opening_gestures(night) { ledger.gesture(gesture) }
+
+  Game {
+    ledger,
+    occasion: :spring(night),
+    temper: Temper { liking: night.liking, water: night.water },
+    basket: if night.gift is some(gift) { [gift] } else { [] },
+  }
+}
+
+// The game that these moves lead to, in the story or on a spring night. Any that aren't allowed are
+// passed over.
+pub fn replay(moves: [Move], night: Night? = none) -> Game {
   // The other claims are about calls that return. This makes them cover every list of moves.
   claim never panics
   claim terminates
 
-  var game = Game()
+  var game = if night is some(chosen) { Game.in_spring(chosen) } else { Game() }
   for move in moves { _ = game.play(move) }
 
   game
 }
 
-pub fn Game.incense_left(self) -> Size { @evening.incense - @burned }
+pub fn Game.incense_left(self) -> Size { @occasion.incense() - @burned }
 pub fn Game.is_dry(self) -> Bool { @temper.water == 0 }
 
-// The evenings so far, including this one.
-pub fn Game.evenings(self) -> List<Evening> { Evening.all[..Int(@evening) + 1] }
-
-// The troubles that have come to light so far, whether or not they've been mended.
-pub fn Game.troubles(self) -> List<Trouble> { @evenings().map(evening => evening.trouble) }
+pub fn Game.troubles(self) -> List<Trouble> { @occasion.troubles() }
 
 pub fn Game.has_asked(self, trouble: Trouble) -> Bool {
   claim result == any id: Size { @ledger.open_request(id) == trouble }
@@ -103,7 +115,9 @@ pub fn Game.ending(self) -> Ending? {
   spec is_whole = every trouble: Trouble { @mended.has(trouble) }
 
   claim never panics
-  claim (result is none) == not @is_over
+
+  // Only the story has endings.
+  claim (result is none) == (not @is_over or @occasion is :spring(_))
 
   // You part friends just when you never bargained, and your debts don't leave it cross.
   claim if result is some(ending) {
@@ -118,7 +132,7 @@ pub fn Game.ending(self) -> Ending? {
   }
 
   proof four_different_are_all(@mended)
-  if @is_over { @parting().ending() } else { none }
+  if @is_over and @occasion is :story(_) { @parting().ending() } else { none }
 }
 
 proof fn four_different_are_all(troubles: [Trouble]) {
@@ -225,7 +239,7 @@ pub fn Game.play(edit self, move: Move) -> Bool {
     added = @ledger.events.get(added_at(move, before, @ledger.events))
     adds_none = added is not some(:offered(_, some(_)) | :gestured(_))
     match move {
-      :offer(_) | :answer(_) => match interruption(@evening, @burned) {
+      :offer(_) | :answer(_) => match @occasion.interruption(@burned) {
         some(:visitor(visitor)) => added == Event.offered(visitor.offer, visitor)
         some(:kappa(gesture)) => added == Event.gestured(gesture)
         none => adds_none
@@ -237,25 +251,32 @@ pub fn Game.play(edit self, move: Move) -> Bool {
         adds_none
       }
       :refill => added == Event.gestured(:pearl)
-      :go_home if not @is_over => added == Event.gestured(@evening.greeting)
+      :go_home if not @is_over =>
+        @occasion is :story(evening) and added == Event.gestured(evening.greeting)
       :go_home | :bargain => adds_none
     }
   }
 
   // When you go home, the next meeting opens by recalling just what you owed as you left.
-  claim if result and move == :go_home and old @evening != :fourth {
+  spec is_last = old @occasion is :story(:fourth) | :spring(_)
+
+  claim if result and move == :go_home and not is_last {
     @ledger.events.get(before.size + 1) is some(:met_again(recalled))
       and every id: Size { recalled.has(id) == (old @ledger).owes(:you, id) }
   }
 
-  // Only going home ends an evening, and the story ends with the fourth.
+  // Only going home ends an evening, and the game ends with the fourth or with a spring night.
   spec has_left = result and move == :go_home
 
-  claim @is_over == (old @is_over or (has_left and old @evening == :fourth))
-  claim Int(@evening) == Int(old @evening) + (if has_left and not @is_over { 1 } else { 0 })
+  claim @is_over == (old @is_over or (has_left and is_last))
+  claim if has_left and not @is_over {
+    old @occasion is :story(left) and @occasion is :story(next) and Int(next) == Int(left) + 1
+  } else {
+    @occasion == old @occasion
+  }
 
   // Speaking burns one mark of incense, and each evening lights a new stick.
-  spec is_new_evening = has_left and old @evening != :fourth
+  spec is_new_evening = has_left and not is_last
   spec has_spoken = result and move is :offer(_) | :answer(_)
 
   claim @burned
@@ -267,7 +288,12 @@ pub fn Game.play(edit self, move: Move) -> Bool {
 
   // A gift leaves the basket just when it's given, and each evening adds its own.
   claim every gift: Gift {
-    brought = if is_new_evening and @evening.gift == gift { 1 } else { 0 }
+    brought = if is_new_evening and @occasion is :story(evening) and evening.gift == gift {
+      1
+    } else {
+      0
+    }
+
     given = if result and move == :offer(:gift(gift)) { 1 } else { 0 }
     @basket.count_of(gift) == (old @basket).count_of(gift) + brought - given
   }
@@ -358,21 +384,29 @@ pub proof fn mercy_needs_a_dry_dish(game: Game, move: Move) {
 // While the incense burns, you can answer what you owe, give what you have, and ask about any
 // trouble that has come to light and isn't mended or waiting.
 pub proof fn may_speak_while_incense_burns(game: Game, manner: Manner, offer: Offer) {
-  spec may_speak = not game.is_over and game.temper.water > 0 and game.burned < game.evening.incense
+  spec may_speak =
+    not game.is_over and game.temper.water > 0 and game.burned < game.occasion.incense()
 
   claim game.allows(:answer(manner)) == (may_speak and any id: Size { game.ledger.owes(:you, id) })
   claim game.allows(:offer(offer))
     == (may_speak and match offer {
       :gift(gift) => game.basket.has(gift)
-      :request(trouble) => Int(trouble) <= Int(game.evening)
+      :request(trouble) => has_come_to_light(trouble, game.occasion)
         and not game.mended.has(trouble)
         and not game.has_asked(trouble)
       else => true
     })
 }
 
+spec fn has_come_to_light(trouble: Trouble, occasion: Occasion) -> Bool {
+  match occasion {
+    :story(evening) => Int(trouble) <= Int(evening)
+    :spring(night) => night_troubles(night).has(trouble)
+  }
+}
+
 fn Game.begin(edit self, evening: Evening) {
-  @evening = evening
+  @occasion = :story(evening)
   @burned = 0
   @is_replying = false
   @basket.push(evening.gift)
@@ -404,10 +438,10 @@ fn Game.answer(edit self, manner: Manner) {
 }
 
 fn Game.burn_incense(edit self) {
-  require @burned < @evening.incense
+  require @burned < @occasion.incense()
 
   @burned += 1
-  match interruption(@evening, @burned) {
+  match @occasion.interruption(@burned) {
     some(:visitor(visitor)) => {
       @ledger.offer(visitor.offer, visitor: visitor)
       @is_replying = false
@@ -466,7 +500,7 @@ fn Game.bargain(edit self) {
 
 fn Game.go_home(edit self) {
   @ledger.note(:went_home)
-  if @evening.next is some(next) {
+  if @occasion.next() is some(next) {
     @temper = @temper.next_evening(@ledger.pile(:you).size)
     @ledger.meet_again()
     @begin(next)

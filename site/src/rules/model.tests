@@ -3,14 +3,16 @@
 import ./courtesy { Kind, Offer, Visitor }
 import ./game { Game, Move }
 import ./ledger { Event, Incident }
+import ./nights { Night }
 import ./replies { after_reply, reply_to }
-import ./stories { whole_story }
+import ./stories { whole_night, whole_story }
 import ./temper { Temper }
 
 data Model {
   kappa_owes: List<Event> = [],
   you_owe: List<Kind> = [:greeting],
   temper: Temper = Temper { liking: 4, water: 9 },
+  is_spring: Bool = false,
   night: Int = 1,
   said: Int = 0,
   has_the_floor: Bool = false,
@@ -28,12 +30,23 @@ fn Model.pay(edit self, offer: Offer, visitor: Visitor? = none) {
 
 fn Model.speak(edit self) {
   @said += 1
+  if @is_spring { return @interrupt_in_spring() }
   match (@night, @said) {
     (1, 3) | (3, 2) | (4, 7) => @you_owe.push(:question)
     (2, 5) => @you_owe.push(:apology)
     (2, 3) => @pay(:bow, visitor: :ferryman)
     (3, 3) => @pay(:gift(:cucumber), visitor: :child)
     (4, 4) => @pay(:question, visitor: :monk)
+    else => {}
+  }
+}
+
+fn Model.interrupt_in_spring(edit self) {
+  match (@night, @said) {
+    (4, 4) | (6, 3) => @you_owe.push(:question)
+    (2, 2) | (10, 2) | (12, 3) => @pay(:bow, visitor: :ferryman)
+    (9, 3) => @pay(:gift(:cucumber), visitor: :child)
+    (7, 2) => @pay(:question, visitor: :monk)
     else => {}
   }
 }
@@ -77,7 +90,7 @@ fn Model.play(edit self, move: Move) {
     }
     :go_home => {
       @incidents.push(:went_home)
-      if @night == 4 { return }
+      if @is_spring or @night == 4 { return }
       @temper = Temper { liking: max(1, min(@temper.liking, 5) - @you_owe.size), water: 9 }
       @you_owe.push(:greeting)
       @night += 1
@@ -93,7 +106,11 @@ fn as_model(game: Game) -> Model {
     kappa_owes: ledger.pile(:kappa).map(id => ledger.events[id]),
     you_owe: ledger.pile(:you).map(id => ledger.gesture_at(id).kind),
     temper: game.temper,
-    night: Int(game.evening) + 1,
+    is_spring: game.occasion is :spring(_),
+    night: match game.occasion {
+      :story(evening) => Int(evening) + 1
+      :spring(night) => night.number()
+    },
     said: game.burned,
     has_the_floor: game.is_replying,
     incidents: ledger.events.filter_map(event => if event is :happened(incident) {
@@ -111,5 +128,17 @@ test "the game agrees with the model after every move" (seed: u32) {
     model.play(move)
     expect as_model(game) == model
     expect game.incense_left() == 6 + model.night - model.said
+  }
+}
+
+test "so does each spring night, from its own opening" (seed: u32) {
+  for night in Night.all {
+    var game = Game.in_spring(night), model = as_model(game)
+    for move in whole_night(night, seed) {
+      expect game.play(move)
+      model.play(move)
+      expect as_model(game) == model
+      expect game.incense_left() == night.incense - model.said
+    }
   }
 }

@@ -7,7 +7,7 @@ test "a redo returns to the game as it was when the evening began" (seed: u32, s
     expect game.play(move)
     moves.push(move)
     if not game.allows(stray) { moves.push(stray) }
-    if game.evening != at_dusk.evening { at_dusk = copy game }
+    if game.occasion != at_dusk.occasion { at_dusk = copy game }
 
     var saved = Saved { moves }
     expect saved.fresh_from() == start

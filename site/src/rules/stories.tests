@@ -3,6 +3,7 @@
 import random
 import ./courtesy { Gift, Offer, Trouble }
 import ./game { Game, Move, replay }
+import ./nights { Night }
 
 pub const all_moves: List<Move> = [
   Move.listen,
@@ -31,8 +32,14 @@ table weight(move: Move) -> Size {
 }
 
 // The moves of a polite player who bows a lot, from the first greeting to the farewell.
-pub fn whole_story(seed: u32) -> List<Move> {
-  var rng = random.new(seed), game = Game(), moves = List<Move>()
+pub fn whole_story(seed: u32) -> List<Move> { to_the_end(Game(), seed) }
+
+pub fn whole_night(night: Night, seed: u32) -> List<Move> {
+  to_the_end(Game.in_spring(night), seed)
+}
+
+fn to_the_end(take game: Game, seed: u32) -> List<Move> {
+  var rng = random.new(seed), moves = List<Move>()
   while not game.is_over {
     choices =
       all_moves.filter(move => game.allows(move)).flat_map(move => List.filled(weight(move), move))

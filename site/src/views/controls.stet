@@ -94,7 +94,7 @@ view Listen(game: Game) {
 }
 
 fn gifts_brought(game: Game) -> List<Gift> {
-  Gift.all.filter(gift => game.evenings().any(evening => evening.gift == gift))
+  Gift.all.filter(gift => game.occasion.has_brought(gift))
 }
 
 view Courtesies(game: Game) {

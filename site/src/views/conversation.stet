@@ -1,5 +1,7 @@
 // Everything that has been said, with the newest at the bottom.
-import ../rules/ledger { Id, Ledger }
+import ../rules/game { Game }
+import ../rules/ledger { Id }
+import ../rules/occasion { Occasion }
 import ../words/transcript { Line, Voice, lines, opening }
 
 table speaker(voice: Voice) -> Str? {
@@ -8,17 +10,19 @@ table speaker(voice: Voice) -> Str? {
   else   => none
 }
 
-pub view Conversation(ledger: Ledger, fresh_from: Id) {
+pub view Conversation(game: Game, fresh_from: Id) {
+  live outset = if game.occasion is :story(_) { Occasion.story(:first) } else { game.occasion }
+
   <div
     class="conversation sheet"
     role="log"
     aria-label="The conversation"
     tabindex="0"
-    follow={ledger.events.size}
+    follow={game.ledger.events.size}
   >
-    <Passage lines={opening(:first)} is_fresh={false}/>
-    for at in 0..ledger.events.size {
-      <Passage lines={lines(ledger, at)} is_fresh={at >= fresh_from}/>
+    <Passage lines={opening(@outset)} is_fresh={false}/>
+    for at in 0..game.ledger.events.size {
+      <Passage lines={lines(game, at)} is_fresh={at >= fresh_from}/>
     }
   </div>
 }

@@ -1,10 +1,12 @@
 // The passing of an evening: its incense, going home, and the next meeting.
 import icons { Icon }
 import widgets/dialog
-import ../rules/evenings { Interruption, interruption }
+import ../rules/evenings { Evening, Interruption }
 import ../rules/forecast { farewell }
 import ../rules/game { Game }
 import ../rules/ledger { Id }
+import ../rules/nights { Night }
+import ../rules/occasion { Occasion }
 import ../story
 import ../words/effects { farewell_effect }
 import ../words/transcript { heading, memory, tally }
@@ -19,7 +21,7 @@ table omen(coming: Interruption) -> Str {
 
 fn outlook(game: Game) -> Text {
   for ahead in 1..=game.incense_left() {
-    if interruption(game.evening, game.burned + ahead) is some(coming) {
+    if game.occasion.interruption(game.burned + ahead) is some(coming) {
       return "After {ahead} more, {omen(coming)}."
     }
   }
@@ -51,7 +53,7 @@ action go_home() {
 
   seen = copy story.moves
   detail = loose_ends(story.game)
-  title = if story.game.evening.next is none {
+  title = if story.game.occasion == :story(:fourth) {
     "Part for the winter?"
   } else {
     "Go home for the night?"
@@ -63,13 +65,18 @@ action go_home() {
   }
 }
 
+fn progress(occasion: Occasion) -> Text {
+  match occasion {
+    :story(evening) => "Evening {Int(evening) + 1} of 4"
+    :spring(night) => "Night {night.number()} of {Night.all.size} · Par {night.par}"
+  }
+}
+
 pub view EveningBar(game: Game) {
   <div class="evening-bar">
-    <Incense length={game.evening.incense} left={game.incense_left()}/>
+    <Incense length={game.occasion.incense()} left={game.incense_left()}/>
     <p>
-      <b>
-        "Evening {Int(game.evening) + 1} of 4 · {game.incense_left().with_noun("thing")} left to say"
-      </b>
+      <b>"{progress(game.occasion)} · {game.incense_left().with_noun("thing")} left to say"</b>
       <span>{outlook(game)}</span>
     </p>
     <button
@@ -78,7 +85,7 @@ pub view EveningBar(game: Game) {
       on.click={go_home()}
     >
       <Icon name={icons.moon}/>
-      if game.evening.next is none { "Say farewell" } else { "Go home" }
+      if game.occasion == :story(:fourth) { "Say farewell" } else { "Go home" }
     </button>
   </div>
 }
@@ -103,20 +110,20 @@ view Incense(length: Size, left: Size) {
 }
 
 // Opens each evening after the first with the village's news and the kappa's memories.
-pub view Arrival(game: Game, recalled: [Id]) {
+pub view Arrival(game: Game, evening: Evening, recalled: [Id]) {
   var is_open = true
 
   if @is_open {
-    <dialog.Dialog aria-label={heading(game.evening)} on.close={@is_open = false}>
+    <dialog.Dialog aria-label={heading(game.occasion)} on.close={@is_open = false}>
       <div class="arrival stack">
-        <h2>{heading(game.evening)}</h2>
-        <p>{tale(game.evening.trouble).news}</p>
-        <p class="muted">"Added to your basket: {game.evening.gift.name}."</p>
+        <h2>{heading(game.occasion)}</h2>
+        <p>{tale(evening.trouble).news}</p>
+        <p class="muted">"Added to your basket: {evening.gift.name}."</p>
         <section class="sheet">
           <h3>"The kappa remembers"</h3>
           <q>{tally(recalled.size)}</q>
           <ul>
-            for id in recalled { <li>{memory(game.ledger, id)}</li> }
+            for id in recalled { <li>{memory(game, id)}</li> }
           </ul>
         </section>
         <footer>

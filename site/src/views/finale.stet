@@ -42,7 +42,7 @@ pub view Finale(game: Game, ending: Ending, on.restart) {
         <h3>"The kappa remembers"</h3>
         <q>{tally(@you_owe.size)}</q>
         <ul>
-          for id in @you_owe { <li>{memory(game.ledger, id)}</li> }
+          for id in @you_owe { <li>{memory(game, id)}</li> }
         </ul>
       </section>
       if not @kappa_owes.is_empty() {

@@ -32,14 +32,15 @@ fn stones(ledger: Ledger, debtor: Party) -> List<Stone> {
   })
 }
 
-pub view Pile(ledger: Ledger, debtor: Party, tonight: Evening) {
+pub view Pile(ledger: Ledger, debtor: Party) {
+  live tonight = evening_of(ledger, ledger.events.size - 1)
   live pile = stones(ledger, debtor)
   live title = if debtor == :you { "You owe" } else { "The kappa owes" }
 
   <section class="pile pile-{debtor.name}" aria-label={@title}>
     <ol>
       for stone in @pile {
-        <li class="stone kind-{stone.kind.name}" class.mossy={stone.evening != tonight}>
+        <li class="stone kind-{stone.kind.name}" class.mossy={stone.evening != @tonight}>
           <Icon name={kind_icon(stone.kind)}/>
           {stone.label}
         </li>

@@ -3,24 +3,25 @@ import ../art/boat { Boat }
 import ../art/kappa { Kappa }
 import ../art/scenery { Fireflies, Landscape, Lantern, Rock, Sky }
 import ../art/villager { Villager }
-import ../rules/evenings { Evening }
 import ../rules/game { Game }
-import ../rules/ledger { Id, Ledger }
+import ../rules/ledger { Id }
+import ../rules/occasion { Occasion }
 import ../rules/temper { Temper }
 import ../words/transcript { Line, Voice, lines }
 import ./cues { Cues, cues_for }
 import ./piles { Pile }
 
-table sky(evening: Evening) -> Sky {
-  :first  => :sunset
-  :second => :twilight
-  :third  => :storm
-  :fourth => :moonlight
+table sky(occasion: Occasion) -> Sky {
+  :story(:first)  => :sunset
+  :story(:second) => :twilight
+  :story(:third)  => :storm
+  :story(:fourth) => :moonlight
+  :spring(_)      => :twilight
 }
 
-fn lines_from(ledger: Ledger, from: Id) -> List<Line> {
+fn lines_from(game: Game, from: Id) -> List<Line> {
   var told = List<Line>()
-  for at in from..ledger.events.size { told.append(lines(ledger, at)) }
+  for at in from..game.ledger.events.size { told.append(lines(game, at)) }
 
   told
 }
@@ -33,7 +34,7 @@ pub view Stage(game: Game, fresh_from: Id) {
       role="img"
       aria-label="You kneel by the river, facing a {game.temper.mood().name} kappa with a {game.temper.dish().name} dish"
     >
-      <Landscape sky={sky(game.evening)} mended={game.mended}/>
+      <Landscape sky={sky(game.occasion)} mended={game.mended}/>
       <Fireflies/>
       <Lantern x={408} y={408}/>
       // The key draws the figures afresh for each move, which starts their animations.
@@ -43,9 +44,9 @@ pub view Stage(game: Game, fresh_from: Id) {
         cues={cues_for(game.ledger.events[fresh_from..])}
       />
     </svg>
-    <Talk key={fresh_from} lines={lines_from(game.ledger, fresh_from)}/>
-    <Pile ledger={game.ledger} debtor={:you} tonight={game.evening}/>
-    <Pile ledger={game.ledger} debtor={:kappa} tonight={game.evening}/>
+    <Talk key={fresh_from} lines={lines_from(game, fresh_from)}/>
+    <Pile ledger={game.ledger} debtor={:you}/>
+    <Pile ledger={game.ledger} debtor={:kappa}/>
   </div>
 }
 

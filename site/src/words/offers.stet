@@ -1,10 +1,21 @@
 // What's said in paying the kappa a courtesy.
 import ../rules/courtesy { Gift, Offer, Visitor }
 import ../rules/ledger { Id, Ledger }
+import ../rules/occasion { Occasion }
 import ./troubles { tale }
 
 // `label` names the courtesy in a pile. `retort` is the kappa's answer, if it cares to give one.
-pub data Wording { label: Text, deed: Text = "", speech: Text = "", retort: Text = "" }
+pub data Wording {
+  label: Text,
+  deed: Text = "",
+  speech: Text = "",
+  retort: Text = "",
+  spring_retort: Text? = none,
+}
+
+pub fn Wording.retort_on(self, occasion: Occasion) -> Text {
+  if occasion is :spring(_) and @spring_retort is some(retort) { retort } else { @retort }
+}
 
 const bows: List<Wording> = [
   Wording { label: "Your bow", deed: "You bow." },
@@ -60,6 +71,7 @@ const questions: List<Wording> = [
     label: "Asking of its friends",
     speech: "Is it lonely in the river?",
     retort: "There is a heron. We have been saying goodbye since spring.",
+    spring_retort: "There is a heron. We have been saying hello since the thaw.",
   },
 ]
 

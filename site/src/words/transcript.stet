@@ -1,8 +1,11 @@
 // Tells the ledger's events as a conversation.
 import ../rules/evenings { Evening }
+import ../rules/game { Game }
 import ../rules/ledger { Id, Incident, Ledger, Manner }
+import ../rules/occasion { Occasion }
 import ../rules/replies { Reply }
 import ./gestures { script }
+import ./prologues { prologue }
 import ./offers { wording }
 import ./retorts { reply_deed, reply_speech }
 import ./troubles { tale }
@@ -12,7 +15,12 @@ pub type Voice = you | kappa | visitor | narrator | memory | heading
 // `settles` is the label of the courtesy that this line answers.
 pub data Line { voice: Voice, deed: Text = "", speech: Text = "", settles: Text? = none }
 
-pub fn heading(evening: Evening) -> Text { "The {evening.name} evening" }
+pub fn heading(occasion: Occasion) -> Text {
+  match occasion {
+    :story(evening) => "The {evening.name} evening"
+    :spring(night) => "Night {night.number()}: {prologue(night).title}"
+  }
+}
 
 // The evening on which event `id` happened.
 pub fn evening_of(ledger: Ledger, id: Id) -> Evening {
@@ -20,15 +28,25 @@ pub fn evening_of(ledger: Ledger, id: Id) -> Evening {
 }
 
 // How the kappa recalls a courtesy that you left unanswered.
-pub fn memory(ledger: Ledger, id: Id) -> Text {
-  "On the {evening_of(ledger, id).name} evening, I {script(ledger.gesture_at(id)).memory}."
+pub fn memory(game: Game, id: Id) -> Text {
+  deed = script(game.ledger.gesture_at(id)).memory
+  match game.occasion {
+    :story(_) => "On the {evening_of(game.ledger, id).name} evening, I {deed}."
+    :spring(_) => "Tonight, I {deed}."
+  }
 }
 
-pub fn opening(evening: Evening) -> List<Line> {
-  [Line { voice: :heading, deed: heading(evening) }, narration(tale(evening.trouble).news)]
+pub fn opening(occasion: Occasion) -> List<Line> {
+  news = match occasion {
+    :story(evening) => tale(evening.trouble).news
+    :spring(night) => prologue(night).news
+  }
+
+  [Line { voice: :heading, deed: heading(occasion) }, narration(news)]
 }
 
-pub fn lines(ledger: Ledger, at: Id) -> List<Line> {
+pub fn lines(game: Game, at: Id) -> List<Line> {
+  ledger = game.ledger
   match ledger.events[at] {
     :offered(_, visitor) => {
       words = wording(ledger, at)
@@ -40,20 +58,20 @@ pub fn lines(ledger: Ledger, at: Id) -> List<Line> {
         },
       ]
     }
-    :replied(id, _, reply) => reply_lines(ledger, id, reply)
+    :replied(id, _, reply) => reply_lines(game, id, reply)
     :gestured(gesture) => [Line { voice: :kappa, speech: script(gesture).speech }]
     :answered(id, manner) => answer_lines(ledger, id, manner)
-    :met_again(recalled) => opening(evening_of(ledger, at)) + recall_lines(ledger, recalled)
+    :met_again(recalled) => opening(:story(evening_of(ledger, at))) + recall_lines(game, recalled)
     :happened(incident) => incident_lines(incident)
   }
 }
 
 fn narration(deed: Str) -> Line { Line { voice: :narrator, deed } }
 
-fn reply_lines(ledger: Ledger, id: Id, reply: Reply) -> List<Line> {
-  offer = ledger.offer_at(id)
-  words = wording(ledger, id)
-  speech = reply_speech(reply, offer, words.retort)
+fn reply_lines(game: Game, id: Id, reply: Reply) -> List<Line> {
+  offer = game.ledger.offer_at(id)
+  words = wording(game.ledger, id)
+  speech = reply_speech(reply, offer, words.retort_on(game.occasion))
   line = Line { voice: :kappa, deed: reply_deed(reply), speech, settles: words.label }
   if offer is :request(trouble) and reply.is_help() {
     return [line, narration(tale(trouble).outcome)]
@@ -75,8 +93,8 @@ pub fn tally(unanswered: Size) -> Text {
   "You left {unanswered.with_noun("courtesy", "courtesies")} unanswered."
 }
 
-fn recall_lines(ledger: Ledger, recalled: [Id]) -> List<Line> {
-  memories = recalled.map(id => Line { voice: :memory, speech: memory(ledger, id) })
+fn recall_lines(game: Game, recalled: [Id]) -> List<Line> {
+  memories = recalled.map(id => Line { voice: :memory, speech: memory(game, id) })
   [Line { voice: :kappa, speech: tally(recalled.size) }] + memories
 }
 

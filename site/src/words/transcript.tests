@@ -1,16 +1,17 @@
 import ../rules/game { Game, Move, replay }
-import ../rules/stories { whole_story }
+import ../rules/nights { Night }
+import ../rules/stories { listens, offers, whole_night, whole_story }
 
 test "whatever is played, every event can be told" (moves: List<Move>) {
-  ledger = replay(moves).ledger
-  for at in 0..ledger.events.size {
-    expect lines(ledger, at).all(line => not (line.deed + line.speech).is_empty())
+  game = replay(moves)
+  for at in 0..game.ledger.events.size {
+    expect lines(game, at).all(line => not (line.deed + line.speech).is_empty())
   }
 }
 
 test "a memory names the evening that it comes from" {
-  ledger = replay([:go_home, :answer(:gracious), :go_home]).ledger
-  expect ledger.pile(:you).map(id => memory(ledger, id)) == [
+  game = replay([:go_home, :answer(:gracious), :go_home])
+  expect game.ledger.pile(:you).map(id => memory(game, id)) == [
     "On the first evening, I wished you good evening.",
     "On the third evening, I offered you my hand.",
   ]
@@ -22,8 +23,8 @@ test "after two refills, the kappa doesn't recall two pearls as its only one" {
   first = [Move.answer(:gracious)] + bows + [Move.offer(:gift(:cucumber))] + mercy
   sweeteners: List<Move> = [:offer(:question), :offer(:question), :offer(:apology)]
   second = [Move.go_home] + bows + sweeteners + [:listen, :listen] + mercy
-  ledger = replay(first + second).ledger
-  pearls = ledger.pile(:you).map(id => memory(ledger, id)).filter(told => told.contains("pearl"))
+  game = replay(first + second)
+  pearls = game.ledger.pile(:you).map(id => memory(game, id)).filter(told => told.contains("pearl"))
   expect pearls.size == 2 and not pearls.any(told => told.contains("only"))
 }
 
@@ -33,13 +34,14 @@ test "each meeting tells what's unanswered, with the evening on which it was sai
   for move in whole_story(seed) {
     start = game.ledger.events.size
     _ = game.play(move)
+    :story(evening) = game.occasion else panic("the story has strayed into spring")
     if move is :answer(_) { _ = unanswered.pop() }
     for at in start..game.ledger.events.size {
-      told = lines(game.ledger, at)
+      told = lines(game, at)
       expect not told.is_empty()
       match game.ledger.events[at] {
         :gestured(gesture) =>
-          unanswered.push("On the {game.evening.name} evening, I {script(gesture).memory}.")
+          unanswered.push("On the {evening.name} evening, I {script(gesture).memory}.")
         :met_again(_) => {
           expect told.filter(line => line.voice == :memory).map(line => line.speech) == unanswered
           expect told.any(line => line.speech == tally(unanswered.size))
@@ -51,8 +53,8 @@ test "each meeting tells what's unanswered, with the evening on which it was sai
 }
 
 test "an answer is told in the manner that you chose, and names what it settles" {
-  ledger = replay([:go_home, :answer(:blunt)]).ledger
-  expect lines(ledger, ledger.events.size - 1) == [
+  game = replay([:go_home, :answer(:blunt)])
+  expect lines(game, game.ledger.events.size - 1) == [
     Line { voice: :you, speech: "I can see that.", settles: "Its wave" },
     Line { voice: :kappa, speech: "Then I shall put my arm down." },
   ]
@@ -61,7 +63,36 @@ test "an answer is told in the manner that you chose, and names what it settles"
 test "the village is said to be mended only if the request was granted" {
   gifts = each(0, 1)
   offers = [Move.offer(:request(:sluice))] + List.filled(gifts, Move.offer(:gift(:cucumber)))
-  ledger = replay(offers + [:listen, :listen]).ledger
-  at = ledger.events.find_last_where(event => event is :replied(_, _, _)) else panic("no reply")
-  expect lines(ledger, at).count(line => line.deed == tale(:sluice).outcome) == gifts
+  game = replay(offers + [:listen, :listen])
+  at = game.ledger.events.find_last_where(event => event is :replied(_, _, _))
+    else panic("no reply")
+  expect lines(game, at).count(line => line.deed == tale(:sluice).outcome) == gifts
+}
+
+fn all_told(game: Game) -> Text {
+  var told = opening(game.occasion)
+  for at in 0..game.ledger.events.size { told.append(lines(game, at)) }
+
+  memories = game.ledger.pile(:you).map(id => memory(game, id))
+  (told.map(line => "{line.deed} {line.speech}") + memories).join(" ")
+}
+
+test "nothing that's said on a spring night belongs to another season" (seed: u32) {
+  for night in Night.all {
+    told = all_told(replay(whole_night(night, seed), night: night)).lower_ascii()
+    for phrase in ["winter", "autumn", "in spring", "since spring", "last night", "first evening"] {
+      expect not told.contains(phrase)
+    }
+  }
+}
+
+test "the heron is greeted in spring, and is still being seen off in the story" {
+  moves = offers(5, :question) + listens(1)
+  expect all_told(replay(moves)).contains("goodbye since spring")
+  expect all_told(replay(moves, night: :late_answer)).contains("hello since the thaw")
+}
+
+test "each night has its own name and opening lines" {
+  expect Set.of(Night.all.map(night => prologue(night).title)).size == 12
+  expect Set.of(Night.all.map(night => opening(:spring(night))[1].deed)).size == 12
 }
