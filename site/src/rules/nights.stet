@@ -1,4 +1,5 @@
 // How each of the twelve spring nights opens. Each is named for its trick.
+import json { Json }
 import ./courtesy { Gesture, Gift, Offer, Trouble }
 import ./evenings { Interruption }
 import ./temper { Liking, Water }
@@ -18,6 +19,8 @@ pub table Night | liking: Liking | water: Water | incense: Size | par: Size | gi
   spare_favor   | 5              | 8            | 7             | 6         | :sake
   two_spills    | 7              | 2            | 7             | 7         | :sake
 }
+
+pub Night is Json
 
 pub fn Night.number(self) -> Int { Int(self) + 1 }
 

@@ -3,6 +3,7 @@
 import json { Json, RawJson }
 import ./ending { Ending }
 import ./game { Game, Move, replay }
+import ./salvage { all_readable, readable_start }
 
 pub type Saved { pub readonly moves: List<Move> = [], pub readonly endings: List<Ending> = [] }
   // An ending that you've seen is never taken away.
@@ -21,20 +22,11 @@ pub fn Saved.new() -> Saved { Saved {} }
 
 data Unread is Json { moves: RawJson?, endings: RawJson? }
 
-fn items(list: RawJson?) -> List<RawJson> {
-  unread = list else return []
-  json.try_decode<List<RawJson>>(unread.text()) else []
-}
-
 // Keeps every ending that can be read, and the moves before the first that can't, since the later
 // ones were chosen in a story that had it. Returns none if the text isn't a save at all.
 pub fn read_save(text: Str) -> Saved? {
   unread = try json.try_decode<Unread>(text)
-  var moves = List<Move>()
-  for item in items(unread.moves) { moves.push(json.try_decode<Move>(item.text()) else break) }
-
-  endings = items(unread.endings).filter_map(item => json.try_decode<Ending>(item.text()))
-  Saved { moves, endings }
+  Saved { moves: readable_start<Move>(unread.moves), endings: all_readable<Ending>(unread.endings) }
 }
 
 // Whether the text has anything that `read_save` leaves out.
