@@ -14,7 +14,7 @@ view Page() {
   <div class="page light">
     <header><h1>"Manners at the River"</h1><Toolbar/></header>
     if story.game.ending() is some(ending) {
-      <Finale game={story.game} ending={ending} on.restart={story.take_back(story.moves, :story)}/>
+      <Finale game={story.game} ending={ending} on.restart={story.take_back(story.place, :story)}/>
     } else {
       <Meeting/>
     }

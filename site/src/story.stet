@@ -2,30 +2,30 @@
 // text can put it in a state that breaks the rules.
 import storage
 import widgets/toasts
-import ./rules/game { Move, replay }
-import ./rules/save { Extent, Saved, is_damaged, read_save }
+import ./rules/game { Move }
+import ./rules/save { Extent, Place, Saved, is_damaged, read_save }
 import ./sound
 
 const save_key = "manners-at-the-river"
 
 live saved = storage.slot(save_key, Saved(), from_text: read_save)
 
-pub live moves = @saved.value.moves
+pub live place = @saved.value.place()
 pub live endings_seen = @saved.value.endings_seen()
-pub live game = replay(@moves)
+pub live game = @place.game()
 
 // The events from this position on came of the latest move.
-pub live fresh_from = @saved.value.fresh_from()
+pub live fresh_from = @place.fresh_from()
 
 // The move whose button has the pointer or the focus.
 pub var considering: Move? = none
 
 pub fn consider(move: Move?) { @considering = move }
 
-pub fn play(move: Move) { play_after(@moves, move) }
+pub fn play(move: Move) { play_after(@place, move) }
 
 // Makes a move that was chosen after `seen`, unless another tab has taken the story on from there.
-pub fn play_after(take seen: List<Move>, move: Move) {
+pub fn play_after(take seen: Place, move: Move) {
   @considering = none
   report_damage()
   if @saved.change(it => it.play_after(seen, move)) {
@@ -34,7 +34,7 @@ pub fn play_after(take seen: List<Move>, move: Move) {
 }
 
 // This too does nothing if another tab has taken the story on from `seen`.
-pub fn take_back(take seen: List<Move>, extent: Extent) {
+pub fn take_back(take seen: Place, extent: Extent) {
   report_damage()
   @saved.change(it => it.take_back(seen, extent))
 }

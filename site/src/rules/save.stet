@@ -3,9 +3,16 @@
 import json { Json, RawJson }
 import ./ending { Ending }
 import ./game { Game, Move, replay }
+import ./nights { Night }
 import ./salvage { all_readable, readable_start }
+import ./spring { Attempt, Prize, Spring, read_spring }
 
-pub type Saved { pub readonly moves: List<Move> = [], pub readonly endings: List<Ending> = [] }
+// `moves` are the story's. There's no `spring` until a night has been started.
+pub type Saved {
+  pub readonly moves: List<Move> = [],
+  pub readonly endings: List<Ending> = [],
+  pub readonly spring: Spring? = none,
+}
   // An ending that you've seen is never taken away.
   claim every method { (old @endings).is_prefix_of(@endings) }
   // The gallery keeps what it had, and gains just the ending that the story has reached.
@@ -15,18 +22,32 @@ pub type Saved { pub readonly moves: List<Move> = [], pub readonly endings: List
         == (old @endings_seen().has(ending) or replay(@moves).ending() == ending)
     }
   }
+  // The same goes for the lanterns, and the one that the attempt has earned.
+  claim every method {
+    every prize: Prize {
+      @prizes().has(prize) == (old @prizes().has(prize) or @attempt()?.prize() == prize)
+    }
+  }
+  // No night changes the story or its gallery, and nothing in the story changes spring.
+  claim every method {
+    @spring == old @spring or (@moves == old @moves and @endings == old @endings)
+  }
 
 pub Saved is Json
 
 pub fn Saved.new() -> Saved { Saved {} }
 
-data Unread is Json { moves: RawJson?, endings: RawJson? }
+data Unread is Json { moves: RawJson?, endings: RawJson?, spring: RawJson? }
 
-// Keeps every ending that can be read, and the moves before the first that can't, since the later
-// ones were chosen in a story that had it. Returns none if the text isn't a save at all.
+// Keeps every ending and lantern that can be read, and the moves before the first that can't, since
+// the later ones were chosen in a game that had it. Returns none if the text isn't a save at all.
 pub fn read_save(text: Str) -> Saved? {
   unread = try json.try_decode<Unread>(text)
-  Saved { moves: readable_start<Move>(unread.moves), endings: all_readable<Ending>(unread.endings) }
+  Saved {
+    moves: readable_start<Move>(unread.moves),
+    endings: all_readable<Ending>(unread.endings),
+    spring: read_spring(unread.spring),
+  }
 }
 
 // Whether the text has anything that `read_save` leaves out.
@@ -47,30 +68,90 @@ pub fn Saved.endings_seen(self) -> List<Ending> {
 
 pub fn Saved.keep_ending(edit self) { @endings = @endings_seen() }
 
-// Makes a move that was chosen after `seen`. Returns false if it isn't allowed, or if the story is
-// no longer there.
-pub fn Saved.play_after(edit self, seen: [Move], move: Move) -> Bool {
-  claim result == (old @moves == seen and replay(old @moves).allows(move))
-  claim if result { @moves == seen + [move] } else { identical(self, old self) }
+pub fn Saved.attempt(self) -> Attempt? { @spring?.attempt }
+pub fn Saved.prizes(self) -> List<Prize> { @spring?.prizes() else [] }
 
-  if @moves != seen or not replay(@moves).allows(move) { return false }
+pub fn Saved.keep_lantern(edit self) {
+  if edit @spring is some(kept) { kept.keep_lantern() }
+}
+
+// A point in the story, or in an attempt at `night`.
+pub data Place { night: Night? = none, moves: List<Move> }
+
+pub fn Place.game(self) -> Game { replay(@moves, night: @night) }
+
+pub fn Saved.place_in_spring(self) -> Place? {
+  @attempt().map(attempt => Place { night: attempt.night, moves: attempt.moves })
+}
+
+// The place that's showing.
+pub fn Saved.place(self) -> Place {
+  if @attempt()?.is_set_aside == false and @place_in_spring() is some(place) { return place }
+  Place { moves: @moves }
+}
+
+// Makes a move that was chosen at `seen`. Returns false if it isn't allowed, or if the save is no
+// longer there.
+pub fn Saved.play_after(edit self, seen: Place, move: Move) -> Bool {
+  claim result == (old @place() == seen and (old @place()).game().allows(move))
+  claim if result {
+    @place().night == seen.night and @place().moves == seen.moves + [move]
+  } else {
+    identical(self, old self)
+  }
+
+  claim @attempt()?.has_asked == old @attempt()?.has_asked
+
+  if @place() != seen or not @place().game().allows(move) { return false }
+  if seen.night is not none and edit @spring is some(kept) { return kept.play(move) }
   @moves.push(move)
   @endings = @endings_seen()
   true
 }
 
-// How much to take back. The latest evening includes a farewell that ended it.
+// Starts `night` afresh, unless the attempt that it would drop has gone on from `seen`.
+pub fn Saved.start_night(edit self, seen: Place?, night: Night) {
+  claim old @place_in_spring() == seen or identical(self, old self)
+
+  if @place_in_spring() != seen { return }
+  var kept = @spring else Spring()
+  kept.start(night)
+  @spring = kept
+}
+
+// Notes that you asked Grandmother. Returns false if the night is no longer at `seen`.
+pub fn Saved.ask_at(edit self, seen: Place) -> Bool {
+  claim result == (old @place() == seen and seen.night is not none)
+  claim result or identical(self, old self)
+  claim @place() == old @place()
+  claim if result and not (old @place()).game().is_over { @attempt()?.has_asked == true }
+
+  if @place() != seen or seen.night is none { return false }
+  if edit @spring is some(kept) { kept.ask() }
+  true
+}
+
+// Switches between the story and the attempt, and loses neither.
+pub fn Saved.set_night_aside(edit self, is_set_aside: Bool) {
+  claim @moves == old @moves and @place_in_spring() == old @place_in_spring()
+  claim @attempt()?.has_asked == old @attempt()?.has_asked
+
+  if edit @spring is some(kept) { kept.set_aside(is_set_aside) }
+}
+
+// How much of the story to take back. The latest evening includes a farewell that ended it.
 pub type Extent = evening | story
 
 // Does nothing if the story has gone on from `seen`, so only moves that you saw can be lost.
-pub fn Saved.take_back(edit self, seen: [Move], extent: Extent) {
-  claim old @moves == seen or identical(self, old self)
+pub fn Saved.take_back(edit self, seen: Place, extent: Extent) {
+  claim (old @place() == seen and seen.night is none) or identical(self, old self)
   claim @moves.is_prefix_of(old @moves)
-  claim if old @moves == seen and extent == :story { @moves.is_empty() }
+  claim if old @place() == seen and seen.night is none and extent == :story { @moves.is_empty() }
+  claim @spring == old @spring
 
-  if @moves != seen { return }
+  if @place() != seen or seen.night is not none { return }
   @endings = @endings_seen()
-  @moves.truncate(if extent == :story { 0 } else { start_of_evening(seen) })
+  @moves.truncate(if extent == :story { 0 } else { start_of_evening(seen.moves) })
 }
 
 fn start_of_evening(moves: [Move]) -> Size {
@@ -83,8 +164,8 @@ fn start_of_evening(moves: [Move]) -> Size {
 }
 
 // The events from this position on came of the latest move that was allowed.
-pub fn Saved.fresh_from(self) -> Size {
-  var game = Game(), start: Size = 0
+pub fn Place.fresh_from(self) -> Size {
+  var game = replay([], night: @night), start: Size = 0
   for move in @moves {
     before = game.ledger.events.size
     if game.play(move) { start = before }

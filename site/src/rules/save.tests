@@ -1,4 +1,4 @@
-import ./stories { whole_story }
+import ./stories { whole_night, whole_story }
 
 test "a redo returns to the game as it was when the evening began" (seed: u32, stray: Move) {
   var moves = List<Move>(), game = Game(), at_dusk = Game()
@@ -10,8 +10,8 @@ test "a redo returns to the game as it was when the evening began" (seed: u32, s
     if game.occasion != at_dusk.occasion { at_dusk = copy game }
 
     var saved = Saved { moves }
-    expect saved.fresh_from() == start
-    saved.take_back(moves, :evening)
+    expect saved.place().fresh_from() == start
+    saved.take_back(Place { moves }, :evening)
     expect replay(saved.moves) == at_dusk
   }
 }
@@ -21,17 +21,17 @@ test "a story saves each move, and its ending once" (seed: u32) {
   ending = replay(story).ending() else panic("the story isn't over")
   var saved = Saved()
   for _ in 0..2 {
-    saved.take_back(story, :story)
-    for at, move in story { expect saved.play_after(story[..at], move) }
+    saved.take_back(Place { moves: story }, :story)
+    for at, move in story { expect saved.play_after(Place { moves: story[..at] }, move) }
     expect saved.moves == story and saved.endings == [ending]
   }
 }
 
 test "a move isn't saved if it's refused, or was chosen in another story of the same length" {
   var saved = Saved { moves: [:offer(:bow)] }
-  expect not saved.play_after([:offer(:bow)], :refill)
-  expect not saved.play_after([:offer(:question)], :listen)
-  expect saved.play_after([:offer(:bow)], :listen)
+  expect not saved.play_after(Place { moves: [:offer(:bow)] }, :refill)
+  expect not saved.play_after(Place { moves: [:offer(:question)] }, :listen)
+  expect saved.play_after(Place { moves: [:offer(:bow)] }, :listen)
 }
 
 test "a save reads back as it was written" (moves: List<Move>, endings: List<Ending>) {
@@ -83,4 +83,79 @@ test "junk in a save costs the moves after it, and no ending" (
 test "text that isn't a save leaves nothing to carry on from, and counts as damage" {
   text = each("gourd", "", "null", `["listen"]`, `{"gourd":1}`, `{"moves":["go_home","lis`)
   expect (read_save(text) else Saved()) == Saved() and is_damaged(text)
+}
+
+const bow = Move.offer(:bow)
+
+test "a night and the story each keep their own moves" (night: Night, seed: u32) {
+  story = whole_story(seed)[..3]
+  lit = json.encode(Night.all.map(won => Prize { night: won, lantern: :paper }))
+  var saved = Saved { ..read_spring_save("null", lit), moves: story }
+  saved.start_night(none, night)
+  moves = whole_night(night, seed)
+  for at, move in moves {
+    saved.set_night_aside(true)
+    expect saved.place() == Place { moves: story }
+    saved.set_night_aside(false)
+    expect saved.play_after(Place { night, moves: moves[..at] }, move)
+    expect read_save(json.encode(saved)) == saved and not is_damaged(json.encode(saved))
+  }
+
+  expect saved.moves == story and saved.endings_seen() == [:oath]
+}
+
+test "a choice is dropped if it was made in the story, another night or an earlier moment" {
+  var saved = Saved { moves: [bow] }
+  saved.start_night(none, :warm_word)
+  expect saved.play_after(saved.place(), bow)
+  before = copy saved
+  seen = each(
+    Place { moves: [bow] },
+    Place { night: :passing_bow, moves: [bow] },
+    Place { night: :warm_word, moves: [] },
+  )
+  expect not saved.play_after(seen, bow) and not saved.ask_at(seen)
+  saved.start_night(seen, :spill)
+  saved.start_night(none, :spill)
+  saved.take_back(seen, :story)
+  expect saved == before
+}
+
+fn spring_save(attempt: Str, lanterns: Str) -> Text {
+  story = `"moves":[{"offer":"bow"}],"endings":["oath"]`
+  "\{{story},\"spring\":\{\"attempt\":{attempt},\"lanterns\":{lanterns}}}"
+}
+
+// Whatever has become of spring, the story is read as it was.
+fn read_spring_save(attempt: Str, lanterns: Str) -> Saved {
+  saved = read_save(spring_save(attempt, lanterns)) else panic("this isn't a save")
+  expect saved.moves == [bow] and saved.endings == [:oath]
+  saved
+}
+
+fn attempt_text(night: Str = `"spill"`, moves: Str = "[]", has_asked: Str = "false") -> Text {
+  "\{\"night\":{night},\"moves\":{moves},\"has_asked\":{has_asked},\"is_set_aside\":false}"
+}
+
+test "junk in spring costs the moves after it, and no lantern" (
+  moves: List<Move>,
+  later_moves: List<Move>,
+  lit: List<Prize>,
+  later_lit: List<Prize>,
+  junk: Junk,
+) {
+  fresh = Attempt(:spill)
+  all_lit = json.encode(lit + later_lit)
+  cases: List<(Text, Text, Attempt?)> = [
+    (attempt_text(), spoiled(lit, junk, later_lit), fresh),
+    (attempt_text(moves: spoiled(moves, junk, later_moves)), all_lit, Attempt { ..fresh, moves }),
+    (attempt_text(has_asked: junk.text), all_lit, Attempt { ..fresh, has_asked: true }),
+    (attempt_text(night: junk.text), all_lit, none),
+    ("[]", all_lit, none),
+  ]
+  for (attempt, lanterns, expected) in cases {
+    saved = read_spring_save(attempt, lanterns)
+    expect saved.attempt() == expected and saved.spring?.lanterns == lit + later_lit
+    expect is_damaged(spring_save(attempt, lanterns))
+  }
 }

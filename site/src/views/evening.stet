@@ -51,7 +51,7 @@ fn loose_ends(game: Game) -> Text {
 action go_home() {
   skip if running
 
-  seen = copy story.moves
+  seen = copy story.place
   detail = loose_ends(story.game)
   title = if story.game.occasion == :story(:fourth) {
     "Part for the winter?"

@@ -21,7 +21,7 @@ pub view Toolbar() {
   <Tool
     icon={icons.rotate_ccw}
     label="Try again"
-    disabled={story.moves.is_empty()}
+    disabled={story.place.moves.is_empty()}
     on.click={@panel = :restart}
   />
   <Tool
@@ -45,7 +45,7 @@ view Tool(icon: icons.Drawing, label: Str, ...button) {
 }
 
 view Restart(on.close) {
-  var seen = story.moves  // The story as it was when this dialog opened.
+  var seen = story.place  // The story as it was when this dialog opened.
 
   <dialog.Dialog aria-label="Turn back the river" on.close={on.close()}>
     <div class="stack">
