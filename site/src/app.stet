@@ -6,6 +6,7 @@ import ./views/controls { Controls }
 import ./views/conversation { Conversation }
 import ./views/evening { Arrival, EveningBar }
 import ./views/finale { Finale }
+import ./views/homecoming { Homecoming }
 import ./views/stage { Stage }
 import ./views/toolbar { Toolbar }
 import ./words/advice { advice }
@@ -15,8 +16,15 @@ view Page() {
     <header><h1>"Manners at the River"</h1><Toolbar/></header>
     if story.game.ending() is some(ending) {
       <Finale game={story.game} ending={ending} on.restart={story.take_back(story.place, :story)}/>
+    } else if story.game.is_over and story.place.night is some(night) {
+      <Homecoming
+        game={story.game}
+        night={night}
+        has_asked={story.has_asked}
+        on.restart={story.start_night(story.place, night)}
+      />
     } else {
-      <Meeting/>
+      <Meeting key={story.place.night?.number() else 0}/>
     }
     <dialog.ConfirmDialog/>
     <toasts.ToastList/>
@@ -28,7 +36,9 @@ view Meeting() {
     <div class="riverside">
       <Stage game={story.game} fresh_from={story.fresh_from}/>
       <EveningBar game={story.game}/>
-      <p class="advice"><b>"Grandmother would say: "</b><q>{advice(story.game)}</q></p>
+      if story.place.night is none {
+        <p class="advice"><b>"Grandmother would say: "</b><q>{advice(story.game)}</q></p>
+      }
       <Controls game={story.game}/>
     </div>
     <aside>

@@ -51,3 +51,36 @@ pub fn after_spill() -> BrowserTab {
 pub fn your_pile(tab: BrowserTab) -> List<Text> { tab.texts(css(".pile-you li")) }
 pub fn kappa_pile(tab: BrowserTab) -> List<Text> { tab.texts(css(".pile-kappa li")) }
 pub fn bubble(tab: BrowserTab) -> List<Text> { tab.texts(css(".bubble p")) }
+
+pub fn choose_night(tab: BrowserTab, number: Int) {
+  tab.click("Spring nights")
+  tab.click(css(".nights li:nth-child({number}) button"))
+}
+
+// Opens the page, starts a night and makes these moves.
+pub fn on_night(number: Int, labels: [Str]) -> BrowserTab {
+  tab = open_tab("/")
+  choose_night(tab, number)
+  click_all(tab, labels)
+  tab
+}
+
+pub fn win_first_night(tab: BrowserTab) {
+  choose_night(tab, 1)
+  click_all(tab, [
+    "Good evening to you.",
+    "The blocked sluice",
+    "Praise",
+    "Listen",
+    "Listen",
+    "Go home",
+  ])
+}
+
+// What the list says of each night's par, lantern and state.
+pub fn standings(tab: BrowserTab) -> List<Text> {
+  tab.click("Spring nights")
+  found = tab.texts(css(".night small"))
+  tab.click("Close")
+  found
+}

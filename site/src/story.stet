@@ -1,8 +1,9 @@
-// The story so far. Only the moves are saved, and the game is worked out from them, so no saved
-// text can put it in a state that breaks the rules.
+// The story so far, and the spring night. Only the moves are saved, and the game is worked out from
+// them, so no saved text can put it in a state that breaks the rules.
 import storage
 import widgets/toasts
 import ./rules/game { Move }
+import ./rules/nights { Night }
 import ./rules/save { Extent, Place, Saved, is_damaged, read_save }
 import ./sound
 
@@ -13,6 +14,9 @@ live saved = storage.slot(save_key, Saved(), from_text: read_save)
 pub live place = @saved.value.place()
 pub live endings_seen = @saved.value.endings_seen()
 pub live game = @place.game()
+pub live place_in_spring = @saved.value.place_in_spring()
+pub live has_asked = @saved.value.attempt()?.has_asked == true
+pub live prizes = @saved.value.prizes()
 
 // The events from this position on came of the latest move.
 pub live fresh_from = @place.fresh_from()
@@ -39,11 +43,26 @@ pub fn take_back(take seen: Place, extent: Extent) {
   @saved.change(it => it.take_back(seen, extent))
 }
 
+// Nor does this, if another tab has taken the attempt on from `seen`.
+pub fn start_night(take seen: Place?, night: Night) {
+  report_damage()
+  @saved.change(it => it.start_night(seen, night))
+}
+
+pub fn set_night_aside(is_set_aside: Bool) {
+  report_damage()
+  @saved.change(it => it.set_night_aside(is_set_aside))
+}
+
 task check_on_opening {
   report_damage()
 
-  // Today's rules may have given an old story a new ending, which has to outlast them too.
+  // Today's rules may have given an old story a new ending, or an old attempt a new lantern, which
+  // has to outlast them too.
   if @endings_seen != @saved.value.endings { @saved.change(it => it.keep_ending()) }
+  if @saved.value.spring is some(spring) and @prizes != spring.lanterns {
+    @saved.change(it => it.keep_lantern())
+  }
 }
 
 live other_tabs = storage.watch(save_key, on.outside_change: report_damage())

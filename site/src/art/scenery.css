@@ -60,9 +60,9 @@
 .bough { stroke-width: 9 }
 .frond { stroke: #274a3c; stroke-width: 5; stroke-dasharray: 7 7; animation: sway 5s ease-in-out infinite alternate }
 
-.paper { fill: #ffd98a }
+.paper { fill: var(--lantern, #ffd98a) }
 .ribs { stroke: #c9553a; stroke-width: 1.5 }
-.glow { fill: #ffd777; opacity: 0.16 }
+.glow { fill: var(--glow, #ffd777); opacity: 0.16 }
 .firefly { fill: #f4ffa8; stroke: #f4ffa844; stroke-width: 7; animation: wander 8s ease-in-out infinite }
 
 @keyframes turn { to { rotate: 360deg } }

@@ -1,7 +1,6 @@
-import random
 import ./game { replay }
 import ./nights { Night }
-import ./stories { all_moves, listens }
+import ./stories { all_moves, listens, night_moments }
 import ./winning { is_winning, lantern_earned }
 
 // Games that agree in all of this go on alike.
@@ -65,22 +64,15 @@ test "every night can be won at its par, and never below it" {
   check_search(Game.in_spring(night))
 }
 
-// This player mostly takes the advice, so as to come near enough to a win to throw it away.
+// With more incense left, the plain way is too slow to run each time.
 test "the search agrees with trying every move, wherever a player strays" (
   night: Night,
   seed: u32,
 ) {
   set_time_limit(120s)
 
-  var rng = random.new(seed), game = Game.in_spring(night)
-  while not game.is_over {
-    // With more incense than this, the plain way is too slow to run each time.
+  for game in night_moments(night, seed) {
     if game.incense_left() <= 4 { check_search(game) }
-
-    choices = all_moves.filter(move => move != :go_home and game.allows(move))
-    stray = choices.get(rng.below(max(1, choices.size))) else :go_home
-    advised = cheapest_win(game).map(win => win.moves[0]) else stray
-    expect game.play(if rng.below(3) == 0 { stray } else { advised })
   }
 }
 

@@ -4,6 +4,7 @@ import random
 import ./courtesy { Gift, Offer, Trouble }
 import ./game { Game, Move, replay }
 import ./nights { Night }
+import ./search { cheapest_win }
 
 pub const all_moves: List<Move> = [
   Move.listen,
@@ -84,6 +85,21 @@ pub fn moments(seed: u32) -> List<List<Move>> {
   var found = List<List<Move>>()
   for story in [whole_story(seed), late_pile(seed) + [:go_home]] {
     for count in 0..story.size { found.push(story[..count]) }
+  }
+
+  found
+}
+
+// Each point of a night, until going home. This player mostly takes Grandmother's advice, so as to
+// come near enough to a win to throw it away.
+pub fn night_moments(night: Night, seed: u32) -> List<Game> {
+  var rng = random.new(seed), game = Game.in_spring(night), found = List<Game>()
+  while not game.is_over {
+    found.push(game)
+    choices = all_moves.filter(move => move != :go_home and game.allows(move))
+    stray = if choices.is_empty() { Move.go_home } else { choices[rng.below(choices.size)] }
+    move = if rng.below(4) > 0 and cheapest_win(game) is some(win) { win.moves[0] } else { stray }
+    expect game.play(move)
   }
 
   found

@@ -1,7 +1,9 @@
 import test_tabs { css }
-import ../helpers { after, click_all, listen, open_at, skip_to_next_evening, your_pile }
+import ../helpers { after, click_all, listen, on_night, open_at, skip_to_next_evening, your_pile }
 import ../rules/game { replay }
-import ../rules/stories { hearing_out, last_night, listens, moments, offers }
+import ../rules/nights { Night }
+import ../rules/winning { lantern_earned }
+import ../rules/stories { hearing_out, last_night, listens, moments, night_moments, offers }
 
 with test_tabs
 
@@ -152,5 +154,36 @@ test "the chart speaks of a dive just when listening alone ends in one" (seed: u
     heard = replay(moves + listens(game.ledger.pile(:kappa).size))
     dived = heard.ledger.events[game.ledger.events.size..].has(:happened(:dived))
     expect caption(game).has("It will then dive and fill its dish.") == dived
+  }
+}
+
+test "in spring the chart says whether you'd win" {
+  (sweetener, debts, outcome) = each(
+    ("Praise", "You would owe 0 answers.", "You would win."),
+    ("Question", "You would owe 1 answer.", "You would not win."),
+  )
+  tab = on_night(1, ["Good evening to you.", "The blocked sluice", sweetener])
+  expect tab.texts(css("figcaption > *")) == ["The blocked sluice: it will help.", debts, outcome]
+}
+
+test "in spring it gives the dive, the debts and the outcome that hearing the pile leads to" (
+  night: Night,
+  seed: u32,
+) {
+  for game in night_moments(night, seed) {
+    hearing = hearing_out(game)
+    var expected = List<Text>(), left = copy game
+    for move in hearing + [:go_home] { _ = left.play(move) }
+
+    if not hearing.is_empty() and not hearing.has(:refill) {
+      if left.ledger.events[game.ledger.events.size..].has(:happened(:dived)) {
+        expected.push("It will then dive and fill its dish.")
+      }
+
+      expected.push("You would owe {left.ledger.pile(:you).size.with_noun("answer")}.")
+      expected.push("You would {if lantern_earned(left, false) is none { "not " } else { "" }}win.")
+    }
+
+    expect caption(game)[1..] == expected
   }
 }

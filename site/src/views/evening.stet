@@ -9,6 +9,7 @@ import ../rules/nights { Night }
 import ../rules/occasion { Occasion }
 import ../story
 import ../words/effects { farewell_effect }
+import ../words/outcomes { reasons_lost }
 import ../words/transcript { heading, memory, tally }
 import ../words/troubles { tale }
 
@@ -30,6 +31,11 @@ fn outlook(game: Game) -> Text {
 }
 
 fn loose_ends(game: Game) -> Text {
+  if game.occasion is :spring(_) {
+    reasons = reasons_lost(game)
+    return if reasons.is_empty() { "" } else { "You would not win. {reasons.join(" ")}" }
+  }
+
   var notes = List<Text>()
   parting = game.parting()
   if parting.you_owe > 0 {

@@ -1,7 +1,8 @@
 import test_tabs { css }
 import ../helpers { after, click_all, go_to, kappa_pile, open_at, skip_to_next_evening, your_pile }
 import ../rules/game { replay }
-import ../rules/stories { last_night, listens, moments, offers }
+import ../rules/winning { lantern_earned }
+import ../rules/stories { last_night, listens, moments, night_moments, offers }
 
 with test_tabs
 
@@ -137,6 +138,18 @@ test "a farewell that asks foretells the parting, and only a friend's doesn't as
       some(true) => expect said.is_empty() or said.starts_with("You would part friends. ")
       some(false) => expect said.starts_with("You would not part friends.")
       none => expect not said.contains("friends")
+    }
+  }
+}
+
+test "in spring, going home asks first just when it would lose" (night: Night, seed: u32) {
+  for game in night_moments(night, seed) {
+    var left = copy game
+    if not left.play(:go_home) { continue }
+    if lantern_earned(left, false) is none {
+      expect loose_ends(game).starts_with("You would not win. ")
+    } else {
+      expect loose_ends(game).is_empty()
     }
   }
 }

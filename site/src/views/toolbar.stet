@@ -6,12 +6,23 @@ import ../sound
 import ../story
 import ./gallery { Gallery }
 import ./help { Help }
+import ./night_list { NightList }
 
-type Panel = help | endings | restart
+type Panel = nights | help | endings | restart
 
 pub view Toolbar() {
   var panel: Panel? = none
 
+  <div class="seasons">
+    if story.place.night is not none {
+      <button class="ghost" on.click={story.set_night_aside(true)}>
+        <Icon name={icons.leaf}/>"Back to the story"
+      </button>
+    }
+    <button class="ghost" on.click={@panel = :nights}>
+      <Icon name={icons.flower}/>"Spring nights"
+    </button>
+  </div>
   <Tool icon={icons.book_open} label="How to play" on.click={@panel = :help}/>
   <Tool
     icon={icons.images}
@@ -21,8 +32,14 @@ pub view Toolbar() {
   <Tool
     icon={icons.rotate_ccw}
     label="Try again"
-    disabled={story.place.moves.is_empty()}
-    on.click={@panel = :restart}
+    disabled={story.place.night is none and story.place.moves.is_empty()}
+    on.click={
+      if story.place.night is some(night) {
+        story.start_night(story.place, night)
+      } else {
+        @panel = :restart
+      }
+    }
   />
   <Tool
     icon={if sound.is_on { icons.volume_2 } else { icons.volume_x }}
@@ -31,6 +48,7 @@ pub view Toolbar() {
     on.click={sound.toggle()}
   />
   match @panel {
+    some(:nights) => <NightList on.close={@panel = none}/>
     some(:help) => <Help on.close={@panel = none}/>
     some(:endings) => <Gallery seen={story.endings_seen} on.close={@panel = none}/>
     some(:restart) => <Restart on.close={@panel = none}/>

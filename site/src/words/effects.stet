@@ -4,6 +4,7 @@ import ../rules/forecast { can_ask_after, farewell, if_answered_next, requests_w
 import ../rules/game { Game, Move }
 import ../rules/ledger { Manner }
 import ../rules/temper { Temper }
+import ../rules/winning { is_winning }
 import ./troubles { tale }
 
 fn signed(change: Int) -> Text {
@@ -30,8 +31,12 @@ pub fn answer_effect(game: Game, manner: Manner) -> Text {
   if answered.play(:answer(manner)) { changes(game.temper, answered.temper) } else { "" }
 }
 
-// This is none if leaving now wouldn't end the story.
+// This is none if leaving now would only lead to another evening.
 pub fn farewell_effect(game: Game) -> Text? {
+  if game.occasion is :spring(_) {
+    return if is_winning(game) { "You would win." } else { "You would not win." }
+  }
+
   ending = try farewell(game)
   if ending.is_friendship { "You would part friends." } else { "You would not part friends." }
 }
@@ -61,5 +66,8 @@ pub fn refill_effect(game: Game) -> Text {
 
 pub fn bargain_effect(game: Game) -> Text {
   help = help_from(game, :bargain, "It must grant all your requests tonight")
-  "{help} It will bear a grudge to the end."
+  match game.occasion {
+    :story(_) => "{help} It will bear a grudge to the end."
+    :spring(_) => "{help} It will bear a grudge, and you will lose the night."
+  }
 }

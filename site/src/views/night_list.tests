@@ -1,0 +1,111 @@
+import test_tabs { css, open_tab, wait }
+import ../helpers {
+  after, choose_night, click_all, kappa_pile, on_night, standings, win_first_night, your_pile,
+}
+
+with test_tabs
+
+const save_key = "manners-at-the-river"
+const notice = "Some of your save couldn’t be read, and was lost."
+
+test "three nights are open on a first visit, and a win opens just the fourth" {
+  tab = after(["Spring nights"])
+  expect tab.count(css(".night")) == 12
+  expect tab.texts(css(".night:enabled > span > *")) == [
+    "Night 1: The Thaw", "The blocked sluice", "Par 3 · No lantern",
+    "Night 2: The First Ferry", "The great catfish", "Par 3 · No lantern",
+    "Night 3: The New Foals", "Horses at the ford", "Par 5 · No lantern",
+  ]
+  tab.click("Close")
+  win_first_night(tab)
+  tab.click("Choose a night")
+  expect tab.texts(css(".night small"))[0] == "Par 3 · Gold lantern"
+  expect tab.is_enabled("Night 4: No for an Answer") and tab.count(css(".night:enabled")) == 4
+}
+
+test "a night opens with its own lines, piles, basket and troubles" {
+  tab = on_night(3, [])
+  expect tab.texts(css(".voice-heading")) == ["Night 3: The New Foals"]
+  expect tab.has_text(css(".voice-narrator"), "This spring’s foals")
+  expect kappa_pile(tab) == ["Asking its name", "Horses at the ford"]
+  expect your_pile(tab) == ["Its good evening"] and tab.count(css(".mossy")) == 0
+  expect tab.texts(css(".courtesies .kind-gift b")) == ["Sake"]
+  expect tab.texts(css(".trouble small")) == ["Asked. Needs grateful mood"]
+}
+
+test "an old save's story and a night go on side by side, and starting over keeps spring" {
+  tab = open_tab("/")
+  tab.store(:local, save_key, `{"moves":[{"offer":"bow"}],"endings":["oath"]}`)
+  tab.reload()
+  expect not tab.is_visible(notice)
+  win_first_night(tab)
+  choose_night(tab, 2)
+  tab.click("The great catfish")
+  tab.reload()
+  expect tab.is_visible("Night 2 of 12 · Par 3 · 4 things left to say")
+    and not tab.is_visible(notice)
+  tab.click("Back to the story")
+  tab.reload()
+  expect kappa_pile(tab) == ["Your bow"] and tab.is_visible("Endings 1/5")
+  expect tab.is_visible("Evening 1 of 4 · 6 things left to say")
+  click_all(tab, ["Try again", "Start over"])
+  expect kappa_pile(tab).is_empty()
+  expect standings(tab)[..2] == ["Par 3 · Gold lantern", "Par 3 · No lantern · Under way"]
+  choose_night(tab, 2)
+  expect kappa_pile(tab) == ["The great catfish"]
+}
+
+test "trying again restarts the night, and starting another drops it" {
+  tab = on_night(2, ["Gourd", "Try again"])
+  expect kappa_pile(tab).is_empty()
+    and tab.is_visible("Night 2 of 12 · Par 3 · 5 things left to say")
+  tab.click("Gourd")
+  choose_night(tab, 1)
+  choose_night(tab, 2)
+  expect kappa_pile(tab).is_empty() and tab.is_enabled("Gourd")
+}
+
+test "a choice that was left open doesn't end an attempt that another tab has taken on" {
+  (opener, choice) = each(("Go home", "Leave"), ("Spring nights", "Night 2: The First Ferry"))
+  first = on_night(1, [opener])
+  _ = after(["Bow"])
+  wait(1s)
+  first.click(choice)
+  expect kappa_pile(first) == ["Your bow"]
+}
+
+test "a tab that slept changes no attempt that it hasn't seen, and is shown the newer one" {
+  tab = on_night(1, [])
+  attempt = `{"night":"passing_bow","moves":[],"has_asked":false,"is_set_aside":false}`
+  elsewhere = `{"moves":[],"endings":[],"spring":{"attempt":` + attempt + `,"lanterns":[]}}`
+  tab.store(:local, save_key, elsewhere, is_heard: false)
+  click_all(
+    tab,
+    each(["Bow"], ["Try again"], ["Go home", "Leave"], ["Spring nights", "Night 3: The New Foals"]),
+  )
+  expect tab.stored(:local, save_key) == elsewhere and tab.is_enabled("Gourd")
+}
+
+test "a damaged night keeps the moves before the damage, and the lanterns that can be read" {
+  tab = open_tab("/")
+  moves = `[{"offer":"bow"},"dance","listen"]`
+  attempt = `{"night":"warm_word","has_asked":false,"is_set_aside":false,"moves":` + moves + "}"
+  lanterns = `["torch",{"night":"passing_bow","lantern":"gold"}]`
+  tab.store(:local, save_key, `{"spring":{"attempt":` + attempt + `,"lanterns":` + lanterns + "}}")
+  tab.reload()
+  expect tab.is_visible(notice) and kappa_pile(tab) == ["Your bow"]
+  tab.click("Listen")
+  tab.reload()
+  expect not tab.is_visible(notice) and standings(tab)[1] == "Par 3 · Gold lantern"
+}
+
+// Only the saved list outlasts a change of rules, since the moves may then lead elsewhere.
+test "a lantern that today's rules give to an old attempt is saved as soon as it's seen" {
+  tab = open_tab("/")
+  win_first_night(tab)
+  won = tab.stored(:local, save_key) else panic("nothing was saved")
+  unlit = won.replace(`{"night":"warm_word","lantern":"gold"}`, "")
+  tab.store(:local, save_key, unlit)
+  tab.reload()
+  expect unlit != won and tab.stored(:local, save_key) == won
+}
