@@ -3,8 +3,6 @@ header { display: flex; flex-wrap: wrap; align-items: center; gap: 0 4px; paddin
 h1 { margin: 0 auto 0 0; color: var(--indigo); font-size: 1.6rem; letter-spacing: 0 }
 main { display: grid; grid-template-columns: minmax(0, 1fr) 21.5rem; gap: 16px }
 .riverside, aside { display: flex; flex-direction: column; gap: 8px }
-.advice { margin: 0; padding: 4px 10px; border-radius: var(--radius); background: #e6d9b7; font-size: 0.92rem; line-height: 1.3 }
-.advice b { color: #93301d }
 
 @media (width < 1080px) {
   .page { padding-inline: 10px }

@@ -6,10 +6,10 @@ import ./views/controls { Controls }
 import ./views/conversation { Conversation }
 import ./views/evening { Arrival, EveningBar }
 import ./views/finale { Finale }
+import ./views/grandmother { Grandmother }
 import ./views/homecoming { Homecoming }
 import ./views/stage { Stage }
 import ./views/toolbar { Toolbar }
-import ./words/advice { advice }
 
 view Page() {
   <div class="page light">
@@ -36,9 +36,7 @@ view Meeting() {
     <div class="riverside">
       <Stage game={story.game} fresh_from={story.fresh_from}/>
       <EveningBar game={story.game}/>
-      if story.place.night is none {
-        <p class="advice"><b>"Grandmother would say: "</b><q>{advice(story.game)}</q></p>
-      }
+      <Grandmother game={story.game}/>
       <Controls game={story.game}/>
     </div>
     <aside>

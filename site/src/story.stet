@@ -54,6 +54,17 @@ pub fn set_night_aside(is_set_aside: Bool) {
   @saved.change(it => it.set_night_aside(is_set_aside))
 }
 
+// Where you last asked Grandmother. Her words last only as long as you stay there.
+var asked_at: Place? = none
+
+pub live is_advised = @has_asked and @asked_at == @place
+
+pub fn ask() {
+  seen = copy @place
+  report_damage()
+  if @saved.change(it => it.ask_at(seen)) { @asked_at = seen }
+}
+
 task check_on_opening {
   report_damage()
 

@@ -6,20 +6,8 @@ import ../rules/ledger { Manner }
 import ../story
 import ../words/effects { answer_effect, bargain_effect, offer_effect, refill_effect }
 import ../words/gestures { script }
-import ../words/offers { wording }
-import ../words/troubles { tale }
+import ../words/offers { offer_title, wording }
 import ./piles { kind_icon }
-
-table offer_title(offer: Offer) -> Text {
-  :bow              => "Bow"
-  :compliment       => "Praise"
-  :question         => "Question"
-  :apology          => "Apology"
-  :gift(:cucumber)  => "Cucumber"
-  :gift(:sake)      => "Sake"
-  :gift(:gourd)     => "Gourd"
-  :request(trouble) => tale(trouble).title
-}
 
 pub view Controls(game: Game) {
   <div class="controls" tabindex="-1">

@@ -81,7 +81,13 @@ test "a tab that slept changes no attempt that it hasn't seen, and is shown the 
   tab.store(:local, save_key, elsewhere, is_heard: false)
   click_all(
     tab,
-    each(["Bow"], ["Try again"], ["Go home", "Leave"], ["Spring nights", "Night 3: The New Foals"]),
+    each(
+      ["Bow"],
+      ["Ask Grandmother"],
+      ["Try again"],
+      ["Go home", "Leave"],
+      ["Spring nights", "Night 3: The New Foals"],
+    ),
   )
   expect tab.stored(:local, save_key) == elsewhere and tab.is_enabled("Gourd")
 }

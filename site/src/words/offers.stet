@@ -17,6 +17,18 @@ pub fn Wording.retort_on(self, occasion: Occasion) -> Text {
   if occasion is :spring(_) and @spring_retort is some(retort) { retort } else { @retort }
 }
 
+// What a courtesy's button is called.
+pub table offer_title(offer: Offer) -> Text {
+  :bow              => "Bow"
+  :compliment       => "Praise"
+  :question         => "Question"
+  :apology          => "Apology"
+  :gift(:cucumber)  => "Cucumber"
+  :gift(:sake)      => "Sake"
+  :gift(:gourd)     => "Gourd"
+  :request(trouble) => tale(trouble).title
+}
+
 const bows: List<Wording> = [
   Wording { label: "Your bow", deed: "You bow." },
   Wording { label: "Your bow", deed: "You bow, and hold it a moment." },

@@ -1,0 +1,24 @@
+// Grandmother, who speaks up all through the story, but in spring only when she's asked.
+import ../rules/game { Game }
+import ../story
+import ../words/advice { advice }
+import ../words/counsel { counsel }
+
+pub view Grandmother(game: Game) {
+  if game.occasion is :story(_) {
+    <p class="advice"><b>"Grandmother would say: "</b><q>{advice(game)}</q></p>
+  } else {
+    <div class="advice on-request">
+      <button class="small" on.click={story.ask()}>"Ask Grandmother"</button>
+      <p role="status">
+        if story.is_advised {
+          <q>{counsel(game)}</q>
+        } else if story.has_asked {
+          <i>"You have asked, so a win will light a paper lantern."</i>
+        } else {
+          <i>"Asking burns nothing, but rules out gold for this attempt."</i>
+        }
+      </p>
+    </div>
+  }
+}

@@ -1,0 +1,98 @@
+import test_tabs { BrowserTab, css, wait }
+import ../helpers { after, click_all, on_night }
+
+with test_tabs
+
+const gracious = "Good evening to you."
+
+const second_night: List<Str> = [
+  "The great catfish",
+  "Gourd",
+  "Listen",
+  "Listen",
+  "Listen",
+  gracious,
+  "Go home",
+]
+
+fn her_words(tab: BrowserTab) -> List<Text> { tab.texts(css(".advice q")) }
+fn lantern(tab: BrowserTab) -> List<Text> { tab.texts(css("#homecoming")) }
+
+fn ask(tab: BrowserTab) -> List<Text> {
+  tab.click("Ask Grandmother")
+  her_words(tab)
+}
+
+fn way(step: Str, marks: Int) -> List<Text> {
+  ["{step} That way wins, with {marks} marks burned in all."]
+}
+
+test "she leads you through the second night, a move each time that she's asked, for paper" {
+  tab = on_night(2, [])
+  steps = [
+    "Choose ‘The great catfish’.",
+    "Choose ‘Gourd’.",
+    "Listen.",
+    "Listen.",
+    "Listen.",
+    "Answer graciously: ‘Good evening to you.’",
+    "Go home.",
+  ]
+  for at, step in steps {
+    expect her_words(tab).is_empty()
+    expect ask(tab) == way(step, 3) and ask(tab) == way(step, 3)
+    tab.click(second_night[at])
+  }
+
+  expect lantern(tab) == ["Paper lantern"]
+}
+
+test "a reload doesn't forget that you asked, but a fresh attempt does" {
+  tab = on_night(2, ["Ask Grandmother"])
+  tab.reload()
+  click_all(tab, second_night)
+  expect lantern(tab) == ["Paper lantern"]
+  tab.click(css(".homecoming button", text: "Try again"))
+  click_all(tab, second_night)
+  expect lantern(tab) == ["Gold lantern"]
+}
+
+test "asking in another tab counts, and a restart there silences her here" {
+  first = on_night(2, ["Ask Grandmother"])
+  second = after(["Try again"])
+  wait(1s)
+  expect her_words(first).is_empty()
+  second.click("Ask Grandmother")
+  wait(1s)
+  click_all(first, second_night)
+  expect lantern(first) == ["Paper lantern"]
+}
+
+test "she mends a cross parting with an apology" {
+  tab = on_night(2, second_night[..5])
+  click_all(tab, ["Yes, yes.", "Go home"])
+  expect tab.texts(css("dialog p")) == ["You would not win. Its mood is 2, which is below 4."]
+  tab.click("Stay")
+  expect ask(tab) == way("Choose ‘Apology’.", 4)
+}
+
+test "she knows that a night is lost while there's still incense" {
+  tab = on_night(1, ["Yes, yes."])
+  expect ask(tab) == way("Choose ‘The blocked sluice’.", 4)
+  tab.click("Bow")
+  expect ask(tab) == ["This night can’t be won now, child. Try again."]
+  expect tab.is_visible("Night 1 of 12 · Par 3 · 2 things left to say")
+}
+
+test "over a dry dish she names the refill, which wins, and gives up after a bargain" {
+  to_spill = [gracious, "Bow", "Sake", "Listen", "Listen"]
+  tab = on_night(3, to_spill)
+  tab.click("Bargain")
+  expect ask(tab) == ["This night can’t be won now, child. Try again."]
+  tab.click("Try again")
+  click_all(tab, to_spill)
+  expect ask(tab) == way("Refill the dish.", 5)
+  click_all(tab, ["Refill the dish", "Listen", "Listen", "Only a little, thank you."])
+  click_all(tab, ["It was only water.", "Go home"])
+  expect tab.is_visible("You won in 5 marks. Par is 5.")
+}
