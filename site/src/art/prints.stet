@@ -1,9 +1,9 @@
-// A picture for each ending.
+// A picture for each ending, and one for lighting all of spring's lanterns.
 import ../rules/courtesy { Trouble }
 import ../rules/ending { Ending }
 import ../rules/temper { Temper, bitter, grateful }
 import ./kappa { Kappa }
-import ./scenery { Fireflies, Landscape, Lantern, Rock, Sky }
+import ./scenery { Fireflies, Landscape, Lantern, Petals, Rock, Sky }
 import ./villager { Villager }
 
 const fond = Temper { liking: 8, water: 9 }
@@ -26,6 +26,27 @@ pub view Print(ending: Ending, mended: [Trouble], description: Str) {
       :oath => <Oath/>
       :empty_river => <EmptyRiver/>
     }
+  </svg>
+}
+
+pub view RiverOfLanterns() {
+  <svg
+    class="print"
+    viewBox="0 0 960 440"
+    role="img"
+    aria-label="You and the kappa sit together under cherry blossom, as twelve lanterns float downriver"
+  >
+    <Landscape sky={:spring} mended={Trouble.all}/>
+    for i in reverse 0..12 {
+      <g transform="translate({530 + i * 34} {372 - i * 9 + i % 2 * (40 - i)}) scale({1.25 - F64(i) * 0.055})">
+        <path class="rings" d="M-26 26q26 8 52 0"/>
+        <Lantern x={0} y={0}/>
+      </g>
+    }
+    <g transform="translate(120 392) scale(-1 1)"><Villager pose={:nod}/></g>
+    <g transform="translate(300 412) scale(-0.9 0.9)"><Kappa temper={grateful} pose={:hop}/></g>
+    <Cucumber x={410} y={420}/>
+    <Petals/>
   </svg>
 }
 

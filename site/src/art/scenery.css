@@ -28,6 +28,11 @@
   --far: #8a9199; --near: #646e74; --shallows: #939fa6; --depths: #3c4b59; --bank: #6e7064;
 }
 
+.sky-spring {
+  --zenith: #4d5a9c; --horizon: #f6cdd0; --orb: #fff3d6; --stars: 0.4;
+  --far: #9a95bd; --near: #6c9a7c; --shallows: #c3c5dc; --depths: #3a6f9f; --bank: #77a258;
+}
+
 .zenith { stop-color: var(--zenith) }
 .horizon { stop-color: var(--horizon) }
 .shallows { stop-color: var(--shallows) }
@@ -60,6 +65,11 @@
 .bough { stroke-width: 9 }
 .frond { stroke: #274a3c; stroke-width: 5; stroke-dasharray: 7 7; animation: sway 5s ease-in-out infinite alternate }
 
+.trunk { stroke: #4a3a3c; stroke-width: 4 }
+.blossom { fill: #fbd3df; stroke: #dd8fab; stroke-width: 1 }
+.stamen { fill: #c8466f }
+.petal { fill: #fde3ea; animation: flutter 8s linear infinite }
+
 .paper { fill: var(--lantern, #ffd98a) }
 .ribs { stroke: #c9553a; stroke-width: 1.5 }
 .glow { fill: var(--glow, #ffd777); opacity: 0.16 }
@@ -68,6 +78,12 @@
 @keyframes turn { to { rotate: 360deg } }
 @keyframes drift { to { translate: 34px 0 } }
 @keyframes sway { to { transform: skewX(4deg) } }
+
+@keyframes flutter {
+  from, to { opacity: 0 }
+  20%, 80% { opacity: 1 }
+  to { translate: 70px 80px }
+}
 
 @keyframes wander {
   from, to { opacity: 0 }

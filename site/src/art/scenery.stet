@@ -9,6 +9,7 @@ pub table Sky | air: Literal          | water: Literal {
   moonlight   | "url(#air-moonlight)" | "url(#water-moonlight)"
   dawn        | "url(#air-dawn)"      | "url(#water-dawn)"
   winter      | "url(#air-winter)"    | "url(#water-winter)"
+  spring      | "url(#air-spring)"    | "url(#water-spring)"
 }
 
 // The far bank shows which troubles have been mended.
@@ -21,6 +22,7 @@ pub view Landscape(sky: Sky, mended: [Trouble]) {
     />
     <path class="mist" d="M150 168h230M250 184h220M690 176h230"/>
     <path class="near-hills" d="M0 206q110-40 240 4t280 0 250-6 190-4v80H0z"/>
+    if sky == :spring { <Orchard/> }
     <Village mended={mended}/>
     <rect y="262" width="960" height="178" fill={sky.water}/>
     for i in 0..16 {
@@ -34,7 +36,7 @@ pub view Landscape(sky: Sky, mended: [Trouble]) {
     <Reeds x={218} y={346}/>
     <Reeds x={748} y={446}/>
     <Reeds x={930} y={440}/>
-    <Willow/>
+    if sky == :spring { <CherryBough/> } else { <Willow/> }
   </g>
 }
 
@@ -103,6 +105,28 @@ view Willow() {
   }
 }
 
+view Orchard() {
+  for x in [48, 212, 330, 560, 660, 790, 900] {
+    <g transform="translate({x} {238 - x % 7})">
+      <path class="trunk" d="M0 2v-18"/>
+      <path class="blossom" d="M-16-12a10 10 0 0 1 0-20 17 15 0 0 1 32 0 10 10 0 0 1 0 20z"/>
+    </g>
+  }
+}
+
+view CherryBough() {
+  <path class="bough" d="M-10 70Q110 16 330 6M70 42q50 14 84 46"/>
+  for i in 0..26 {
+    <g transform="translate({6 + i * 13} {max(0, 44 - i * 3) + (i * 37) % (76 - i * 2)}) rotate({i * 29})">
+      <path
+        class="blossom"
+        d="M0-6a5 5 0 1 1 6 4 5 5 0 1 1-2 7 5 5 0 1 1-8 0 5 5 0 1 1-2-7 5 5 0 1 1 6-4"
+      />
+      <circle class="stamen" r="2.2"/>
+    </g>
+  }
+}
+
 // The kappa's seat, whose top is at the origin.
 pub view Rock() {
   <ellipse class="wake" cy="32" rx="122" ry="15"/>
@@ -119,6 +143,16 @@ pub view Lantern(x: Int, y: Int) {
       <path d="M-7-21h14v3h-14zM-7 18h14v3h-14z"/>
     </g>
   </g>
+}
+
+pub view Petals() {
+  for i in 0..16 {
+    <path
+      class="petal"
+      style.animation-delay="{-i * 730}ms"
+      d="M{40 + (i * i * 37 + i * 211) % 820} {40 + (i * 67) % 300}q9-7 12 3-7 5-12-3"
+    />
+  }
 }
 
 pub view Fireflies() {

@@ -5,7 +5,7 @@ import ../rules/nights { Night }
 import ../rules/winning { lantern_earned }
 import ../words/outcomes { lantern_name, reasons_lost }
 import ../words/transcript { heading, memory, tally }
-import ./night_list { NightList }
+import ./night_list { Keepsake, NightList }
 
 pub view Homecoming(game: Game, night: Night, has_asked: Bool, on.restart) {
   var is_choosing = false
@@ -38,6 +38,7 @@ pub view Homecoming(game: Game, night: Night, has_asked: Bool, on.restart) {
         "Choose a night"
       </button>
     </div>
+    if @lantern is not none { <Keepsake/> }
   </main>
   if @is_choosing { <NightList on.close={@is_choosing = false}/> }
 }

@@ -1,4 +1,6 @@
 .tally { margin: 4px 0 12px; color: var(--faint-ink) }
+.keepsake { width: 100%; margin: 0 0 14px }
+figcaption { margin-top: 4px; color: var(--ink); font-size: 1rem; text-align: center }
 .nights { display: grid; grid-template-columns: repeat(auto-fill, minmax(15rem, 1fr)); gap: 10px; margin: 0; padding: 0; list-style: none }
 li { margin: 0 }
 

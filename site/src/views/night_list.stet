@@ -1,5 +1,6 @@
 // The twelve spring nights to choose from, each with its lantern.
 import widgets/dialog
+import ../art/prints { RiverOfLanterns }
 import ../art/prize { PrizeLantern }
 import ../rules/nights { Night, night_troubles }
 import ../rules/spring { best_lantern, is_open, nights_won }
@@ -29,6 +30,7 @@ pub view NightList(on.close) {
         " Starting another night drops your attempt at night {night.number()}."
       }
     </p>
+    <Keepsake/>
     <ol class="nights">
       for night in Night.all {
         <li>
@@ -37,6 +39,19 @@ pub view NightList(on.close) {
       }
     </ol>
   </dialog.Dialog>
+}
+
+// The picture that all twelve lanterns earn.
+pub view Keepsake() {
+  if nights_won(story.prizes) == Night.all.size {
+    <figure class="keepsake">
+      <RiverOfLanterns/>
+      <figcaption>
+        <b>"The River of Lanterns. "</b>
+        "You set all twelve afloat. The kappa bows to each, and for once nothing is owed."
+      </figcaption>
+    </figure>
+  }
 }
 
 view NightButton(night: Night, is_under_way: Bool, ...button) {

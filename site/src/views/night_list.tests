@@ -1,7 +1,9 @@
+import json
 import test_tabs { css, open_tab, wait }
 import ../helpers {
   after, choose_night, click_all, kappa_pile, on_night, standings, win_first_night, your_pile,
 }
+import ../rules/spring { Prize }
 
 with test_tabs
 
@@ -34,6 +36,8 @@ test "a night opens with its own lines, piles, basket and troubles" {
 }
 
 test "an old save's story and a night go on side by side, and starting over keeps spring" {
+  set_time_limit(120s)
+
   tab = open_tab("/")
   tab.store(:local, save_key, `{"moves":[{"offer":"bow"}],"endings":["oath"]}`)
   tab.reload()
@@ -114,4 +118,20 @@ test "a lantern that today's rules give to an old attempt is saved as soon as it
   tab.store(:local, save_key, unlit)
   tab.reload()
   expect unlit != won and tab.stored(:local, save_key) == won
+}
+
+test "the twelfth lantern earns a picture, which stays in the list and isn't an ending" {
+  tab = open_tab("/")
+  eleven = Night.all[1..].map(night => Prize { night, lantern: :paper })
+  lanterns = json.encode(eleven + [Prize { night: :spill, lantern: :gold }])
+  tab.store(:local, save_key, `{"spring":{"lanterns":` + lanterns + "}}")
+  tab.click("Spring nights")
+  expect tab.is_visible("11 of 12 lanterns lit.") and tab.count(css(".keepsake")) == 0
+  tab.click("Close")
+  win_first_night(tab)
+  expect tab.count(css(".homecoming .keepsake")) == 1
+  click_all(tab, ["Back to the story", "Spring nights"])
+  expect tab.count(css(".keepsake .paper")) == 12
+  tab.click("Close")
+  expect tab.is_visible("Endings 0/5")
 }

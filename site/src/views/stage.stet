@@ -1,8 +1,9 @@
 // The scene at the river, with the kappa's latest words and both piles.
 import ../art/boat { Boat }
 import ../art/kappa { Kappa }
-import ../art/scenery { Fireflies, Landscape, Lantern, Rock, Sky }
+import ../art/scenery { Fireflies, Landscape, Lantern, Petals, Rock, Sky }
 import ../art/villager { Villager }
+import ../rules/courtesy { Trouble }
 import ../rules/game { Game }
 import ../rules/ledger { Id }
 import ../rules/occasion { Occasion }
@@ -16,7 +17,13 @@ table sky(occasion: Occasion) -> Sky {
   :story(:second) => :twilight
   :story(:third)  => :storm
   :story(:fourth) => :moonlight
-  :spring(_)      => :twilight
+  :spring(_)      => :spring
+}
+
+// In spring, the village has nothing wrong with it but the night's own troubles.
+fn untroubled(game: Game) -> List<Trouble> {
+  if game.occasion is :story(_) { return game.mended }
+  game.mended + Trouble.all.filter(trouble => not game.troubles().has(trouble))
 }
 
 fn lines_from(game: Game, from: Id) -> List<Line> {
@@ -34,8 +41,8 @@ pub view Stage(game: Game, fresh_from: Id) {
       role="img"
       aria-label="You kneel by the river, facing a {game.temper.mood().name} kappa with a {game.temper.dish().name} dish"
     >
-      <Landscape sky={sky(game.occasion)} mended={game.mended}/>
-      <Fireflies/>
+      <Landscape sky={sky(game.occasion)} mended={untroubled(game)}/>
+      if game.occasion is :spring(_) { <Petals/> } else { <Fireflies/> }
       <Lantern x={408} y={408}/>
       // The key draws the figures afresh for each move, which starts their animations.
       <Figures

@@ -1,5 +1,5 @@
 import test_tabs { css }
-import ../helpers { after, bubble, click_all, skip_to_next_evening }
+import ../helpers { after, bubble, choose_night, click_all, skip_to_next_evening }
 
 with test_tabs
 
@@ -23,4 +23,13 @@ test "your own words show in the scene, and so does a visitor" {
   expect tab.count(css(".boat-ferryman")) == 1
   tab.click("Listen")
   expect tab.count(css(".boat")) == 0
+}
+
+test "spring has blossom in place of fireflies, and shows only the night's troubles" {
+  tab = after([])
+  parts = [".sky-spring", ".blossom", ".petal", ".firefly", ".watered", ".turning", ".crooked"]
+  expect parts.filter(part => tab.count(css(part)) > 0) == [".firefly", ".crooked"]
+  choose_night(tab, 1)
+  expect parts.filter(part => tab.count(css(part)) > 0)
+    == [".sky-spring", ".blossom", ".petal", ".turning"]
 }
