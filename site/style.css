@@ -59,6 +59,11 @@ dialog.broad { width: 56rem; max-width: calc(100vw - 24px) }
   html { font-size: 87.5% }
 }
 
+/* A button that's scrolled into view, as by the Tab key, stops clear of the chart's strip. */
+@media (width < 1080px) {
+  html { scroll-padding-top: 7rem }
+}
+
 @media (prefers-reduced-motion: reduce) {
   * {
     animation: none !important;

@@ -1,7 +1,7 @@
 import widgets/dialog
 import widgets/toasts
 import ./story
-import ./views/chart { Chart }
+import ./views/chart { Chart, ChartStrip, Reading }
 import ./views/controls { Controls }
 import ./views/conversation { Conversation }
 import ./views/evening { Arrival, EveningBar }
@@ -10,6 +10,7 @@ import ./views/grandmother { Grandmother }
 import ./views/homecoming { Homecoming }
 import ./views/stage { Stage }
 import ./views/toolbar { Toolbar }
+import ./words/prologues { prologue }
 
 view Page() {
   <div class="page light">
@@ -32,16 +33,24 @@ view Page() {
 }
 
 view Meeting() {
+  live reading = Reading(story.game, story.considering)
+
   <main>
     <div class="riverside">
+      if story.place.night is some(night) {
+        <p class="prologue" aria-hidden="true">
+          <b>"{prologue(night).title}. "</b><i>{prologue(night).news}</i>
+        </p>
+      }
       <Stage game={story.game} fresh_from={story.fresh_from}/>
+      <ChartStrip game={story.game} reading={@reading}/>
       <EveningBar game={story.game}/>
       <Grandmother game={story.game}/>
       <Controls game={story.game}/>
     </div>
     <aside>
       <Conversation game={story.game} fresh_from={story.fresh_from}/>
-      <Chart game={story.game} considering={story.considering}/>
+      <Chart game={story.game} reading={@reading}/>
     </aside>
   </main>
   for at, event in story.game.ledger.events key at {

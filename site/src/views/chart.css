@@ -1,5 +1,5 @@
 .chart { margin: 0; padding: 10px 12px 8px }
-h2 { display: flex; justify-content: space-between; margin: 0 0 2px; color: var(--moss); font-size: 1rem }
+.gauges { display: flex; justify-content: space-between; margin: 0 0 2px; color: var(--moss); font-size: 1rem; font-weight: bold }
 .water { color: var(--river) }
 svg { display: block; width: 100% }
 text { fill: var(--faint-ink); font-size: 13px }
@@ -25,7 +25,13 @@ figcaption { min-height: 5.5rem; margin: 2px 0 0; color: var(--faint-ink); font-
 figcaption b { display: block; color: var(--ink); font-size: 0.95rem }
 figcaption span { display: block; color: var(--ink) }
 
-/* In one column the chart comes before the conversation, to be near the buttons. */
+.strip { display: none; position: sticky; top: 0; z-index: 2; padding: 3px 10px 5px; border-color: var(--ink); line-height: 1.2 }
+.strip p { margin: 0; font-size: 0.88rem; line-height: 1.2 }
+.strip b { display: block }
+.strip i { float: right; color: var(--faint-ink) }
+
+/* In one column the chart comes before the conversation, and its strip stays by the buttons. */
 @media (width < 1080px) {
   .chart { order: -1 }
+  .strip { display: block }
 }

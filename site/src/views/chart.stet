@@ -60,30 +60,53 @@ fn caption(game: Game) -> List<Text> {
   sentences
 }
 
-fn supposing(take game: Game, move: Move?) -> Game {
-  if move is some(made) and made is :offer(_) | :answer(_) { _ = game.play(made) }
-  game
-}
+// What the chart has to show, which is worked out once for it and its strip.
+pub type Reading { supposed: Game, is_supposed: Bool, sentences: List<Text> }
 
 // The course includes the move that you're `considering`, if that's something to say.
-pub view Chart(game: Game, considering: Move?) {
-  live supposed = supposing(game, considering)
-  live steps = forecast(@supposed)
+pub fn Reading.new(game: Game, considering: Move?) -> Reading {
+  var supposed = game
+  is_supposed = considering is some(move) and move is :offer(_) | :answer(_) and supposed.play(move)
+  Reading { sentences: caption(supposed), supposed, is_supposed }
+}
+
+const too_dry = "It can’t answer until it has water."
+
+// The gist of the chart, for a screen on which the chart itself is below the buttons.
+pub view ChartStrip(game: Game, reading: Reading) {
+  <div class="strip sheet" aria-hidden="true">
+    <div class="gauges"><Gauges temper={game.temper}/></div>
+    // There's room for the longest verdict, so that no button moves as it's pointed at.
+    <p style.min-height="{min(game.troubles().size, 3) + 1}lh">
+      if game.is_dry() {
+        <b>{too_dry}</b>
+      } else {
+        <b>{reading.sentences[0]}</b>
+        if reading.sentences[1..].last() is some(upshot) { <span>{upshot}</span> }
+        if reading.is_supposed { <i>"if you do this"</i> }
+      }
+    </p>
+  </div>
+}
+
+view Gauges(temper: Temper) {
+  <span>"Mood {temper.liking}: {temper.mood().name}"</span>
+  <span class="water">"Water {temper.water}: {temper.dish().name}"</span>
+}
+
+pub view Chart(game: Game, reading: Reading) {
+  live steps = forecast(reading.supposed)
   live course =
-    [point(game.temper), point(@supposed.temper)] + @steps.map(step => point(step.after))
-  live is_supposed = @supposed.burned != game.burned
+    [point(game.temper), point(reading.supposed.temper)] + @steps.map(step => point(step.after))
 
   <figure class="chart sheet">
-    <h2>
-      <span>"Mood {game.temper.liking}: {game.temper.mood().name}"</span>
-      <span class="water">"Water {game.temper.water}: {game.temper.dish().name}"</span>
-    </h2>
+    <h2 class="gauges"><Gauges temper={game.temper}/></h2>
     <svg viewBox="0 0 318 222" role="img" aria-label="A map of the kappa’s mood and water">
       <Grid/>
       for trouble in game.troubles() {
         if not game.mended.has(trouble) { <Goal trouble={trouble}/> }
       }
-      <polyline class="course" class.supposed={@is_supposed} points={@course.join(" ")}/>
+      <polyline class="course" class.supposed={reading.is_supposed} points={@course.join(" ")}/>
       for i, step in @steps key i {
         if step.dives { <Dive from={step.after}/> }
         <circle
@@ -101,14 +124,14 @@ pub view Chart(game: Game, considering: Move?) {
     </svg>
     <figcaption>
       if game.is_dry() {
-        <b>"It can’t answer until it has water."</b>
+        <b>{too_dry}</b>
       } else {
-        if @is_supposed {
+        if reading.is_supposed {
           "If you do this, and then hear it out:"
         } else {
           "If you hear it out now:"
         }
-        for i, sentence in caption(@supposed) key i {
+        for i, sentence in reading.sentences key i {
           if i == 0 { <b>{sentence}</b> } else { <span>{sentence}</span> }
         }
       }

@@ -1,4 +1,4 @@
-import test_tabs { css }
+import test_tabs { BrowserTab, css }
 import ../helpers { after, click_all, listen, on_night, open_at, skip_to_next_evening, your_pile }
 import ../rules/game { replay }
 import ../rules/nights { Night }
@@ -186,4 +186,48 @@ test "in spring it gives the dive, the debts and the outcome that hearing the pi
 
     expect caption(game)[1..] == expected
   }
+}
+
+fn strip(tab: BrowserTab) -> List<Text> { tab.texts(css(".strip span, .strip b")) }
+
+// Scrolls a phone so that `button` is just in view at the bottom, and then just under the strip.
+fn check_strip_beside(tab: BrowserTab, button: Str) {
+  for top in [800.0 - tab.bounding_box(button).height, 112.0] {
+    tab.scroll_by(css("html"), 0.0, tab.bounding_box(button).y - top)
+    box = tab.bounding_box(button)
+    frame = tab.bounding_box(css(".strip"))
+    expect 0.0 <= frame.y and frame.y + frame.height <= box.y and box.y < top + 1.0
+  }
+}
+
+test "on a phone, the mood, the water and the verdict stay in sight above each button" {
+  set_time_limit(120s)
+
+  tab = if each(true, false) { after(["Bow", "Bow"]) } else { on_night(1, ["Bow", "Bow"]) }
+  expect not tab.is_visible(css(".strip"))
+  tab.resize(390, 800)
+  for button in ["Go home", "Listen", "Yes, yes.", "Apology", "The blocked sluice"] {
+    check_strip_beside(tab, button)
+  }
+}
+
+test "the strip says what the chart does, and leaves the button free to be tapped" {
+  tab = after([])
+  tab.resize(390, 800)
+  for _ in 0..2 { tab.tap("Bow") }
+  check_strip_beside(tab, "The blocked sluice")
+  expect strip(tab)
+    == ["Mood 4: wary", "Water 9: full", "It will end up wary.", "You would owe 1 answer."]
+  tab.tap("The blocked sluice")
+  expect strip(tab)[2] == "The blocked sluice: it will refuse."
+}
+
+test "the strip keeps its height, even with a verdict on all four troubles" {
+  tab = open_at(last_night)
+  tab.resize(390, 800)
+  height = tab.bounding_box(css(".strip")).height
+  for trouble in Trouble.all { tab.tap(tale(trouble).title) }
+  expect strip(tab).last() == "You would part friends."
+  expect tab.bounding_box(css(".strip")).height.round() == height.round()
+  check_strip_beside(tab, "Listen")
 }
