@@ -1,5 +1,5 @@
 import test_tabs { BrowserTab, css, open_tab, wait }
-import ./helpers { after, after_spill, bubble, click_all, kappa_pile, listen, your_pile }
+import ./helpers { after, after_spill, bubble, click_all, kappa_pile, listen, on_night, your_pile }
 
 with test_tabs
 
@@ -92,7 +92,7 @@ test "the first screen says what to do, and the rules are a click away" {
   tab = open_tab("/")
   expect tab.has_text(css(".advice"), "ask about the blocked sluice")
   tab.click("How to play")
-  expect tab.is_visible("The newest comes first")
+  expect tab.is_visible("The newest comes first") and tab.is_visible("Winning a night")
   tab.press("escape")
   expect not tab.is_visible("The newest comes first")
 }
@@ -124,7 +124,7 @@ test "on a small screen, every dialog opens with its heading and its focus in si
   tab = after(["Bow", "Bow", "Bow"])
   (width, height) = each((340, 480), (640, 320))
   tab.resize(width, height)
-  for opener in ["How to play", "Endings 0/5", "Try again", "Go home", "Leave"] {
+  for opener in ["Spring nights", "How to play", "Endings 0/5", "Try again", "Go home", "Leave"] {
     tab.click(opener)
     wait(500ms)
     expect dialog_shows(tab, "h2") and dialog_shows(tab, ":focus")
@@ -136,4 +136,13 @@ test "clicking at random never breaks the page" {
   set_time_limit(120s)
 
   open_tab("/").run_random_steps(80)
+}
+
+test "nor does it on a spring night, which fits a phone too" {
+  set_time_limit(120s)
+
+  tab = on_night(3, ["Ask Grandmother"])
+  tab.resize(340, 700)
+  expect not tab.overflows_horizontally(css("html"))
+  tab.run_random_steps(40)
 }

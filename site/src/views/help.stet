@@ -25,6 +25,15 @@ pub view Help(on.close) {
       <Rule title="It can’t resist a bow">
         "A warm kappa with a low dish will bow itself dry. Refill the dish to earn one favor, or bargain for all that you can ask that night, and a grudge."
       </Rule>
+      <Rule title="Twelve spring nights">
+        "“Spring nights” has twelve puzzles of one evening each, with the same manners. Three are open at first, and each night won opens another. The story waits while you play them."
+      </Rule>
+      <Rule title="Winning a night">
+        "Go home with its troubles mended, both piles empty, no bargain made and a mood of 4 or more. Par is the fewest marks that any win burns. “Try again” starts the night afresh."
+      </Rule>
+      <Rule title="Gold and paper">
+        "“Ask Grandmother” names a move toward the cheapest win, or says that none is left. A win at par without asking lights a gold lantern, and any other a paper one. Light all twelve for a picture."
+      </Rule>
     </div>
   </dialog.Dialog>
 }
