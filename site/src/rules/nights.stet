@@ -17,7 +17,7 @@ pub table Night | liking: Liking | water: Water | incense: Size | par: Size | gi
   dive_between  | 6              | 5            | 7             | 6         | none
   afterglow     | 4              | 5            | 7             | 6         | :cucumber
   spare_favor   | 5              | 8            | 7             | 6         | :sake
-  two_spills    | 7              | 2            | 7             | 7         | :sake
+  two_spills    | 7              | 2            | 7             | 7         | none
 }
 
 pub Night is Json

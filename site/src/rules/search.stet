@@ -2,7 +2,7 @@
 //
 // A night has millions of positions, most of which differ only in what's buried in the pile. But it
 // makes no difference which courtesy was paid until the kappa gets down to it. So the search pays
-// blank ones, and chooses each as it's heard, which leaves a few thousand sketches to look at.
+// blank ones, and chooses each as it's heard, which leaves only thousands of sketches to look at.
 import ./courtesy { Gift, Offer, Trouble }
 import ./game { Game, Move }
 import ./ledger { Manner }
@@ -19,8 +19,8 @@ pub fn cheapest_win(game: Game) -> Win? {
   if game.is_over or game.has_bargained { return none }
   start = sketch(game)
   for marks in game.burned..=game.occasion.incense() {
-    var dead_ends = Set<Sketch>()
-    if search(start, marks, edit dead_ends) is some(steps) {
+    var tried = Set<Sketch>()
+    if search(start, marks, edit tried) is some(steps) {
       return Win { moves: fill_in(steps) + [:go_home], marks }
     }
   }
@@ -67,15 +67,14 @@ const all_steps: List<Step> = [Step.refill, :answer(:gracious)]
   + [Step.answer(:blunt)]
 
 // The steps to a win that burns at most `marks` in all.
-fn search(from: Sketch, marks: Int, edit dead_ends: Set<Sketch>) -> List<Step>? {
-  if from.fewest_marks() > marks or dead_ends.has(from) { return none }
+fn search(from: Sketch, marks: Int, edit tried: Set<Sketch>) -> List<Step>? {
+  if from.fewest_marks() > marks or not tried.add(from) { return none }
   if from.is_winning() { return [] }
   for step in all_steps {
     next = from.after(step) else continue
-    if search(next, marks, edit dead_ends) is some(rest) { return [step] + rest }
+    if search(next, marks, edit tried) is some(rest) { return [step] + rest }
   }
 
-  dead_ends.add(from)
   none
 }
 
@@ -96,9 +95,11 @@ fn fill_in(steps: [Step]) -> List<Move> {
   moves.reversed()
 }
 
-// Each answer that you owe and each request that you have yet to make will burn a mark.
+// Each answer that you owe and each request that you have yet to make will burn a mark. The ford
+// can only be mended as a favor, so you'll also have to answer the pearl that comes with a refill.
 fn Sketch.fewest_marks(self) -> Int {
-  @burned + @you_owe + @unmended.count(trouble => not @has_asked(trouble))
+  pearls = if @unmended.has(:ford) and @temper.mood() != :grateful { 1 } else { 0 }
+  @burned + @you_owe + pearls + @unmended.count(trouble => not @has_asked(trouble))
 }
 
 fn Sketch.has_asked(self, trouble: Trouble) -> Bool { @pile.has(some(:request(trouble))) }

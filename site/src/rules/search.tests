@@ -91,3 +91,16 @@ test "going home is the whole of a win that's in hand, even with incense left" {
   moves = [Move.answer(:gracious), :offer(:request(:sluice)), :offer(:compliment)] + listens(2)
   expect cheapest_win(replay(moves, night: :warm_word)) == Win { moves: [:go_home], marks: 3 }
 }
+
+// She has a second to answer, and a browser gets through some 130,000 sketches in that time.
+// There's most to search at the start of a night.
+test "the search is small, after any first move" {
+  set_time_limit(120s)
+
+  night = Night.all[each(0..12)]
+  for move in all_moves.filter(move => Game.in_spring(night).allows(move)) {
+    var tried = Set<Sketch>()
+    _ = search(sketch(replay([move], night: night)), night.incense, edit tried)
+    expect tried.size < 30_000
+  }
+}
