@@ -1,6 +1,6 @@
 # Manners at the River
 
-A conversation puzzle in HTML and SVG. You have four evenings to get a kappa's help with four village troubles. It must return every courtesy, newest first, and it helps only if it reaches your request in the right mood, with the right water in the dish on its head. There are five drawn endings, three of friendship and two of grudge.
+A conversation puzzle in HTML and SVG. You have four evenings to get a kappa's help with four village troubles. It must return every courtesy, newest first, and it helps only if it reaches your request in the right mood, with the right water in the dish on its head. There are five drawn endings, three of friendship and two of grudge, and twelve short puzzles for when it returns in spring.
 
     stet run --watch    # serves it at http://127.0.0.1:8080
     stet test           # runs the tests, of which the page's need Chromium
@@ -35,11 +35,11 @@ The kappa returns for twelve short puzzles. A night is one evening under the sto
 - **Tabs** share the attempt, and whether it or the story is showing. A move, a question to Grandmother, a restart or a new night is dropped if another tab has gone on since it was offered.
 - **A damaged save** keeps each lantern that can be read, and the attempt's moves before the first unreadable one. An attempt at an unknown night is dropped, and one that can't say whether you asked counts as having asked. Lanterns outlast any change of rules, as endings do.
 
-Where the chart is below the buttons, as on a phone, a strip with the mood, the water and the chart's verdict stays at the top of the screen, in the story and in spring.
+Where the chart is below the buttons, as on a phone, a strip with the mood, the water, the chart's verdict and its last sentence stays above them as you scroll, in the story and in spring.
 
 ## What's proved
 
-These hold for any sequence of moves. Playing one never makes the rules panic or hang.
+These hold for any sequence of moves, in the story and in spring. Playing one never makes the rules panic or hang.
 
 **Manners**
 
@@ -47,7 +47,7 @@ These hold for any sequence of moves. Playing one never makes the rules panic or
 - Each courtesy, on either side, is settled at most once. Listening settles one of its debts, answering settles one of yours, and no other move settles any.
 - Each new meeting opens by recalling all that you owed as you left, once each, and nothing else.
 - Every courtesy, whoever pays it, opens a debt that lasts until it's answered in any way. Each pile holds just the open courtesies, in order.
-- No courtesy is paid in your name. The kappa and the visitors add just the interruption that's due, the kind of courtesy that a reply calls for, a pearl for a refill and a greeting each evening.
+- No courtesy is paid in your name, apart from those that a night opens with. The kappa and the visitors add just the interruption that's due, the kind of courtesy that a reply calls for, a pearl for a refill and a greeting each evening.
 - A courtesy of yours cuts in from when the kappa has replied and still owes, until it spills, someone adds to its pile or the evening ends.
 - No move rewrites what has happened, and a move that's refused changes nothing.
 
@@ -62,25 +62,33 @@ These hold for any sequence of moves. Playing one never makes the rules panic or
 **Moves and endings**
 
 - Until the end you always have a move. Unless the dish is dry, you can hear any debt answered, and while incense is left you can answer or pay a courtesy, which burns one mark.
-- You can give only what's in the basket, and that uses it up. You can ask only about a trouble that has come to light, and isn't mended or already waiting.
-- The story ends just when you leave the fourth evening, and no move is allowed after that. The game's ending is a friendship just when you never bargained, and its mood, less one for each answer that you owe, is 4 or more.
+- You can give only what's in the basket, and that uses it up. You can ask only about a trouble that has come to light, which in spring is one of the night's, and that isn't mended or already waiting.
+- The story ends just when you leave the fourth evening, a night just when you go home, and no move is allowed after that. A night has no ending. The story's ending is a friendship just when you never bargained, and its mood, less one for each answer that you owe, is 4 or more.
 - A bargain ends in the oath, and any other grudge in the empty rock. A friendship is the endless bow if it owes five replies or more, the festival if all four troubles are mended and nothing is owed, and otherwise fish at the door.
 
 **Looking ahead**
 
-- With no incense left, Grandmother tells you to leave whenever a farewell now would be a friendship, and one after her look ahead a grudge. She looks to the same evening, with the kappa's pile empty, water in its dish, and no more incense burned or bargain made. That she gets there as your listening would is only tested.
+- In the story, with no incense left, Grandmother tells you to leave whenever a farewell now would be a friendship, and one after her look ahead a grudge. She looks to the same evening, with the kappa's pile empty, water in its dish, and no more incense burned or bargain made. That she gets there as your listening would is only tested.
 - The requests that are found to be waiting are just those on its pile. Their order, and what the buttons say of them, are only tested.
+
+**Spring**
+
+- A night is won just when you've gone home with its troubles mended, nothing owed on either side, no bargain and a mood of 4 or more, so never with a grudge. The reasons found for a loss are all those that hold, and no others.
+- A win is gold just when it burned the night's par and you hadn't asked, and is otherwise paper. A night's best lantern is gold if any of its lanterns is.
+- The nights that are open are the first three, and one more for each night that has a lantern. Only an open night or the attempt's own can be started, and it starts with no moves and nothing asked.
 
 **The save**
 
-- A move, a redo or a fresh start changes nothing if the save no longer holds the story in which you chose it. Otherwise a move is saved just when it's allowed.
-- Each of those keeps the endings that you've seen, and adds just the one that the story has reached.
+- A move, a redo or a fresh start changes nothing if the save no longer holds the story or the attempt in which you chose it. Otherwise a move is saved just when it's allowed.
+- Each of those keeps the endings that you've seen, and adds just the one that the story has reached. The same goes for the lanterns, and the one that the attempt has earned.
+- Nothing that you do on a night changes the story's moves or its gallery, and no move or redo in the story changes spring. Switching between them loses no move.
+- Asking Grandmother makes no move, and is noted. No move or switch then forgets it.
 
 ### Where the proofs stop
 
-- They cover the values in site/src/rules and that one piece of advice, and nothing that the page draws or the browser stores. That the page names the right story when it changes the save is only tested, and so are reading the save and replaying its moves in order. The forecast, the save, the words and the views aren't proved free of panics, and keep their run-time guards.
+- They cover the values in site/src/rules and that one piece of advice, and nothing that the page draws or the browser stores. That the page names the right story when it changes the save is only tested, and so are reading the save, replaying its moves in order, and judging an attempt by its saved moves and asking. The forecast, the search, the save, the words and the views aren't proved free of panics, and keep their run-time guards.
 - The rules about a move are claims on `Game.play`, which is today the only way for another module to change a game. A second way would be held only to the claims below `type Game` and `type Ledger`.
-- The claims take the tables as they find them: which reply goes with which mood and dish, how far it moves each, what it adds, what each trouble needs, and each evening's gift, incense and interruptions. Nor do they give the mood, water and basket that a story starts with.
+- The claims take the tables as they find them: which reply goes with which mood and dish, how far it moves each, what it adds, what each trouble needs, each evening's gift, incense and interruptions, and each night's opening and par. Nor do they give the mood, water and basket that a story starts with.
 
 ## What's only tested
 
@@ -88,8 +96,11 @@ These hold for any sequence of moves. Playing one never makes the rules panic or
 - **The opening mood and water, the incense, and who interrupts when:** generated whole stories, against a plain model after every move.
 - **The forecast, what each request's button says, the evening given for each memory, and where a redo goes back to:** all through such stories.
 - **What the page foretells:** the words of Grandmother's warning, the chart's dive, debts and parting, the buttons' dive, the dry dish and the farewell, against playing on from every point of such stories, and of generated last nights.
-- **Reading a damaged save:** generated saves, with junk among their moves and endings.
-- **By examples on the page:** that it shows the game's piles, memories and ending, that each of the five endings can be reached and has its own picture, the gifts, the drawing of the dive, saving, a damaged save, two tabs at once, double clicks, and that dialogs open at their headings on a small screen.
+- **The pars, and Grandmother's search:** at all seven million positions of the twelve nights, against trying every move on the game itself. Her moves win in the marks that she says, no win is cheaper, and she finds none only when there's none. That check stops where you owe more answers and requests than there's incense for, and counts games as one position if they agree in the kappa's pile, the size of yours, the mood, water, incense, basket, troubles and cutting in. `stet test --scripts` runs it, in about 40 seconds.
+- **Her speed:** a test bounds the search after each night's first move. Timed by hand in Chromium, her slowest answer took 0.2 seconds.
+- **Spring's play and words:** generated nights, against the plain model, against playing on for what the chart, the buttons and "Go home" foretell, and for phrases from another season. The first three nights' openings have examples. That each night has its own trick isn't tested.
+- **Reading a damaged save:** generated saves, with junk among their moves, endings and lanterns.
+- **By examples on the page:** that it shows the game's piles, memories and ending, that each of the five endings can be reached and has its own picture, the gifts, the drawing of the dive, saving, a damaged save, two tabs at once, double clicks, the list of nights, their lanterns and picture, Grandmother's words, the strip at 390 by 800, and that dialogs open at their headings on a small screen.
 
 How the animations look and how the notes sound aren't tested, and nor is most of the dialogue's wording.
 
@@ -108,6 +119,6 @@ How the animations look and how the notes sound aren't tested, and nor is most o
 
 ## The code
 
-It's in site/src. rules/ has the game and its claims, and ledger.stet is the place to start. words/ has the script, art/ the drawings and views/ the parts of the screen. story.stet keeps the save of rules/save.stet in the browser.
+It's in site/src. rules/ has the game and its claims, and ledger.stet is the place to start. words/ has the script, art/ the drawings and views/ the parts of the screen. story.stet keeps the save of rules/save.stet in the browser. rules/search.stet has a light copy of the rules of play, for speed, so change it with them. checks/every_position.stet holds the two together.
 
-The page uses Stet's look, dialogs and icons, and a toast for a damaged save. The story's own news belongs in the conversation. It leaves out tooltips, since each button prints its effect where a finger can see it too. It has no tabs, since the chart and the conversation are read together, and no shortcuts, since every move is a button on one screen. It doesn't need extra/undo, because dropping saved moves does that job and outlasts a reload.
+The page uses Stet's look, dialogs and icons, and a toast for a damaged save. The story's own news belongs in the conversation. It leaves out tooltips, since each button prints its effect where a finger can see it too. The nights are buttons in a fixed order, with nothing for extra/data_table to sort or filter. It has no tabs, since the chart and the conversation are read together and spring opens with a list to choose from, and no shortcuts, since every move is a button on one screen. It doesn't need extra/undo, because dropping saved moves does that job and outlasts a reload.

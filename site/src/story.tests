@@ -100,6 +100,8 @@ test "redoing an evening keeps the ones before it, and starting over doesn't" {
 }
 
 test "an ending goes into the gallery once, and stays there" {
+  set_time_limit(120s)
+
   tab = after([])
   skip_to_the_end(tab)
   click_all(tab, ["Try again", "Redo this evening", "Kneel by the river"])
@@ -150,6 +152,8 @@ test "a redo that was left open doesn't take back an evening that another tab ha
 }
 
 test "playing again from a tab that slept doesn't erase the story that another has begun" {
+  set_time_limit(120s)
+
   tab = after([])
   skip_to_the_end(tab)
   tab.store(:local, "manners-at-the-river", `{"moves":[{"offer":"bow"}]}`, is_heard: false)

@@ -63,6 +63,9 @@ pub fn Game.new() -> Game {
 }
 
 pub fn Game.in_spring(night: Night) -> Game {
+  claim result.occasion == :spring(night) and result.burned == 0 and result.mended.is_empty()
+  claim not result.is_replying and not result.has_bargained and not result.is_over
+
   var ledger = Ledger()
   for offer in opening_offers(night) { ledger.offer(offer) }
   for gesture in opening_gestures(night) { ledger.gesture(gesture) }
@@ -81,6 +84,7 @@ pub fn replay(moves: [Move], night: Night? = none) -> Game {
   // The other claims are about calls that return. This makes them cover every list of moves.
   claim never panics
   claim terminates
+  claim result.occasion.night() == night
 
   var game = if night is some(chosen) { Game.in_spring(chosen) } else { Game() }
   for move in moves { _ = game.play(move) }

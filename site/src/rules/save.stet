@@ -5,7 +5,7 @@ import ./ending { Ending }
 import ./game { Game, Move, replay }
 import ./nights { Night }
 import ./salvage { all_readable, readable_start }
-import ./spring { Attempt, Prize, Spring, read_spring }
+import ./spring { Attempt, Prize, Spring, is_open, read_spring }
 
 // `moves` are the story's. There's no `spring` until a night has been started.
 pub type Saved {
@@ -29,6 +29,9 @@ pub type Saved {
     }
   }
   // No night changes the story or its gallery, and nothing in the story changes spring.
+  claim every method except [play_after, take_back, keep_ending] {
+    @moves == old @moves and @endings == old @endings
+  }
   claim every method {
     @spring == old @spring or (@moves == old @moves and @endings == old @endings)
   }
@@ -112,6 +115,12 @@ pub fn Saved.play_after(edit self, seen: Place, move: Move) -> Bool {
 // Starts `night` afresh, unless the attempt that it would drop has gone on from `seen`.
 pub fn Saved.start_night(edit self, seen: Place?, night: Night) {
   claim old @place_in_spring() == seen or identical(self, old self)
+  claim if old (@place_in_spring() == seen
+      and (is_open(@prizes(), night) or @attempt()?.night == night)) {
+    @attempt() == Attempt { night, moves: [], has_asked: false, is_set_aside: false }
+  } else {
+    @attempt() == old @attempt()
+  }
 
   if @place_in_spring() != seen { return }
   var kept = @spring else Spring()

@@ -35,6 +35,8 @@ pub fn nights_won(prizes: [Prize]) -> Size {
 const open_at_first = 3
 
 pub fn is_open(prizes: [Prize], night: Night) -> Bool {
+  claim result == (Int(night) < 3 + Night.all.count(won => prizes.any(prize => prize.night == won)))
+
   night.number() <= open_at_first + nights_won(prizes)
 }
 

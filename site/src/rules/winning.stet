@@ -48,6 +48,11 @@ pub fn is_winning(game: Game) -> Bool {
   not game.is_dry() and shortfalls(game).is_empty()
 }
 
+// No lantern is lit for a parting that the story would call a grudge.
+pub proof fn a_win_parts_friends(game: Game) {
+  claim if is_winning(game) { game.parting().ending().is_friendship }
+}
+
 // This is none until you've gone home, and if you lost.
 pub fn lantern_earned(game: Game, has_asked: Bool) -> Lantern? {
   claim (result is not none) == (game.occasion is :spring(_) and game.is_over and is_winning(game))
