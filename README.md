@@ -13,6 +13,15 @@ It's written in Stet, whose pages are experimental, and has been tried only in C
 
 Ask for help, pile courtesies on top of the request, and then **Listen** as the kappa works its way down. The chart shows where the pile will take its mood and water, and pointing at a button shows what that would change. The kappa pays you courtesies too, and remembers those that you don't answer. If a warm kappa bows with a low dish, it spills, and you can refill the dish or bargain.
 
+## Taking back a move
+
+**Take back** undoes your latest move and all that it brought on, at once, in the story and in spring. You can press it again and again, even after a reload, as far as the opening of the story or the night, where it's disabled. There's no redo. It's beside "Go home" during play, and is also in each evening's dialog, under an ending and on a night's result.
+
+- **It's free.** Marks that you take back don't count against par, and it doesn't rule out gold.
+- **It undoes only moves.** You keep an ending that you've seen and a lantern that you've lit, with the night that it opened, even if you take back going home. Asking Grandmother isn't a move, so that still rules out gold for the attempt. Her latest words come back if you take back the moves made since, and go for good if you step back further.
+- **Stepping back to the start of an evening** doesn't open its dialog in that tab. Going home into it again does, and so does a reload there, as at the start of any evening.
+- **A press is dropped** if another tab has gone on since the button was drawn. A saved move that isn't allowed never costs a press.
+
 ## What the page foretells
 
 What the chart, the dry dish's buttons and the farewell say will happen is what happens when you do that.
