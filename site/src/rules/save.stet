@@ -29,7 +29,7 @@ pub type Saved {
     }
   }
   // No night changes the story or its gallery, and nothing in the story changes spring.
-  claim every method except [play_after, take_back, keep_ending] {
+  claim every method except [play_after, take_back, take_back_move, keep_ending] {
     @moves == old @moves and @endings == old @endings
   }
   claim every method {
@@ -83,6 +83,16 @@ pub data Place { night: Night? = none, moves: List<Move> }
 
 pub fn Place.game(self) -> Game { replay(@moves, night: @night) }
 
+// How many moves come before the latest that was allowed. This is none at the opening.
+pub fn Place.before_latest(self) -> Size? {
+  var game = replay([], night: @night), latest: Size? = none
+  for at, move in @moves {
+    if game.play(move) { latest = at }
+  }
+
+  latest
+}
+
 pub fn Saved.place_in_spring(self) -> Place? {
   @attempt().map(attempt => Place { night: attempt.night, moves: attempt.moves })
 }
@@ -109,6 +119,21 @@ pub fn Saved.play_after(edit self, seen: Place, move: Move) -> Bool {
   if seen.night is not none and edit @spring is some(kept) { return kept.play(move) }
   @moves.push(move)
   @endings = @endings_seen()
+  true
+}
+
+// Undoes the latest move that led to `seen`. Returns false at the opening, or if the save is no
+// longer there.
+pub fn Saved.take_back_move(edit self, seen: Place) -> Bool {
+  if @place() != seen { return false }
+  count = seen.before_latest() else return false
+  if seen.night is not none and edit @spring is some(kept) {
+    kept.keep_first_moves(count)
+  } else {
+    @endings = @endings_seen()
+    @moves.truncate(count)
+  }
+
   true
 }
 

@@ -1,4 +1,6 @@
-import ./stories { whole_night, whole_story }
+import random
+import ./search { cheapest_win }
+import ./stories { all_moves, whole_night, whole_story }
 
 test "a redo returns to the game as it was when the evening began" (seed: u32, stray: Move) {
   var moves = List<Move>(), game = Game(), at_dusk = Game()
@@ -115,10 +117,87 @@ test "a choice is dropped if it was made in the story, another night or an earli
     Place { night: :warm_word, moves: [] },
   )
   expect not saved.play_after(seen, bow) and not saved.ask_at(seen)
+  expect not saved.take_back_move(seen)
   saved.start_night(seen, :spill)
   saved.start_night(none, :spill)
   saved.take_back(seen, :story)
   expect saved == before
+}
+
+// A save with the story showing, or else with `night` just begun and a bow in the story.
+fn at_opening(night: Night?) -> Saved {
+  chosen = night else return Saved()
+  read_spring_save(attempt_text(night: json.encode(chosen)), "[]")
+}
+
+fn whole_game(night: Night?, seed: u32) -> List<Move> {
+  if night is some(chosen) { whole_night(chosen, seed) } else { whole_story(seed) }
+}
+
+test "after any mix of moves and taking back, the game is as the remaining moves left it" (
+  night: Night?,
+  seed: u32,
+) {
+  var saved = at_opening(night), rng = random.new(seed)
+  var game = saved.place().game(), earlier = List<Game>()
+  for _ in 0..60 {
+    choices = all_moves.filter(move => game.allows(move))
+    if choices.is_empty() or rng.below(3) == 0 {
+      expect saved.take_back_move(saved.place()) == not earlier.is_empty()
+      if earlier.pop() is some(before) { game = before }
+    } else {
+      move = choices[rng.below(choices.size)]
+      earlier.push(game)
+      expect game.play(move) and saved.play_after(saved.place(), move)
+    }
+
+    saved = read_save(json.encode(saved)) else panic("this isn't a save")
+    expect saved.place().game() == game and saved.place().moves.size == earlier.size
+  }
+
+  expect night is none or saved.moves == [bow]
+}
+
+test "each press undoes one move, from the end to the opening, whatever else the save holds" (
+  night: Night?,
+  seed: u32,
+  stray: Move,
+) {
+  var moves = List<Move>(), game = replay([], night: night), earlier = List<Game>()
+  if not game.allows(stray) { moves.push(stray) }
+  for move in whole_game(night, seed) {
+    earlier.push(game)
+    expect game.play(move)
+    moves.push(move)
+    if not game.allows(stray) { moves.push(stray) }
+  }
+
+  var saved = if night is some(chosen) {
+    read_spring_save(attempt_text(night: json.encode(chosen), moves: json.encode(moves)), "[]")
+  } else {
+    Saved { moves }
+  }
+
+  (endings, prizes) = (saved.endings_seen(), saved.prizes())
+  for before in earlier.reversed() {
+    expect saved.take_back_move(saved.place()) and saved.place().game() == before
+  }
+
+  expect not saved.take_back_move(saved.place())
+  expect saved.endings_seen() == endings and saved.prizes() == prizes
+}
+
+test "marks that are taken back don't cost gold, though asking does" {
+  (night, asks) = (each(Night.warm_word, :spill), each(true, false))
+  var saved = at_opening(night)
+  expect saved.play_after(saved.place(), bow)
+  if asks { expect saved.ask_at(saved.place()) }
+  expect saved.take_back_move(saved.place())
+  way = cheapest_win(saved.place().game()) else panic("the night can't be won")
+  for move in way.moves { expect saved.play_after(saved.place(), move) }
+
+  expect saved.take_back_move(saved.place()) and not saved.place().game().is_over
+  expect saved.prizes() == [Prize { night, lantern: if asks { :paper } else { :gold } }]
 }
 
 fn spring_save(attempt: Str, lanterns: Str) -> Text {

@@ -91,6 +91,12 @@ pub fn Spring.play(edit self, move: Move) -> Bool {
   false
 }
 
+// Takes back the attempt's later moves, but not the lantern that they lit, or that you asked.
+pub fn Spring.keep_first_moves(edit self, count: Size) {
+  @lanterns = @prizes()
+  if edit @attempt is some(attempt) { attempt.moves.truncate(count) }
+}
+
 // Once you've gone home there's nothing to ask, so this can't spoil a gold lantern.
 pub fn Spring.ask(edit self) {
   if edit @attempt is some(attempt) and not replay(attempt.moves, night: attempt.night).is_over {
