@@ -21,6 +21,13 @@ pub live prizes = @saved.value.prizes()
 // The events from this position on came of the latest move.
 pub live fresh_from = @place.fresh_from()
 
+pub live can_take_back = @place.before_latest() is not none
+
+// Where "Take back" has just left you, until you do something else.
+var stepped_back_to: Place? = none
+
+pub live has_stepped_back = @stepped_back_to == @place
+
 // The move whose button has the pointer or the focus.
 pub var considering: Move? = none
 
@@ -31,14 +38,28 @@ pub fn play(move: Move) { play_after(@place, move) }
 // Makes a move that was chosen after `seen`, unless another tab has taken the story on from there.
 pub fn play_after(take seen: Place, move: Move) {
   @considering = none
+  @stepped_back_to = none
   report_damage()
   if @saved.change(it => it.play_after(seen, move)) {
     sound.accompany(@game.ledger.events[@fresh_from..], @game.ledger.pile(:kappa).size)
   }
 }
 
+// Undoes the latest move, unless another tab has gone on since this one was drawn.
+pub fn take_back_move() {
+  seen = copy @place
+  @considering = none
+  report_damage()
+  if not @saved.change(it => it.take_back_move(seen)) { return }
+  @stepped_back_to = @place
+
+  // Otherwise making the same move again would bring back her words, unasked.
+  if @asked_at == seen { @asked_at = none }
+}
+
 // This too does nothing if another tab has taken the story on from `seen`.
 pub fn take_back(take seen: Place, extent: Extent) {
+  @stepped_back_to = none
   report_damage()
   @saved.change(it => it.take_back(seen, extent))
 }
@@ -50,6 +71,7 @@ pub fn start_night(take seen: Place?, night: Night) {
 }
 
 pub fn set_night_aside(is_set_aside: Bool) {
+  @stepped_back_to = none
   report_damage()
   @saved.change(it => it.set_night_aside(is_set_aside))
 }

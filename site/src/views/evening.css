@@ -32,6 +32,7 @@
 @keyframes curl { to { scale: -1 1 } }
 
 @media (width < 760px) {
-  .evening-bar { flex-wrap: wrap; justify-content: space-between }
+  .evening-bar { flex-wrap: wrap; column-gap: 8px }
+  .incense { flex: 1 1 0; min-width: 0 }
   .evening-bar p { flex-basis: 100%; order: 1; margin-top: 4px }
 }

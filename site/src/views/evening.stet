@@ -12,6 +12,7 @@ import ../words/effects { farewell_effect }
 import ../words/outcomes { reasons_lost }
 import ../words/transcript { heading, memory, tally }
 import ../words/troubles { tale }
+import ./take_back { TakeBack }
 
 table omen(coming: Interruption) -> Str {
   :visitor(:ferryman) => "the ferryman will bow to it"
@@ -85,6 +86,7 @@ pub view EveningBar(game: Game) {
       <b>"{progress(game.occasion)} · {game.incense_left().with_noun("thing")} left to say"</b>
       <span>{outlook(game)}</span>
     </p>
+    <TakeBack/>
     <button
       class.primary={game.incense_left() == 0 and not game.allows(:listen)}
       disabled={not game.allows(:go_home)}
@@ -97,7 +99,7 @@ pub view EveningBar(game: Game) {
 }
 
 view Incense(length: Size, left: Size) {
-  <svg class="incense" viewBox="0 0 {length * 13 + 22} 36" aria-hidden="true">
+  <svg class="incense" preserveAspectRatio="xMinYMax" viewBox="0 0 {length * 13 + 22} 36" aria-hidden="true">
     <path class="tray" d="M2 20h10v11h{length * 13 + 8}v3H2z"/>
     for mark in 0..length {
       if mark < left {
@@ -117,7 +119,7 @@ view Incense(length: Size, left: Size) {
 
 // Opens each evening after the first with the village's news and the kappa's memories.
 pub view Arrival(game: Game, evening: Evening, recalled: [Id]) {
-  var is_open = true
+  var is_open = not story.has_stepped_back  // It would stop you from stepping back further.
 
   if @is_open {
     <dialog.Dialog aria-label={heading(game.occasion)} on.close={@is_open = false}>

@@ -1,0 +1,138 @@
+import test_tabs { BrowserTab, css, wait }
+import ../helpers {
+  after, after_spill, choose_night, click_all, kappa_pile, listen, on_night, skip_to_next_evening,
+  your_pile,
+}
+
+with test_tabs
+
+const gracious = "Good evening to you."
+
+fn gauges(tab: BrowserTab) -> List<Text> { tab.texts(css(".chart .gauges span")) }
+fn progress(tab: BrowserTab) -> List<Text> { tab.texts(css(".evening-bar b")) }
+fn conversation(tab: BrowserTab) -> List<Text> { tab.texts(css(".conversation p")) }
+fn has_dialog(tab: BrowserTab) -> Bool { tab.count(css("dialog")) > 0 }
+
+test "a gift that's taken back is in the basket again, and was never mentioned" {
+  tab = after([])
+  opening = conversation(tab)
+  expect tab.is_disabled("Take back")
+  tab.click("Cucumber")
+  expect progress(tab) == ["Evening 1 of 4 · 6 things left to say"] and conversation(tab) != opening
+  tab.click("Take back")
+  expect progress(tab) == ["Evening 1 of 4 · 7 things left to say"] and conversation(tab) == opening
+  expect kappa_pile(tab).is_empty() and tab.is_enabled("Cucumber") and tab.is_disabled("Take back")
+}
+
+test "cutting in and an interruption go with the move, and come again with it" {
+  tab = after(["Bow", "Bow", "Listen", "Praise"])
+  interrupted: List<Text> = ["Asking of your family", "Its good evening"]
+  expect gauges(tab)[0] == "Mood 3: cross" and your_pile(tab) == interrupted
+  tab.click("Take back")
+  expect gauges(tab) == ["Mood 4: wary", "Water 7: full"]
+  expect progress(tab) == ["Evening 1 of 4 · 5 things left to say"]
+  expect your_pile(tab) == ["Its good evening"] and kappa_pile(tab) == ["Your bow"]
+  tab.click("Praise")
+  expect gauges(tab)[0] == "Mood 3: cross" and your_pile(tab) == interrupted
+}
+
+test "a favor and a dive stay taken back after a reload, and the presses go on to the opening" {
+  tab = after([gracious, "The blocked sluice", "Cucumber", "Listen", "Listen"])
+  expect tab.texts(css(".trouble small")) == ["Mended"] and gauges(tab)[1] == "Water 9: full"
+  tab.click("Take back")
+  tab.reload()
+  expect tab.texts(css(".trouble small")) == ["Asked. Needs warm, full dish"]
+  expect kappa_pile(tab) == ["The blocked sluice"] and your_pile(tab).size == 2
+  expect gauges(tab) == ["Mood 8: warm", "Water 8: full"]
+  for _ in 0..4 { tab.click("Take back") }
+
+  expect tab.is_disabled("Take back") and progress(tab) == ["Evening 1 of 4 · 7 things left to say"]
+}
+
+test "a bargain can be taken back for a refill" {
+  tab = after_spill()
+  click_all(tab, ["Bargain", "Take back"])
+  expect tab.is_visible("The dish is dry") and tab.is_enabled("Bargain")
+  click_all(tab, ["Refill the dish", "Listen"])
+  expect tab.texts(css(".trouble small")) == ["Mended"]
+  expect gauges(tab)[0] == "Mood 9: warm" and your_pile(tab).size == 3
+}
+
+test "so can the spill itself" {
+  tab = after_spill()
+  tab.click("Take back")
+  expect gauges(tab)[1] == "Water 2: low" and kappa_pile(tab) == ["Your bow", "The blocked sluice"]
+}
+
+test "stepping back through an evening's start opens no dialog, but going home again does" {
+  tab = after(["Bow"])
+  skip_to_next_evening(tab)
+  click_all(tab, ["Observe: so am I.", "Take back"])
+  expect progress(tab) == ["Evening 2 of 4 · 8 things left to say"] and tab.is_visible("Sake")
+  expect gauges(tab)[0] == "Mood 3: cross" and not has_dialog(tab)
+  tab.click("Take back")
+  expect progress(tab) == ["Evening 1 of 4 · 6 things left to say"] and not tab.is_visible("Sake")
+  expect gauges(tab)[0] == "Mood 4: wary"
+  click_all(tab, [gracious, "Go home", "Leave"])
+  expect tab.texts(css(".arrival q")) == ["You left nothing unanswered. I checked twice."]
+  tab.click("Kneel by the river")
+  expect gauges(tab)[0] == "Mood 5: wary"
+}
+
+test "after stepping back to an evening's start, a redo of it still opens its dialog" {
+  tab = after([])
+  skip_to_next_evening(tab)
+  click_all(tab, ["Bow", "Take back", "Bow", "Try again", "Redo this evening"])
+  expect tab.is_visible("Kneel by the river")
+}
+
+test "a visitor leaves with the move, and its mark doesn't count against par" {
+  tab = on_night(2, ["The great catfish", "Bow"])
+  expect kappa_pile(tab).size == 3 and tab.count(css(".boat")) == 1
+  tab.click("Take back")
+  expect kappa_pile(tab) == ["The great catfish"] and tab.count(css(".boat")) == 0
+  expect progress(tab) == ["Night 2 of 12 · Par 3 · 4 things left to say"]
+  click_all(tab, ["Gourd", "Listen", "Listen", "Listen", gracious, "Go home"])
+  expect tab.texts(css("#homecoming, .score")) == ["Gold lantern", "You won in 3 marks. Par is 3."]
+}
+
+test "on a phone it has its name, and a night's presses stop at that night's opening" {
+  tab = after([])
+  tab.resize(390, 800)
+  tab.click("Bow")
+  choose_night(tab, 3)
+  expect tab.texts(css(".evening-bar button:disabled")) == ["Take back"]
+  expect kappa_pile(tab).size == 2
+  click_all(tab, ["Bow", "Take back"])
+  expect kappa_pile(tab).size == 2 and tab.is_disabled("Take back")
+  expect progress(tab) == ["Night 3 of 12 · Par 5 · 6 things left to say"]
+  tab.click("Back to the story")
+  expect kappa_pile(tab) == ["Your bow"]
+}
+
+test "a double click takes back two moves" {
+  tab = after(["Praise", "Bow", "Question"])
+  tab.double_click("Take back")
+  expect kappa_pile(tab) == ["Praise for its shell"]
+}
+
+test "two tabs that both press it take back only the move that they both showed" {
+  first = after(["Praise", "Bow"])
+  first.store(:local, "manners-at-the-river", `{"moves":[{"offer":"compliment"}]}`, is_heard: false)
+  first.click("Take back")
+  expect kappa_pile(first) == ["Praise for its shell"]
+  second = after(["Take back"])
+  wait(1s)
+  expect kappa_pile(first).is_empty() and kappa_pile(second).is_empty()
+}
+
+test "Grandmother's words show only where you asked for them, and the asking stands" {
+  tab = on_night(2, ["The great catfish", "Ask Grandmother"])
+  words = tab.texts(css(".advice q"))
+  click_all(tab, ["Bow", "Take back"])
+  expect words.size == 1 and tab.texts(css(".advice q")) == words
+  for label in ["Take back", "The great catfish"] {
+    tab.click(label)
+    expect tab.is_visible("You have asked, so a win will light a paper lantern.")
+  }
+}
