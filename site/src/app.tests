@@ -93,6 +93,7 @@ test "the first screen says what to do, and the rules are a click away" {
   expect tab.has_text(css(".advice"), "ask about the blocked sluice")
   tab.click("How to play")
   expect tab.is_visible("The newest comes first") and tab.is_visible("Winning a night")
+  expect tab.has_text(css(".rules"), "“Take back” undoes your latest move")
   tab.press("escape")
   expect not tab.is_visible("The newest comes first")
 }

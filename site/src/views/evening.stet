@@ -86,7 +86,8 @@ pub view EveningBar(game: Game) {
       <b>"{progress(game.occasion)} · {game.incense_left().with_noun("thing")} left to say"</b>
       <span>{outlook(game)}</span>
     </p>
-    <TakeBack/>
+    // This takes over the focus from the one in a dialog or at the end, for the next press.
+    <TakeBack autofocus={story.has_stepped_back}/>
     <button
       class.primary={game.incense_left() == 0 and not game.allows(:listen)}
       disabled={not game.allows(:go_home)}
@@ -99,7 +100,12 @@ pub view EveningBar(game: Game) {
 }
 
 view Incense(length: Size, left: Size) {
-  <svg class="incense" preserveAspectRatio="xMinYMax" viewBox="0 0 {length * 13 + 22} 36" aria-hidden="true">
+  <svg
+    class="incense"
+    preserveAspectRatio="xMinYMax"
+    viewBox="0 0 {length * 13 + 22} 36"
+    aria-hidden="true"
+  >
     <path class="tray" d="M2 20h10v11h{length * 13 + 8}v3H2z"/>
     for mark in 0..length {
       if mark < left {
@@ -134,8 +140,9 @@ pub view Arrival(game: Game, evening: Evening, recalled: [Id]) {
             for id in recalled { <li>{memory(game, id)}</li> }
           </ul>
         </section>
-        <footer>
+        <footer class="row">
           <button class="primary" on.click={@is_open = false}>"Kneel by the river"</button>
+          <TakeBack/>
         </footer>
       </div>
     </dialog.Dialog>

@@ -7,6 +7,7 @@ import ../words/epilogues { epilogue }
 import ../words/offers { wording }
 import ../words/transcript { memory, tally }
 import ../words/troubles { tale }
+import ./take_back { TakeBack }
 
 pub view Finale(game: Game, ending: Ending, on.restart) {
   live you_owe = game.ledger.pile(:you)
@@ -23,9 +24,12 @@ pub view Finale(game: Game, ending: Ending, on.restart) {
       <h2 id="finale" tabindex="-1">{epilogue(ending).title}</h2>
     </hgroup>
     <p class="story">{epilogue(ending).story}</p>
-    <button class="primary" on.click={if event.click_count < 2 { on.restart() }}>
-      "Play again"
-    </button>
+    <div class="row">
+      <TakeBack/>
+      <button class="primary" on.click={if event.click_count < 2 { on.restart() }}>
+        "Play again"
+      </button>
+    </div>
     <div class="accounts">
       <section class="village sheet">
         <h3>"The village"</h3>

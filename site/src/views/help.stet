@@ -34,6 +34,9 @@ pub view Help(on.close) {
       <Rule title="Gold and paper">
         "“Ask Grandmother” names a move toward the cheapest win, or says that none is left. A win at par without asking lights a gold lantern, and any other a paper one. Light all twelve for a picture."
       </Rule>
+      <Rule title="A slip can be undone">
+        "“Take back” undoes your latest move and all that came of it, as often as you like. It’s free, and doesn’t rule out gold. You keep your endings and lanterns, and asking Grandmother still counts."
+      </Rule>
     </div>
   </dialog.Dialog>
 }

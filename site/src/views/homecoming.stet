@@ -6,6 +6,7 @@ import ../rules/winning { lantern_earned }
 import ../words/outcomes { lantern_name, reasons_lost }
 import ../words/transcript { heading, memory, tally }
 import ./night_list { Keepsake, NightList }
+import ./take_back { TakeBack }
 
 pub view Homecoming(game: Game, night: Night, has_asked: Bool, on.restart) {
   var is_choosing = false
@@ -31,6 +32,7 @@ pub view Homecoming(game: Game, night: Night, has_asked: Bool, on.restart) {
       }
     }
     <div class="row">
+      <TakeBack/>
       <button class.primary={@lantern is none} on.click={if event.click_count < 2 { on.restart() }}>
         "Try again"
       </button>

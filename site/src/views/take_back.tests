@@ -1,7 +1,7 @@
 import test_tabs { BrowserTab, css, wait }
 import ../helpers {
-  after, after_spill, choose_night, click_all, kappa_pile, listen, on_night, skip_to_next_evening,
-  your_pile,
+  after, after_spill, choose_night, click_all, kappa_pile, listen, on_night, open_at,
+  skip_to_next_evening, standings, win_first_night, your_pile,
 }
 
 with test_tabs
@@ -134,5 +134,67 @@ test "Grandmother's words show only where you asked for them, and the asking sta
   for label in ["Take back", "The great catfish"] {
     tab.click(label)
     expect tab.is_visible("You have asked, so a win will light a paper lantern.")
+  }
+}
+
+test "a night that's lost can be stepped back into, and won" {
+  tab = on_night(1, [gracious, "The blocked sluice", "Question", "Listen", "Listen"])
+  click_all(tab, ["Go home", "Leave"])
+  expect tab.is_visible("The night is lost")
+  tab.click("Take back")
+  expect progress(tab) == ["Night 1 of 12 · Par 3 · 1 thing left to say"]
+  expect gauges(tab)[0] == "Mood 8: warm" and your_pile(tab).size == 1
+  click_all(tab, ["Only a little, thank you.", "Go home"])
+  expect tab.texts(css("#homecoming, .score")) == ["Paper lantern", "You won in 4 marks. Par is 3."]
+}
+
+test "a win that's taken back leaves its lantern, and the night that it opened" {
+  tab = after([])
+  win_first_night(tab)
+  tab.click("Take back")
+  expect tab.is_visible("Go home") and tab.is_focused("Take back")
+  tab.reload()
+  listed = standings(tab)
+  expect listed[0] == "Par 3 · Gold lantern · Under way" and listed[3] == "Par 5 · No lantern"
+}
+
+test "a farewell that's taken back leaves its ending, and the keyboard can keep pressing" {
+  tab = open_at([:go_home, :go_home, :go_home, :go_home])
+  expect tab.is_visible("The Empty Rock")
+  tab.click("Take back")
+  for (evening, marks) in [(4, 10), (3, 9), (2, 8)] {
+    expect progress(tab) == ["Evening {evening} of 4 · {marks} things left to say"]
+    expect not has_dialog(tab) and tab.is_focused("Take back")
+    tab.press("enter")
+  }
+
+  expect tab.is_disabled("Take back") and tab.is_visible("Endings 1/5")
+}
+
+test "going home can be taken back from the next evening's dialog, which starts on kneeling" {
+  tab = after(["Bow", "Go home", "Leave"])
+  expect tab.is_focused("Kneel by the river")
+  tab.click("Take back")
+  expect progress(tab) == ["Evening 1 of 4 · 6 things left to say"]
+  expect not has_dialog(tab) and tab.is_focused("Take back")
+}
+
+test "on a small phone it's in one piece on the last evening, in a dialog and at the end" {
+  set_time_limit(120s)
+
+  tab = open_at([:go_home, :go_home, :go_home])
+  tab.resize(340, 700)
+  screens: List<List<Str>> = [
+    [],
+    ["Kneel by the river"],
+    ["Say farewell", "Leave"],
+    ["Spring nights", "Night 1: The Thaw", "Go home", "Leave"],
+  ]
+  for labels in screens {
+    click_all(tab, labels)
+    boxes = tab.bounding_boxes("Take back")
+    expect boxes.size == if has_dialog(tab) { 2 } else { 1 }
+    expect boxes.all(box => 0.0 <= box.x and box.x + box.width <= 340.0 and box.height < 40.0)
+    expect not tab.overflows_horizontally(css("html"))
   }
 }
