@@ -58,7 +58,7 @@ These hold for any sequence of moves, in the story and in spring. Playing one ne
 - Every courtesy, whoever pays it, opens a debt that lasts until it's answered in any way. Each pile holds just the open courtesies, in order.
 - No courtesy is paid in your name, apart from those that a night opens with. The kappa and the visitors add just the interruption that's due, the kind of courtesy that a reply calls for, a pearl for a refill and a greeting each evening.
 - A courtesy of yours cuts in from when the kappa has replied and still owes, until it spills, someone adds to its pile or the evening ends.
-- No move rewrites what has happened, and a move that's refused changes nothing.
+- No move rewrites what has happened, and a move that's refused changes nothing. Taking back isn't a move, and is under "The save".
 
 **Mood, water and favors**
 
@@ -88,14 +88,16 @@ These hold for any sequence of moves, in the story and in spring. Playing one ne
 
 **The save**
 
-- A move, a redo or a fresh start changes nothing if the save no longer holds the story or the attempt in which you chose it. Otherwise a move is saved just when it's allowed.
+- A move, a taking back, a redo or a fresh start changes nothing if the save no longer holds the story or the attempt in which you chose it. Otherwise a move is saved just when it's allowed.
 - Each of those keeps the endings that you've seen, and adds just the one that the story has reached. The same goes for the lanterns, and the one that the attempt has earned.
-- Nothing that you do on a night changes the story's moves or its gallery, and no move or redo in the story changes spring. Switching between them loses no move.
-- Asking Grandmother makes no move, and is noted. No move or switch then forgets it.
+- Nothing that you do on a night changes the story's moves or its gallery, and no move, taking back or redo in the story changes spring. Switching between them loses no move.
+- Asking Grandmother makes no move, and is noted. No move, taking back or switch then forgets it.
+- The game at any point is its opening with each saved move played in turn, and nothing else.
+- Taking back drops the latest move that was allowed, with any refused ones after it, and keeps all before it. It does so whenever there is such a move. So after any move, taking back leaves just the moves that you had before.
 
 ### Where the proofs stop
 
-- They cover the values in site/src/rules and that one piece of advice, and nothing that the page draws or the browser stores. That the page names the right story when it changes the save is only tested, and so are reading the save, replaying its moves in order, and judging an attempt by its saved moves and asking. The forecast, the search, the save, the words and the views aren't proved free of panics, and keep their run-time guards.
+- They cover the values in site/src/rules and that one piece of advice, and nothing that the page draws or the browser stores. That the page names the right story when it changes the save is only tested, and so are reading the save and judging an attempt by its saved moves and asking. The forecast, the search, the save, the words and the views aren't proved free of panics, and keep their run-time guards.
 - The rules about a move are claims on `Game.play`, which is today the only way for another module to change a game. A second way would be held only to the claims below `type Game` and `type Ledger`.
 - The claims take the tables as they find them: which reply goes with which mood and dish, how far it moves each, what it adds, what each trouble needs, each evening's gift, incense and interruptions, and each night's opening and par. Nor do they give the mood, water and basket that a story starts with.
 
@@ -108,8 +110,9 @@ These hold for any sequence of moves, in the story and in spring. Playing one ne
 - **The pars, and Grandmother's search:** at all seven million positions of the twelve nights, against trying every move on the game itself. Her moves win in the marks that she says, no win is cheaper, and she finds none only when there's none. That check stops where you owe more answers and requests than there's incense for, and counts games as one position if they agree in the kappa's pile, the size of yours, the mood, water, incense, basket, troubles and cutting in. `stet test --scripts` runs it, in about 40 seconds.
 - **Her speed:** a test bounds the search after each night's first move. Timed by hand in Chromium, her slowest answer took 0.2 seconds.
 - **Spring's play and words:** generated nights, against the plain model, against playing on for what the chart, the buttons and "Go home" foretell, and for phrases from another season. The first three nights' openings have examples. That each night has its own trick isn't tested.
+- **Taking back through a reload:** generated mixes of moves and presses, written and read back at each step, against a stack of the earlier games.
 - **Reading a damaged save:** generated saves, with junk among their moves, endings and lanterns.
-- **By examples on the page:** that it shows the game's piles, memories and ending, that each of the five endings can be reached and has its own picture, the gifts, the drawing of the dive, saving, a damaged save, two tabs at once, double clicks, the list of nights, their lanterns and picture, Grandmother's words, the strip at 390 by 800, and that dialogs open at their headings on a small screen.
+- **By examples on the page:** that it shows the game's piles, memories and ending, that each of the five endings can be reached and has its own picture, the gifts, the drawing of the dive, saving, a damaged save, two tabs at once, double clicks, the list of nights, their lanterns and picture, Grandmother's words, where "Take back" is and when it's disabled, the dialog that it skips, the strip at 390 by 800, and that dialogs open at their headings on a small screen.
 
 How the animations look and how the notes sound aren't tested, and nor is most of the dialogue's wording.
 

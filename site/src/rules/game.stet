@@ -85,10 +85,30 @@ pub fn replay(moves: [Move], night: Night? = none) -> Game {
   claim never panics
   claim terminates
   claim result.occasion.night() == night
+  claim identical(result, played(moves, night))
 
   var game = if night is some(chosen) { Game.in_spring(chosen) } else { Game() }
-  for move in moves { _ = game.play(move) }
+  for at, move in moves {
+    invariant identical(game, played(moves[..at], night))
 
+    _ = game.play(move)
+  }
+
+  game
+}
+
+// The opening, and then each move in turn.
+pub spec fn played(moves: [Move], night: Night?) -> Game {
+  if moves.is_empty() {
+    return if night is some(chosen) { Game.in_spring(chosen) } else { Game() }
+  }
+
+  after_move(played(moves[..moves.size - 1], night), moves[moves.size - 1])
+}
+
+// A spec function can't call `Game.play` itself, as that edits the game.
+fn after_move(take game: Game, move: Move) -> Game {
+  _ = game.play(move)
   game
 }
 

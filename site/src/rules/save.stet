@@ -2,7 +2,7 @@
 // are refused, so these functions go by what each move does, and not by its name.
 import json { Json, RawJson }
 import ./ending { Ending }
-import ./game { Game, Move, replay }
+import ./game { Game, Move, played, replay }
 import ./nights { Night }
 import ./salvage { all_readable, readable_start }
 import ./spring { Attempt, Prize, Spring, is_open, read_spring }
@@ -83,10 +83,26 @@ pub data Place { night: Night? = none, moves: List<Move> }
 
 pub fn Place.game(self) -> Game { replay(@moves, night: @night) }
 
+// Whether the move at this position was allowed, and not passed over.
+spec fn was_made(place: Place, at: Int) -> Bool {
+  0 <= at < place.moves.size and played(place.moves[..at], place.night).allows(place.moves[at])
+}
+
 // How many moves come before the latest that was allowed. This is none at the opening.
 pub fn Place.before_latest(self) -> Size? {
+  claim if result is some(count) { was_made(self, count) }
+  claim every at in 0..@moves.size {
+    if was_made(self, at) { result is some(count) and at <= count }
+  }
+
   var game = replay([], night: @night), latest: Size? = none
   for at, move in @moves {
+    invariant identical(game, played(@moves[..at], @night))
+    invariant if latest is some(count) { count < at and was_made(self, count) }
+    invariant every earlier in 0..at {
+      if was_made(self, earlier) { latest is some(count) and earlier <= count }
+    }
+
     if game.play(move) { latest = at }
   }
 
@@ -125,6 +141,27 @@ pub fn Saved.play_after(edit self, seen: Place, move: Move) -> Bool {
 // Undoes the latest move that led to `seen`. Returns false at the opening, or if the save is no
 // longer there.
 pub fn Saved.take_back_move(edit self, seen: Place) -> Bool {
+  claim result == (old @place() == seen and any at in 0..seen.moves.size { was_made(seen, at) })
+  claim result or identical(self, old self)
+
+  // Just one move is lost that was really made, and it's the latest.
+  claim if result {
+    left = @place().moves.size
+    @place().night == seen.night
+      and @place().moves.is_prefix_of(seen.moves)
+      and was_made(seen, left)
+      and every later in left + 1..seen.moves.size { not was_made(seen, later) }
+  }
+
+  // It can't reach from a night into the story or the other way, or hide that you asked.
+  claim if seen.night is none {
+    @spring == old @spring
+  } else {
+    @moves == old @moves and @endings == old @endings
+  }
+
+  claim @attempt()?.has_asked == old @attempt()?.has_asked
+
   if @place() != seen { return false }
   count = seen.before_latest() else return false
   if seen.night is not none and edit @spring is some(kept) {
@@ -135,6 +172,18 @@ pub fn Saved.take_back_move(edit self, seen: Place) -> Bool {
   }
 
   true
+}
+
+// A slip costs nothing: whatever move you make, one press puts you back where you were.
+pub proof fn a_slip_can_be_undone(before: Saved, move: Move) {
+  claim before.place().game().allows(move) == (after_slip(before, move) is not none)
+  claim if after_slip(before, move) is some(after) { after.place() == before.place() }
+}
+
+fn after_slip(before: Saved, move: Move) -> Saved? {
+  var saved = before
+  if not saved.play_after(before.place(), move) { return none }
+  if saved.take_back_move(saved.place()) { saved } else { none }
 }
 
 // Starts `night` afresh, unless the attempt that it would drop has gone on from `seen`.
