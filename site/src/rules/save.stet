@@ -98,7 +98,6 @@ pub fn Place.before_latest(self) -> Size? {
   var game = replay([], night: @night), latest: Size? = none
   for at, move in @moves {
     invariant identical(game, played(@moves[..at], @night))
-    invariant if latest is some(count) { count < at and was_made(self, count) }
     invariant every earlier in 0..at {
       if was_made(self, earlier) { latest is some(count) and earlier <= count }
     }
