@@ -48,7 +48,7 @@ Where the chart is below the buttons, as on a phone, a strip with the mood, the 
 
 ## What's proved
 
-These hold for any sequence of moves, in the story and in spring. Playing one never makes the rules panic or hang.
+These hold for any sequence of moves, in the story and in spring, and no sequence makes the rules of play crash or hang. They're about the rules, and not about what the page draws or the browser stores. "Where the proofs stop" has the other gaps.
 
 **Manners**
 
@@ -56,16 +56,17 @@ These hold for any sequence of moves, in the story and in spring. Playing one ne
 - Each courtesy, on either side, is settled at most once. Listening settles one of its debts, answering settles one of yours, and no other move settles any.
 - Each new meeting opens by recalling all that you owed as you left, once each, and nothing else.
 - Every courtesy, whoever pays it, opens a debt that lasts until it's answered in any way. Each pile holds just the open courtesies, in order.
-- No courtesy is paid in your name, apart from those that a night opens with. The kappa and the visitors add just the interruption that's due, the kind of courtesy that a reply calls for, a pearl for a refill and a greeting each evening.
-- A courtesy of yours cuts in from when the kappa has replied and still owes, until it spills, someone adds to its pile or the evening ends.
+- Once play has begun, the only courtesies in your name are those that you chose. The kappa and the visitors add just these: an interruption that's due, the kind of courtesy that a reply calls for, a pearl for a refill, and a greeting each evening.
+- Your courtesy counts as cutting in just when the kappa is partway through its pile. That starts with a reply that leaves it still owing, and ends when the pile empties, it spills, someone adds to the pile or the evening ends.
 - No move rewrites what has happened, and a move that's refused changes nothing. Taking back isn't a move, and is under "The save".
 
 **Mood, water and favors**
 
 - After a reply, its mood and water are as that reply leaves them, except that it fills its dish if it now owes nothing and isn't dry.
-- A gracious answer adds 1 mood, and a blunt one or cutting in costs 1, between 1 and 9, unless it's grateful or bitter. Overnight its dish fills, and its mood cools to 5 at most, less 1 for each answer that you owe, but not below 1.
+- A gracious answer adds 1 mood, up to 9. A blunt one or cutting in costs 1, down to 1. None of these moves a kappa that's grateful or bitter.
+- Overnight its dish fills. Its mood cools to 5 at most, and then loses 1 for each answer that you owe, down to 1.
 - The only move that empties the dish is hearing a bow returned by a warm or grateful kappa that's low on water. Only then can you refill or bargain, and then you must.
-- A refill earns one favor and a bargain every favor, for that night alone. It's grateful or bitter just while those are due.
+- A refill earns one favor and a bargain every favor, for that night alone. The kappa is grateful just while the one favor is due, and bitter just for the rest of a bargain's night.
 - A trouble is mended just when its request is heard with a favor due, or in that trouble's mood and dish. It's mended once, and stays mended.
 
 **Moves and endings**
@@ -77,8 +78,8 @@ These hold for any sequence of moves, in the story and in spring. Playing one ne
 
 **Looking ahead**
 
-- In the story, with no incense left, Grandmother tells you to leave whenever a farewell now would be a friendship, and one after her look ahead a grudge. She looks to the same evening, with the kappa's pile empty, water in its dish, and no more incense burned or bargain made. That she gets there as your listening would is only tested.
-- The requests that are found to be waiting are just those on its pile. Their order, and what the buttons say of them, are only tested.
+- On the story's last evening, with no incense left, Grandmother tells you to leave if you'd part friends now and she foresees a grudge once the pile is heard. That she foresees rightly, and gives this warning at no other time, is only tested. While any incense is left she doesn't warn, and following her advice can cost the friendship.
+- The list of waiting requests has just those on the kappa's pile. Its order, and what a dry dish's buttons say of it, are only tested.
 
 **Spring**
 
@@ -88,18 +89,20 @@ These hold for any sequence of moves, in the story and in spring. Playing one ne
 
 **The save**
 
-- A move, a taking back, a redo or a fresh start changes nothing if the save no longer holds the story or the attempt in which you chose it. Otherwise a move is saved just when it's allowed.
+- A move, "Take back", "Redo this evening" or a fresh start changes nothing if the game has gone on since you chose it, as it may have in another tab. Otherwise a move goes into the save just when it's allowed.
 - Each of those keeps the endings that you've seen, and adds just the one that the story has reached. The same goes for the lanterns, and the one that the attempt has earned.
 - Nothing that you do on a night changes the story's moves or its gallery, and no move, taking back or redo in the story changes spring. Switching between them loses no move.
-- Asking Grandmother makes no move, and is noted. No move, taking back or switch then forgets it.
+- Asking Grandmother makes no move, but the attempt remembers that you asked. Moving, taking back and switching to the story don't erase that.
 - The game at any point is its opening with each saved move played in turn, and nothing else.
-- Taking back drops the latest move that was allowed, with any refused ones after it, and keeps all before it. It does so whenever there is such a move. So after any move, taking back leaves just the moves that you had before.
+- Any move can be taken back, and one press leaves just the moves that you had before it. If an old or edited save ends in moves that aren't allowed, they go with the latest one that was.
 
 ### Where the proofs stop
 
-- They cover the values in site/src/rules and that one piece of advice, and nothing that the page draws or the browser stores. That the page names the right story when it changes the save is only tested, and so are reading the save and judging an attempt by its saved moves and asking. The forecast, the search, the save, the words and the views aren't proved free of panics, and keep their run-time guards.
+- They cover site/src/rules and Grandmother's one warning. The forecast, the search, the save, the words and the views aren't proved free of crashes, and keep their run-time guards.
+- These jobs around the save are only tested: reading it, showing the story or the night that you chose, telling the save which game you were looking at, working out an attempt's lantern from what's saved of it, and how far back "Redo this evening" goes.
+- How play opens isn't proved: the starting mood, water and basket of the story or a night, and a night's opening piles. Tests check these for the story and the first three nights.
 - The rules about a move are claims on `Game.play`, which is today the only way for another module to change a game. A second way would be held only to the claims below `type Game` and `type Ledger`.
-- The claims take the tables as they find them: which reply goes with which mood and dish, how far it moves each, what it adds, what each trouble needs, each evening's gift, incense and interruptions, and each night's opening and par. Nor do they give the mood, water and basket that a story starts with.
+- The proofs take the game's tables as given, so a wrong entry could pass. The tables say which reply goes with which mood and dish, what each reply does, what each trouble needs, what each evening and night brings, and each night's par.
 
 ## What's only tested
 
