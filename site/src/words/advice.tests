@@ -1,5 +1,6 @@
+import ../rules/courtesy { Offer }
 import ../rules/game { Move, replay }
-import ../rules/stories { hearing_out, last_night, late_pile, moments, offers }
+import ../rules/stories { hearing_out, last_night, late_pile, listens, moments, offers }
 
 test "the advice leads you through the first evening" {
   var game = Game()
@@ -39,6 +40,40 @@ test "she says so if they would also mend a trouble" {
 test "she lets it finish if you'd still part friends" {
   expect advice(replay(last_night + offers(9, :compliment)))
     == "Let it finish. Listening costs no incense."
+}
+
+test "with a mark left, she warns of a pile that would mend a trouble but leave you deep in debt" {
+  said: List<Offer> = [
+    :request(:catfish), :request(:sluice), :question, :compliment,
+    :gift(:cucumber), :gift(:cucumber), :question, :question,
+  ]
+  game = replay(last_night + said.map(offer => Move.offer(offer)))
+  expect game.incense_left() == 1 and game.temper.liking == 6 and game.parting().you_owe == 1
+  expect advice(game) == "Listening on would mend a trouble, but risk the friendship."
+}
+
+test "she still urges you to listen if there's incense to answer for what that brings" {
+  said = offers(1, :request(:sluice)) + offers(2, :question) + offers(1, :gift(:cucumber))
+  expect advice(replay(last_night + said)) == "That pile is just right. Now hush, and listen."
+}
+
+test "she counts down to a point that has both the trouble mended and the friendship" {
+  moves = last_night + offers(7, :apology) + offers(1, :request(:sluice)) + offers(1, :compliment)
+  expect [0, 1, 2].map(times => advice(replay(moves + listens(times)))) == [
+    "Listen twice, and stop there.",
+    "Listen once, and stop there.",
+    "Listening on would cost the friendship. Leave now.",
+  ]
+  left = replay(moves + listens(2) + [:go_home])
+  expect left.ending() == :endless_bow and left.mended == [:sluice]
+}
+
+test "she names that point while there's still incense" {
+  said: List<Offer> = [:gift(:sake), :request(:catfish), :request(:arm), :bow, :bow, :gift(:gourd)]
+  moves = last_night + said.map(offer => Move.offer(offer))
+  expect replay(moves).incense_left() == 3
+  expect advice(replay(moves)) == "Listen six times, and stop there."
+  expect replay(moves + listens(6)).mended == [:catfish]
 }
 
 data Stakes { costs_friendship: Bool, mends: Bool, spills: Bool }
