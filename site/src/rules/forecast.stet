@@ -57,6 +57,24 @@ pub fn farewell(take game: Game) -> Ending? {
   game.ending()
 }
 
+// Whether you'd part friends tonight if you answered graciously for as long as you could, and left.
+pub fn is_safe(take game: Game) -> Bool {
+  while game.play(:answer(:gracious)) {}
+
+  farewell(game)?.is_friendship == true
+}
+
+// The game once you've listened this many times, refilling at any spill.
+pub spec fn listened(game: Game, times: Int) -> Game {
+  if times <= 0 { game } else { heard_once(listened(game, times - 1)) }
+}
+
+fn heard_once(take game: Game) -> Game {
+  _ = game.play(:listen)
+  _ = game.play(:refill)
+  game
+}
+
 // The troubles whose requests are on the kappa's pile, in the order that it will reach them.
 pub fn requests_waiting(game: Game) -> List<Trouble> {
   claim every trouble: Trouble { result.has(trouble) == game.has_asked(trouble) }

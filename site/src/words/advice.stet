@@ -1,6 +1,6 @@
 // Your grandmother's advice, which teaches the game as it's played.
 import ../rules/courtesy { Trouble }
-import ../rules/forecast { farewell, forecast, heard_out }
+import ../rules/forecast { farewell, forecast, heard_out, is_safe, listened }
 import ../rules/game { Game }
 import ./troubles { tale }
 
@@ -11,7 +11,27 @@ table knack(trouble: Trouble) -> Str {
   :ford    => "Stack up bows, with something sweet on top. Only a warm kappa forgets its last drops."
 }
 
+// Her ways of urging you to hear the whole pile.
+const hear_the_spill = "Hear it out now, and it will bow itself dry."
+const hear_the_favor = "That pile is just right. Now hush, and listen."
+const hear_the_rest = "Let it finish. Listening costs no incense."
+
+fn urges_listening(words: Str) -> Bool {
+  words == hear_the_spill or words == hear_the_favor or words == hear_the_rest
+}
+
 pub fn advice(game: Game) -> Text {
+  // She never urges you to hear out a pile that would leave a safe friendship unsafe.
+  claim if is_safe(game) and not is_safe(heard_out(game)) { not urges_listening(result) }
+
+  // She never tells you to leave when listening would mend a trouble and keep it safe.
+  claim every times in 1..=game.ledger.pile(:kappa).size {
+    later = listened(game, times)
+    if is_safe(later) and later.mended.size > game.mended.size {
+      not result.ends_with("Leave now.") and not result.ends_with("when to leave.")
+    }
+  }
+
   // When all that's left is to listen or leave, she never talks you out of a friendship.
   claim if game.incense_left() == 0
       and farewell(game)?.is_friendship == true
@@ -25,13 +45,9 @@ pub fn advice(game: Game) -> Text {
   }
 
   steps = forecast(game)
-  if steps.any(step => step.reply == :spills) {
-    return "Hear it out now, and it will bow itself dry."
-  }
+  if steps.any(step => step.reply == :spills) { return hear_the_spill }
 
-  if steps.any(step => step.reply.is_help()) {
-    return "That pile is just right. Now hush, and listen."
-  }
+  if steps.any(step => step.reply.is_help()) { return hear_the_favor }
 
   if game.incense_left() == 0 { return parting_advice(game) }
   trouble = game.troubles().last_where(trouble => not game.mended.has(trouble))
@@ -59,7 +75,7 @@ fn warning(game: Game) -> Text? {
 }
 
 fn parting_advice(game: Game) -> Text {
-  if game.allows(:listen) { return "Let it finish. Listening costs no incense." }
+  if game.allows(:listen) { return hear_the_rest }
   if game.allows(:answer(:gracious)) {
     return "Answer what you owe before you go. A kappa forgets nothing."
   }

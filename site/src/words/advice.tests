@@ -116,3 +116,42 @@ test "the late piles often cost a friendship, with and without a mending or a sp
     }
   }
 }
+
+// Plays on from here, answering graciously until the incense or the debts run out.
+fn parts_friends(moves: [Move]) -> Bool {
+  answers = List.filled(replay(moves).incense_left(), Move.answer(:gracious))
+  replay(moves + answers + [:go_home]).ending()?.is_friendship == true
+}
+
+data Point { listens: Size, spills: Bool, mended: Size, is_safe: Bool }
+
+// Every point from here to the bottom of the pile, including those at which the dish is dry.
+fn points(moves: [Move]) -> List<Point> {
+  hearing = hearing_out(replay(moves))
+  List.filled_by(hearing.size + 1, count => Point {
+    listens: hearing[..count].count(move => move == :listen),
+    spills: hearing[..count].has(:refill),
+    mended: replay(moves + hearing[..count]).mended.size,
+    is_safe: parts_friends(moves + hearing[..count]),
+  })
+}
+
+fn last_evening(seed: u32) -> List<List<Move>> {
+  moments(seed).filter(moves => replay(moves).occasion == :story(:fourth))
+}
+
+// This goes by her words, so that it would notice a new way of saying either thing.
+test "on the last evening, her advice never costs a safe friendship or a safe mending" (seed: u32) {
+  for moves in last_evening(seed) {
+    said = advice(replay(moves)).lower_ascii()
+    way = points(moves)
+    if way[0].is_safe and not way[way.size - 1].is_safe {
+      speaks_of_listening = said.contains("listen") or said.contains("hear")
+      expect not speaks_of_listening or said.contains("friendship") or said.contains("stop there")
+    }
+
+    if way.any(point => point.is_safe and point.mended > way[0].mended) {
+      expect not said.contains("leave")
+    }
+  }
+}
