@@ -26,7 +26,11 @@ Ask for help, pile courtesies on top of the request, and then **Listen** as the 
 
 What the chart, the dry dish's buttons and the farewell say will happen is what happens when you do that.
 
-- **Grandmother** advises leaving if, on the last evening with no incense left, a farewell now would be a friendship, and one after hearing the whole pile, refilling at any spill, would be a grudge. That outranks her other advice, and she says if listening would also mend a trouble. You can't leave a dry kappa, so then she waits until it has water.
+- **Grandmother** guards the friendship on the last evening. It's *safe* if you'd part friends by answering graciously for as long as you can, and then saying farewell. If it wouldn't be safe after the whole pile, refilling at any spill, she looks at the points on the way where it is, counting this one, and picks the earliest with the most troubles mended. If there's none, or the dish is dry, she advises as on any evening.
+  - If that point lies ahead, she says how many times to listen, and to stop there. She mentions refilling if it will spill by then. This outranks her other advice.
+  - If it's this one and no incense is left, she says that listening on would cost the friendship, and to leave now. That outranks her other advice too.
+  - If it's this one and incense is left, she says that listening on would risk the friendship, but only in place of advice to listen or to hear it out.
+  - Either warning says if the whole pile would also mend a trouble.
 - **The chart** says how many answers you'd owe after hearing the pile out, unless it's empty or will spill. On the last evening it also says whether you'd part friends if you left then.
 - **A dive** is the chart's last leg, dotted and blue, and is in its words too. The chart stops at a spill, so it shows none beyond one. A courtesy's button says "then fills its dish" if a dive would follow its reply, even if a visitor's courtesy will be answered first. A request's button only says what it needs.
 - **Say farewell** asks first if there are loose ends, or if it would end in a grudge. Whenever it asks, it says whether you'd part friends, without naming the ending.
@@ -78,7 +82,10 @@ These hold for any sequence of moves, in the story and in spring, and no sequenc
 
 **Looking ahead**
 
-- On the story's last evening, with no incense left, Grandmother tells you to leave if you'd part friends now and she foresees a grudge once the pile is heard. That she foresees rightly, and gives this warning at no other time, is only tested. While any incense is left she doesn't warn, and following her advice can cost the friendship.
+- Grandmother uses none of her three ways of urging you to hear the pile out if the friendship is safe and she foresees that it then wouldn't be.
+- She doesn't tell you to leave if she foresees that some listening would mend a trouble and leave the friendship safe. If the whole pile wouldn't, and the dish isn't dry, she tells you to stop partway. The point that she picks is the earliest safe one with the most troubles mended.
+- With no incense left and no such mending, she tells you to leave if you'd part friends now and she foresees a grudge once the pile is heard.
+- That she foresees rightly, including what's safe, is only tested. So are the count in her words, and that she warns at no other time.
 - The list of waiting requests has just those on the kappa's pile. Its order, and what a dry dish's buttons say of it, are only tested.
 
 **Spring**
@@ -98,7 +105,7 @@ These hold for any sequence of moves, in the story and in spring, and no sequenc
 
 ### Where the proofs stop
 
-- They cover site/src/rules and Grandmother's one warning. The forecast, the search, the save, the words and the views aren't proved free of crashes, and keep their run-time guards.
+- They cover site/src/rules and Grandmother's advice on the last evening. The forecast, the search, the save, the words and the views aren't proved free of crashes, and keep their run-time guards.
 - These jobs around the save are only tested: reading it, showing the story or the night that you chose, telling the save which game you were looking at, working out an attempt's lantern from what's saved of it, and how far back "Redo this evening" goes.
 - How play opens isn't proved: the starting mood, water and basket of the story or a night, and a night's opening piles. Tests check these for the story and the first three nights.
 - The rules about a move are claims on `Game.play`, which is today the only way for another module to change a game. A second way would be held only to the claims below `type Game` and `type Ledger`.
@@ -109,7 +116,7 @@ These hold for any sequence of moves, in the story and in spring, and no sequenc
 - **Replies:** every courtesy but a request, in every mood and dish, against a second table. That was written from the first, as the brief has no numbers, so it only catches a change. What each trouble needs has examples.
 - **The opening mood and water, the incense, and who interrupts when:** generated whole stories, against a plain model after every move.
 - **The forecast, what each request's button says, the evening given for each memory, and where a redo goes back to:** all through such stories.
-- **What the page foretells:** the words of Grandmother's warning, the chart's dive, debts and parting, the buttons' dive, the dry dish and the farewell, against playing on from every point of such stories, and of generated last nights.
+- **What the page foretells:** the words of Grandmother's warnings and stops, the chart's dive, debts and parting, the buttons' dive, the dry dish and the farewell, against playing on from every point of such stories, and of generated last nights.
 - **The pars, and Grandmother's search:** at all seven million positions of the twelve nights, against trying every move on the game itself. Her moves win in the marks that she says, no win is cheaper, and she finds none only when there's none. That check stops where you owe more answers and requests than there's incense for, and counts games as one position if they agree in the kappa's pile, the size of yours, the mood, water, incense, basket, troubles and cutting in. `stet test --scripts` runs it, in about 40 seconds.
 - **Her speed:** a test bounds the search after each night's first move. Timed by hand in Chromium, her slowest answer took 0.2 seconds.
 - **Spring's play and words:** generated nights, against the plain model, against playing on for what the chart, the buttons and "Go home" foretell, and for phrases from another season. The first three nights' openings have examples. That each night has its own trick isn't tested.

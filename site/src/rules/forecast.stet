@@ -59,6 +59,9 @@ pub fn farewell(take game: Game) -> Ending? {
 
 // Whether you'd part friends tonight if you answered graciously for as long as you could, and left.
 pub fn is_safe(take game: Game) -> Bool {
+  claim if old (game.is_dry() and not game.is_over) { not result }
+  claim if old game.incense_left() == 0 { result == (farewell(old game)?.is_friendship == true) }
+
   while game.play(:answer(:gracious)) {}
 
   farewell(game)?.is_friendship == true
@@ -66,6 +69,8 @@ pub fn is_safe(take game: Game) -> Bool {
 
 // The game once you've listened this many times, refilling at any spill.
 pub spec fn listened(game: Game, times: Int) -> Game {
+  claim if not game.allows(:listen) and not game.allows(:refill) { identical(result, game) }
+
   if times <= 0 { game } else { heard_once(listened(game, times - 1)) }
 }
 
@@ -73,6 +78,52 @@ fn heard_once(take game: Game) -> Game {
   _ = game.play(:listen)
   _ = game.play(:refill)
   game
+}
+
+// How many times to listen if the whole pile would leave the friendship unsafe. Of the points on
+// the way at which it's safe, that's the earliest with the most troubles mended, and 0 is this one.
+// This is none until a dry dish has been seen to.
+pub fn stopping_point(game: Game) -> Size? {
+  spec size = game.ledger.pile(:kappa).size
+
+  claim (result is none)
+    == (game.allows(:refill)
+      or is_safe(heard_out(game))
+      or every times in 0..=size { not is_safe(listened(game, times)) })
+  claim if result is some(stop) { stop <= size and is_best_stop(game, stop, size) }
+
+  if game.allows(:refill) or is_safe(heard_out(game)) { return none }
+  var later = game, best: Size? = none, most_mended = 0
+  for times in 0..=game.ledger.pile(:kappa).size {
+    invariant identical(later, listened(game, times))
+    invariant if best is some(stop) {
+      stop < times
+        and most_mended == listened(game, stop).mended.size
+        and is_best_stop(game, stop, times - 1)
+    } else {
+      every earlier in 0..times { not is_safe(listened(game, earlier)) }
+    }
+
+    if (best is none or later.mended.size > most_mended) and is_safe(copy later) {
+      best = times
+      most_mended = later.mended.size
+    }
+
+    later = heard_once(later)
+  }
+
+  best
+}
+
+// It's safe to stop there, and no other safe point up to `last` mends more, or as much but sooner.
+spec fn is_best_stop(game: Game, stop: Int, last: Int) -> Bool {
+  mended = listened(game, stop).mended.size
+  is_safe(listened(game, stop)) and every other in 0..=last {
+    if is_safe(listened(game, other)) {
+      listened(game, other).mended.size < mended
+        or (listened(game, other).mended.size == mended and stop <= other)
+    }
+  }
 }
 
 // The troubles whose requests are on the kappa's pile, in the order that it will reach them.

@@ -1,6 +1,6 @@
 // Your grandmother's advice, which teaches the game as it's played.
 import ../rules/courtesy { Trouble }
-import ../rules/forecast { farewell, forecast, heard_out, is_safe, listened }
+import ../rules/forecast { forecast, heard_out, is_safe, listened, stopping_point }
 import ../rules/game { Game }
 import ./troubles { tale }
 
@@ -25,21 +25,62 @@ pub fn advice(game: Game) -> Text {
   claim if is_safe(game) and not is_safe(heard_out(game)) { not urges_listening(result) }
 
   // She never tells you to leave when listening would mend a trouble and keep it safe.
-  claim every times in 1..=game.ledger.pile(:kappa).size {
-    later = listened(game, times)
-    if is_safe(later) and later.mended.size > game.mended.size {
-      not result.ends_with("Leave now.") and not result.ends_with("when to leave.")
-    }
+  spec can_mend_safely = any times in 1..=game.ledger.pile(:kappa).size {
+    is_safe(listened(game, times)) and listened(game, times).mended.size > game.mended.size
+  }
+
+  claim if can_mend_safely {
+    not result.ends_with("Leave now.") and not result.ends_with("when to leave.")
+  }
+
+  // If the whole pile would be too much, she says to stop partway instead.
+  claim if can_mend_safely and not game.is_dry() and not is_safe(heard_out(game)) {
+    result.ends_with("and stop there.")
   }
 
   // When all that's left is to listen or leave, she never talks you out of a friendship.
   claim if game.incense_left() == 0
-      and farewell(game)?.is_friendship == true
-      and farewell(heard_out(game))?.is_friendship == false {
+      and is_safe(game)
+      and not is_safe(heard_out(game))
+      and not can_mend_safely {
     result.ends_with("cost the friendship. Leave now.")
   }
 
-  if warning(game) is some(words) { return words }
+  prove identical(listened(game, 0), game)
+  usual = usual_advice(game)
+  times = stopping_point(game) else return usual
+  if times > 0 {
+    spills = forecast(game).find_where(step => step.reply == :spills) is some(at) and at < times
+    refilling = if spills { "refilling at any spill, " } else { "" }
+    return "Listen {how_often(times)}, {refilling}and stop there."
+  }
+
+  // With the last incense gone, you can't make up for a reply that sours the kappa or adds a debt.
+  gain = if heard_out(game).mended.size > game.mended.size { "mend a trouble, but " } else { "" }
+  if game.incense_left() == 0 {
+    return "Listening on would {gain}cost the friendship. Leave now."
+  }
+
+  if urges_listening(usual) { "Listening on would {gain}risk the friendship." } else { usual }
+}
+
+table how_often(times: Size) -> Text {
+  1    => "once"
+  2    => "twice"
+  3    => "three times"
+  4    => "four times"
+  5    => "five times"
+  6    => "six times"
+  7    => "seven times"
+  8    => "eight times"
+  9    => "nine times"
+  else => "{times} times"
+}
+
+fn usual_advice(game: Game) -> Text {
+  claim not result.ends_with("Leave now.")
+  claim if result.ends_with("when to leave.") { not game.allows(:listen) and not game.is_dry() }
+
   if game.is_dry() {
     return "Anyone can be polite to the strong. Now we shall see."
   }
@@ -63,15 +104,6 @@ pub fn advice(game: Game) -> Text {
   }
 
   knack(trouble)
-}
-
-// With the last incense gone, you can't make up for a reply that sours the kappa or adds a debt.
-fn warning(game: Game) -> Text? {
-  if game.incense_left() > 0 or farewell(game)?.is_friendship != true { return none }
-  heard = heard_out(game)
-  if farewell(heard)?.is_friendship == true { return none }
-  gain = if heard.mended.size > game.mended.size { "mend a trouble, but " } else { "" }
-  "Listening on would {gain}cost the friendship. Leave now."
 }
 
 fn parting_advice(game: Game) -> Text {

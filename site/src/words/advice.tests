@@ -1,5 +1,5 @@
 import ../rules/courtesy { Offer }
-import ../rules/game { Move, replay }
+import ../rules/game { Game, Move, replay }
 import ../rules/stories { hearing_out, last_night, late_pile, listens, moments, offers }
 
 test "the advice leads you through the first evening" {
@@ -91,21 +91,6 @@ fn stakes(moves: [Move]) -> Stakes {
   }
 }
 
-test "she warns, and says no more, just when only listening is left and it would cost a friend" (
-  seed: u32,
-) {
-  for moves in moments(seed) {
-    game = replay(moves)
-    said = advice(game)
-    if game.incense_left() == 0 and stakes(moves).costs_friendship {
-      gain = if stakes(moves).mends { "mend a trouble, but " } else { "" }
-      expect said == "Listening on would {gain}cost the friendship. Leave now."
-    } else {
-      expect not said.contains("friendship")
-    }
-  }
-}
-
 test "the late piles often cost a friendship, with and without a mending or a spill" {
   costly = List
     .filled_by(300, seed => stakes(late_pile(u32(seed))[..last_night.size + 9]))
@@ -117,41 +102,107 @@ test "the late piles often cost a friendship, with and without a mending or a sp
   }
 }
 
-// Plays on from here, answering graciously until the incense or the debts run out.
-fn parts_friends(moves: [Move]) -> Bool {
-  answers = List.filled(replay(moves).incense_left(), Move.answer(:gracious))
-  replay(moves + answers + [:go_home]).ending()?.is_friendship == true
+// Answers graciously until the incense or the debts run out, and then leaves.
+fn parts_friends(take game: Game) -> Bool {
+  for _ in 0..game.incense_left() { _ = game.play(:answer(:gracious)) }
+  game.play(:go_home) and game.ending()?.is_friendship == true
 }
 
 data Point { listens: Size, spills: Bool, mended: Size, is_safe: Bool }
 
 // Every point from here to the bottom of the pile, including those at which the dish is dry.
-fn points(moves: [Move]) -> List<Point> {
-  hearing = hearing_out(replay(moves))
-  List.filled_by(hearing.size + 1, count => Point {
-    listens: hearing[..count].count(move => move == :listen),
-    spills: hearing[..count].has(:refill),
-    mended: replay(moves + hearing[..count]).mended.size,
-    is_safe: parts_friends(moves + hearing[..count]),
-  })
+fn points(take game: Game) -> List<Point> {
+  hearing = hearing_out(game)
+  var found = List<Point>()
+  for count in 0..=hearing.size {
+    if count > 0 { expect game.play(hearing[count - 1]) }
+    found.push(Point {
+      listens: hearing[..count].count(move => move == :listen),
+      spills: hearing[..count].has(:refill),
+      mended: game.mended.size,
+      is_safe: parts_friends(game),
+    })
+  }
+
+  found
 }
 
-fn last_evening(seed: u32) -> List<List<Move>> {
-  moments(seed).filter(moves => replay(moves).occasion == :story(:fourth))
+fn last_evening(seed: u32) -> List<Game> {
+  moments(seed).map(moves => replay(moves)).filter(game => game.occasion == :story(:fourth))
 }
 
-// This goes by her words, so that it would notice a new way of saying either thing.
+// This goes by her words, so that it would notice a new way of urging you on.
+fn speaks_of_listening(words: Str) -> Bool {
+  words.lower_ascii().contains("listen") or words.lower_ascii().contains("hear")
+}
+
 test "on the last evening, her advice never costs a safe friendship or a safe mending" (seed: u32) {
-  for moves in last_evening(seed) {
-    said = advice(replay(moves)).lower_ascii()
-    way = points(moves)
+  for game in last_evening(seed) {
+    said = advice(game).lower_ascii()
+    way = points(game)
     if way[0].is_safe and not way[way.size - 1].is_safe {
-      speaks_of_listening = said.contains("listen") or said.contains("hear")
-      expect not speaks_of_listening or said.contains("friendship") or said.contains("stop there")
+      expect not speaks_of_listening(said)
+        or said.contains("friendship")
+        or said.contains("stop there")
     }
 
     if way.any(point => point.is_safe and point.mended > way[0].mended) {
       expect not said.contains("leave")
     }
   }
+}
+
+type Expected = as_usual | stop_ahead(Point) | leave(mends: Bool) | risk(mends: Bool)
+
+// The rule in README.md, worked out by playing on.
+fn expected(game: Game) -> Expected {
+  way = points(game)
+  bottom = way[way.size - 1]
+  if game.is_dry() or bottom.is_safe { return :as_usual }
+  safe = way.filter(point => point.is_safe)
+  best = safe.min_by(point => (-point.mended, point.listens)) else return :as_usual
+  if best.listens > 0 { return :stop_ahead(best) }
+  mends = bottom.mended > best.mended
+  if game.incense_left() == 0 { return :leave(mends) }
+  if speaks_of_listening(usual_advice(game)) { :risk(mends) } else { :as_usual }
+}
+
+fn gain(mends: Bool) -> Str {
+  if mends { "mend a trouble, but " } else { "" }
+}
+
+test "she names a stop or warns just when the rule says to, and otherwise speaks as usual" (
+  seed: u32,
+) {
+  for moves in moments(seed) {
+    game = replay(moves)
+    said = advice(game)
+    match expected(game) {
+      :stop_ahead(point) => {
+        refilling = if point.spills { "refilling at any spill, " } else { "" }
+        expect said == "Listen {how_often(point.listens)}, {refilling}and stop there."
+      }
+      :leave(mends) =>
+        expect said == "Listening on would {gain(mends)}cost the friendship. Leave now."
+      :risk(mends) => expect said == "Listening on would {gain(mends)}risk the friendship."
+      :as_usual => expect said == usual_advice(game) and not said.contains("friendship")
+    }
+  }
+}
+
+test "the stories call for each of those, including a stop beyond a spill" {
+  var found = List<Expected>()
+  for seed in 0..100 {
+    found.append(last_evening(u32(seed)).map(game => expected(game)))
+  }
+
+  for is_so in [true, false] {
+    expect found.has(:leave(is_so)) and found.has(:risk(is_so))
+    expect found.any(it => it is :stop_ahead(point) and point.spills == is_so)
+  }
+}
+
+test "her counts are in words up to nine" {
+  numbers = ["three", "four", "five", "six", "seven", "eight", "nine", "10", "11"]
+  for at, number in numbers { expect how_often(at + 3) == "{number} times" }
 }
