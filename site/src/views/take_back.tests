@@ -1,4 +1,4 @@
-import test_tabs { BrowserTab, css, wait }
+import test_tabs { BoundingBox, BrowserTab, css, wait }
 import ../helpers {
   after, after_spill, choose_night, click_all, kappa_pile, listen, on_night, open_at,
   skip_to_next_evening, standings, win_first_night, your_pile,
@@ -197,4 +197,36 @@ test "on a small phone it's in one piece on the last evening, in a dialog and at
     expect boxes.all(box => 0.0 <= box.x and box.x + box.width <= 340.0 and box.height < 40.0)
     expect not tab.overflows_horizontally(css("html"))
   }
+}
+
+// A point of the window, whatever the page puts there.
+data Spot { x: F64, y: F64 }
+
+fn middle(box: BoundingBox) -> Spot {
+  Spot { x: box.x + box.width / 2.0, y: box.y + box.height / 2.0 }
+}
+
+fn tap_at(tab: BrowserTab, spot: Spot) {
+  tab.finger_down(css("html"), spot.x, spot.y - tab.bounding_box(css("html")).y)
+  tab.finger_up()
+}
+
+fn scroll_to(tab: BrowserTab, top: F64) {
+  tab.scroll_by(css("html"), 0.0, top + tab.bounding_box(css("html")).y)
+}
+
+test "on a phone that's scrolled down, twelve taps on one spot take back twelve moves" {
+  set_time_limit(120s)
+
+  tab = after_spill()
+  click_all(tab, ["Refill the dish", "Listen"])
+  tab.resize(390, 800)
+  scroll_to(tab, 300.0)
+  spot = middle(tab.bounding_box("Take back"))
+  for _ in 0..12 {
+    expect tab.is_enabled("Take back")
+    tap_at(tab, spot)
+  }
+
+  expect tab.is_disabled("Take back") and progress(tab) == ["Evening 1 of 4 · 7 things left to say"]
 }
