@@ -3,6 +3,9 @@ import ../helpers {
   after, after_spill, choose_night, click_all, kappa_pile, listen, on_night, open_at,
   skip_to_next_evening, standings, win_first_night, your_pile,
 }
+import ../rules/courtesy { Trouble }
+import ../rules/game { Move }
+import ../rules/stories { last_night, whole_story }
 
 with test_tabs
 
@@ -229,4 +232,45 @@ test "on a phone that's scrolled down, twelve taps on one spot take back twelve 
   }
 
   expect tab.is_disabled("Take back") and progress(tab) == ["Evening 1 of 4 · 7 things left to say"]
+}
+
+// Taps one spot until nothing is left to take back, and expects the button never to move.
+fn check_stays_put(tab: BrowserTab) {
+  start = middle(tab.bounding_box("Take back"))
+  while tab.is_enabled("Take back") {
+    before = progress(tab) + kappa_pile(tab) + gauges(tab)
+    tap_at(tab, start)
+    now = middle(tab.bounding_box("Take back"))
+    expect (now.x - start.x).abs() < 1.0 and (now.y - start.y).abs() < 1.0
+    expect progress(tab) + kappa_pile(tab) + gauges(tab) != before
+  }
+}
+
+test "it stays put all the way back through a story, on any screen and at any scroll" {
+  set_time_limit(120s)
+
+  // The last of these has the longest verdict that the strip can show.
+  requests = last_night + Trouble.all.map(trouble => Move.offer(:request(trouble)))
+  (width, height, top, moves) = each(
+    (390, 800, 0.0, whole_story(1)),
+    (360, 640, 480.0, whole_story(2)),
+    (844, 390, 250.0, requests),
+    (320, 640, 200.0, requests),
+  )
+  tab = open_at(moves)
+  tab.set_frame_rate(4)
+  if tab.is_visible("Play again") { tab.press_in("Take back", "enter") }
+  tab.resize(width, height)
+  scroll_to(tab, top)
+  check_stays_put(tab)
+}
+
+test "it stays put through a night too" {
+  set_time_limit(120s)
+
+  tab = on_night(3, [gracious, "Bow", "Sake", "Listen", "Listen", "Refill the dish", "Listen"])
+  tab.click("Ask Grandmother")
+  tab.resize(390, 800)
+  scroll_to(tab, 400.0)
+  check_stays_put(tab)
 }
