@@ -26,7 +26,9 @@ figcaption b { display: block; color: var(--ink); font-size: 0.95rem }
 figcaption span { display: block; color: var(--ink) }
 
 .strip { display: none; position: sticky; top: 0; z-index: 2; padding: 3px 10px 5px; border-color: var(--ink); line-height: 1.2 }
-.strip p { margin: 0; font-size: 0.88rem; line-height: 1.2 }
+.room { display: grid; font-size: 0.88rem }
+.room p, .room::before { grid-area: 1 / 1; margin: 0; line-height: 1.2 }
+.room::before { content: attr(data-longest); padding-bottom: 1lh; font-weight: bold; visibility: hidden }
 .strip b { display: block }
 .strip i { float: right; color: var(--faint-ink) }
 

@@ -32,16 +32,22 @@ fn x(water: Int) -> Int { 68 + water * cell_width }
 fn y(liking: Int) -> Int { 194 - liking * cell_height }
 fn point(temper: Temper) -> Text { "{x(temper.water)},{y(temper.liking)}" }
 
+fn outcome(trouble: Trouble, helps: Bool) -> Text {
+  "{tale(trouble).title}: it will {if helps { "help" } else { "refuse" }}."
+}
+
+// This is the same on every evening of the story, since "Take back" steps from one to another.
+fn longest_verdict(game: Game) -> Text {
+  troubles: List<Trouble> = if game.occasion is :story(_) { Trouble.all } else { game.troubles() }
+  troubles.map(trouble => outcome(trouble, false)).join(" ")
+}
+
 fn verdict(steps: [Step]) -> Text {
   last = steps.last() else return "It has nothing to answer."
   var outcomes = List<Text>()
   for step in steps {
     if step.reply == :spills { outcomes.push("It will spill!") }
-    if step.offer is :request(trouble) {
-      outcomes.push(
-        "{tale(trouble).title}: it will {if step.reply.is_help() { "help" } else { "refuse" }}."
-      )
-    }
+    if step.offer is :request(trouble) { outcomes.push(outcome(trouble, step.reply.is_help())) }
   }
 
   if outcomes.is_empty() { "It will end up {last.after.mood().name}." } else { outcomes.join(" ") }
@@ -76,16 +82,18 @@ const too_dry = "It can’t answer until it has water."
 pub view ChartStrip(game: Game, reading: Reading) {
   <div class="strip sheet" aria-hidden="true">
     <div class="gauges"><Gauges temper={game.temper}/></div>
-    // There's room for the longest verdict, so that no button moves as it's pointed at.
-    <p style.min-height="{min(game.troubles().size, 3) + 1}lh">
-      if game.is_dry() {
-        <b>{too_dry}</b>
-      } else {
-        <b>{reading.sentences[0]}</b>
-        if reading.sentences[1..].last() is some(upshot) { <span>{upshot}</span> }
-        if reading.is_supposed { <i>"if you do this"</i> }
-      }
-    </p>
+    // There's room for the longest verdict, so that no button moves as it's pointed at or pressed.
+    <div class="room" data-longest={longest_verdict(game)}>
+      <p>
+        if game.is_dry() {
+          <b>{too_dry}</b>
+        } else {
+          <b>{reading.sentences[0]}</b>
+          if reading.sentences[1..].last() is some(upshot) { <span>{upshot}</span> }
+          if reading.is_supposed { <i>"if you do this"</i> }
+        }
+      </p>
+    </div>
   </div>
 }
 

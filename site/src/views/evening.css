@@ -8,6 +8,9 @@
 .evening-bar p { display: flex; flex: 1; flex-wrap: wrap; gap: 0 12px; margin: 0; font-size: 0.93rem; line-height: 1.2 }
 .evening-bar span { color: var(--faint-ink); font-style: italic }
 
+/* One width suits both of its labels, so that "Take back" stays put beside it. */
+.leave { flex: none; width: 8.5rem; padding-inline: 0 }
+
 .incense { flex: none; width: auto; height: 36px }
 .tray { fill: var(--ink) }
 .unburned { fill: var(--moss) }

@@ -89,6 +89,7 @@ pub view EveningBar(game: Game) {
     // This takes over the focus from the one in a dialog or at the end, for the next press.
     <TakeBack autofocus={story.has_stepped_back}/>
     <button
+      class="leave"
       class.primary={game.incense_left() == 0 and not game.allows(:listen)}
       disabled={not game.allows(:go_home)}
       on.click={go_home()}

@@ -4,6 +4,7 @@
   grid-template: "yours talk theirs" minmax(0, 1fr) / 12.2rem minmax(0, 1fr) 12.2rem;
   height: clamp(345px, 100dvh - 25.3rem, 440px);
   overflow: hidden;
+  overflow-anchor: none;  /* Or the browser scrolls the page to follow a stone as its pile changes. */
   border: 2px solid var(--ink);
   border-radius: var(--radius);
 }
