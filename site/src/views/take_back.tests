@@ -209,9 +209,19 @@ fn middle(box: BoundingBox) -> Spot {
   Spot { x: box.x + box.width / 2.0, y: box.y + box.height / 2.0 }
 }
 
-fn tap_at(tab: BrowserTab, spot: Spot) {
-  tab.finger_down(css("html"), spot.x, spot.y - tab.bounding_box(css("html")).y)
-  tab.finger_up()
+type Pointer = mouse | finger
+
+fn press_at(tab: BrowserTab, spot: Spot, pointer: Pointer) {
+  within = css(if has_dialog(tab) { "dialog" } else { "html" })
+  frame = tab.bounding_box(within)
+  if pointer == :finger {
+    tab.finger_down(within, spot.x - frame.x, spot.y - frame.y)
+    tab.finger_up()
+  } else {
+    tab.point_at(within, spot.x - frame.x, spot.y - frame.y)
+    tab.pointer_down()
+    tab.pointer_up()
+  }
 }
 
 fn scroll_to(tab: BrowserTab, top: F64) {
@@ -228,7 +238,7 @@ test "on a phone that's scrolled down, twelve taps on one spot take back twelve 
   spot = middle(tab.bounding_box("Take back"))
   for _ in 0..12 {
     expect tab.is_enabled("Take back")
-    tap_at(tab, spot)
+    press_at(tab, spot, :finger)
   }
 
   expect tab.is_disabled("Take back") and progress(tab) == ["Evening 1 of 4 · 7 things left to say"]
@@ -239,7 +249,7 @@ fn check_stays_put(tab: BrowserTab) {
   start = middle(tab.bounding_box("Take back"))
   while tab.is_enabled("Take back") {
     before = progress(tab) + kappa_pile(tab) + gauges(tab)
-    tap_at(tab, start)
+    press_at(tab, start, :finger)
     now = middle(tab.bounding_box("Take back"))
     expect (now.x - start.x).abs() < 1.0 and (now.y - start.y).abs() < 1.0
     expect progress(tab) + kappa_pile(tab) + gauges(tab) != before
@@ -273,4 +283,30 @@ test "it stays put through a night too" {
   tab.resize(390, 800)
   scroll_to(tab, 400.0)
   check_stays_put(tab)
+}
+
+test "more clicks where a dialog had it do nothing, until two seconds pass without one" {
+  set_time_limit(120s)
+
+  tab = after(["Bow", "Go home", "Leave"])
+  wait(1s)
+  spot = middle(tab.bounding_box(css("dialog button", text: "Take back")))
+  for pause in [0s, 1s, 1.5s] {
+    wait(pause)
+    press_at(tab, spot, :mouse)
+    expect gauges(tab)[0] == "Mood 4: wary" and your_pile(tab).size == 1
+    expect progress(tab) == ["Evening 1 of 4 · 6 things left to say"]
+  }
+
+  wait(3s)
+  press_at(tab, spot, :mouse)
+  expect gauges(tab)[0] == "Mood 3: cross" and your_pile(tab).is_empty()
+}
+
+test "the rest of the page works at once" {
+  tab = after(["Bow", "Go home", "Leave"])
+  wait(1s)
+  press_at(tab, middle(tab.bounding_box(css("dialog button", text: "Take back"))), :mouse)
+  press_at(tab, middle(tab.bounding_box(gracious)), :mouse)
+  expect gauges(tab)[0] == "Mood 5: wary" and your_pile(tab).is_empty()
 }
