@@ -1,6 +1,6 @@
 import test_tabs { BoundingBox, BrowserTab, css, wait }
 import ../helpers {
-  after, after_spill, choose_night, click_all, kappa_pile, listen, on_night, open_at,
+  after, after_spill, choose_night, click_all, go_to, kappa_pile, listen, on_night, open_at,
   skip_to_next_evening, standings, win_first_night, your_pile,
 }
 import ../rules/courtesy { Trouble }
@@ -309,4 +309,49 @@ test "the rest of the page works at once" {
   press_at(tab, middle(tab.bounding_box(css("dialog button", text: "Take back"))), :mouse)
   press_at(tab, middle(tab.bounding_box(gracious)), :mouse)
   expect gauges(tab)[0] == "Mood 5: wary" and your_pile(tab).is_empty()
+}
+
+// Opens a screen whose "Take back" goes with it when it's pressed, and returns that button.
+fn show_passing_button(tab: BrowserTab, screen: Str) -> Text {
+  match screen {
+    "dialog" => go_to(tab, [:offer(:bow), :offer(:bow), :go_home])
+    ".finale" => go_to(tab, last_night + [:go_home])
+    else => {
+      choose_night(tab, 1)
+      click_all(tab, ["Bow", "Go home", "Leave"])
+    }
+  }
+
+  wait(1.5s)
+  button = css("{screen} button", text: "Take back")
+  tab.focus(button)
+  button
+}
+
+fn saved(tab: BrowserTab) -> Text? { tab.stored(:local, "manners-at-the-river") }
+
+fn covers(box: BoundingBox, spot: Spot) -> Bool {
+  box.x <= spot.x <= box.x + box.width and box.y <= spot.y <= box.y + box.height
+}
+
+test "wherever it was, a press on any part of that place does nothing, but for taking back" {
+  set_time_limit(120s)
+
+  screen = each("dialog", ".finale", ".homecoming")
+  (width, height, pointer) = each((1280, 800, Pointer.mouse), (390, 800, :finger))
+  tab = after([])
+  tab.set_frame_rate(4)
+  tab.resize(width, height)
+  was = tab.bounding_box(show_passing_button(tab, screen))
+  press_at(tab, middle(was), pointer)
+  expect tab.count(css(screen)) == 0
+  for (across, down) in [(0.5, 0.5), (0.05, 0.1), (0.95, 0.9), (0.05, 0.9), (0.95, 0.1)] {
+    spot = Spot { x: was.x + was.width * across, y: was.y + was.height * down }
+    takes_back = covers(tab.bounding_box("Take back"), spot) and tab.is_enabled("Take back")
+    before = saved(tab)
+    wait(1.9s)
+    press_at(tab, spot, pointer)
+    expect (saved(tab) != before) == takes_back and not has_dialog(tab)
+    expect tab.is_focused("Take back") or tab.is_disabled("Take back")
+  }
 }
