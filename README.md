@@ -20,6 +20,7 @@ Ask for help, pile courtesies on top of the request, and then **Listen** as the 
 - **It's free.** Marks that you take back don't count against par, and it doesn't rule out gold.
 - **It undoes only moves.** You keep an ending that you've seen and a lantern that you've lit, with the night that it opened, even if you take back going home. Asking Grandmother isn't a move, so that still rules out gold for the attempt. Her latest words come back if you take back the moves made since, and go for good if you step back further.
 - **Stepping back to the start of an evening** doesn't open its dialog in that tab. Going home into it again does, and so does a reload there, as at the start of any evening.
+- **A second press can't make a move.** Once you click or tap it in a dialog, under an ending or on a night's result, a click or tap where it was does nothing, unless that lands on "Take back". This lasts until two seconds pass without one. The rest of the page and the keyboard work at once.
 - **A press is dropped** if another tab has gone on since the button was drawn. A saved move that isn't allowed never costs a press.
 
 ## What the page foretells
@@ -122,7 +123,7 @@ These hold for any sequence of moves, in the story and in spring, and no sequenc
 - **Spring's play and words:** generated nights, against the plain model, against playing on for what the chart, the buttons and "Go home" foretell, and for phrases from another season. The first three nights' openings have examples. That each night has its own trick isn't tested.
 - **Taking back through a reload:** generated mixes of moves and presses, written and read back at each step, against a stack of the earlier games.
 - **Reading a damaged save:** generated saves, with junk among their moves, endings and lanterns.
-- **By examples on the page:** that it shows the game's piles, memories and ending, that each of the five endings can be reached and has its own picture, the gifts, the drawing of the dive, saving, a damaged save, two tabs at once, double clicks, the list of nights, their lanterns and picture, Grandmother's words, where "Take back" is and when it's disabled, that it stays put on four sizes of phone, the dialog that it skips, the strip at 390 by 800, and that dialogs open at their headings on a small screen.
+- **By examples on the page:** that it shows the game's piles, memories and ending, that each of the five endings can be reached and has its own picture, the gifts, the drawing of the dive, saving, a damaged save, two tabs at once, double clicks, the list of nights, their lanterns and picture, Grandmother's words, where "Take back" is and when it's disabled, that it stays put on four sizes of phone, a second press where it was, the dialog that it skips, the strip at 390 by 800, and that dialogs open at their headings on a small screen.
 
 How the animations look and how the notes sound aren't tested, and nor is most of the dialogue's wording.
 

@@ -87,7 +87,7 @@ pub view EveningBar(game: Game) {
       <span>{outlook(game)}</span>
     </p>
     // This takes over the focus from the one in a dialog or at the end, for the next press.
-    <TakeBack autofocus={story.has_stepped_back}/>
+    <TakeBack goes_away={false} autofocus={story.has_stepped_back}/>
     <button
       class="leave"
       class.primary={game.incense_left() == 0 and not game.allows(:listen)}

@@ -345,7 +345,7 @@ test "wherever it was, a press on any part of that place does nothing, but for t
   was = tab.bounding_box(show_passing_button(tab, screen))
   press_at(tab, middle(was), pointer)
   expect tab.count(css(screen)) == 0
-  for (across, down) in [(0.5, 0.5), (0.05, 0.1), (0.95, 0.9), (0.05, 0.9), (0.95, 0.1)] {
+  for (across, down) in [(0.5, 0.5), (0.002, 0.01), (0.998, 0.99), (0.05, 0.9), (0.95, 0.1)] {
     spot = Spot { x: was.x + was.width * across, y: was.y + was.height * down }
     takes_back = covers(tab.bounding_box("Take back"), spot) and tab.is_enabled("Take back")
     before = saved(tab)
@@ -354,4 +354,45 @@ test "wherever it was, a press on any part of that place does nothing, but for t
     expect (saved(tab) != before) == takes_back and not has_dialog(tab)
     expect tab.is_focused("Take back") or tab.is_disabled("Take back")
   }
+}
+
+test "the keyboard works at once, even on the button that has come into that place" {
+  tab = after([])
+  press_at(tab, middle(tab.bounding_box(show_passing_button(tab, "dialog"))), :mouse)
+  tab.press_in("Yes, yes.", "enter")
+  expect gauges(tab)[0] == "Mood 3: cross"
+}
+
+test "a press that's too quick to count still renews the two seconds" {
+  tab = after([])
+  spot = middle(tab.bounding_box(show_passing_button(tab, "dialog")))
+  press_at(tab, spot, :mouse)
+  before = saved(tab)
+  for pause in [300ms, 1.9s] {
+    wait(pause)
+    press_at(tab, spot, :mouse)
+    expect saved(tab) == before
+  }
+
+  wait(2.1s)
+  press_at(tab, spot, :mouse)
+  expect saved(tab) != before
+}
+
+test "a second press takes back another move if it lands on the button in play, however quick" {
+  tab = after([])
+  tab.resize(390, 600)
+  in_dialog = tab.bounding_box(show_passing_button(tab, "dialog"))
+  tab.press("enter")
+  scroll_to(tab, 0.0)
+  scroll_to(tab, tab.bounding_box("Take back").y - in_dialog.y)
+  in_play = tab.bounding_box("Take back")
+  spot = Spot { x: max(in_dialog.x, in_play.x) + 3.0, y: middle(in_dialog).y }
+  expect covers(in_dialog, spot) and covers(in_play, spot)
+
+  _ = show_passing_button(tab, "dialog")
+  press_at(tab, spot, :finger)
+  wait(each(100ms, 1s))
+  press_at(tab, spot, :finger)
+  expect kappa_pile(tab) == ["Your bow"] and not has_dialog(tab)
 }
