@@ -69,6 +69,44 @@ test "trying again restarts the night, and starting another drops it" {
   expect kappa_pile(tab).is_empty() and tab.is_enabled("Gourd")
 }
 
+const warning = "Starting another night drops your attempt at night 1."
+
+test "a lost night is still there after a look at the story, and can be stepped back into" {
+  set_time_limit(120s)
+
+  tab = on_night(1, ["Ask Grandmother", "Good evening to you.", "The blocked sluice", "Question"])
+  click_all(tab, ["Listen", "Listen", "Go home", "Leave", "Back to the story"])
+  tab.reload()
+  choose_night(tab, 1)
+  expect tab.texts(css("#homecoming")) == ["The night is lost"]
+  click_all(tab, ["Back to the story", "Spring nights"])
+  expect tab.texts(css(".night small"))[0] == "Par 3 · No lantern · Lost"
+  expect tab.texts(css(".tally")) == ["0 of 12 lanterns lit. {warning}"]
+  click_all(tab, ["Night 1: The Thaw", "Take back"])
+  expect tab.is_visible("Mood 8: warm") and your_pile(tab).size == 1
+  expect tab.is_visible("Night 1 of 12 · Par 3 · 1 thing left to say")
+  tab.press_in("Only a little, thank you.", "enter")
+  tab.click("Go home")
+  expect tab.texts(css("#homecoming, .score")) == ["Paper lantern", "You won in 4 marks. Par is 3."]
+}
+
+test "so is a won night, which gets no warning, until you try it again" {
+  set_time_limit(120s)
+
+  tab = after([])
+  win_first_night(tab)
+  click_all(tab, ["Back to the story", "Spring nights"])
+  expect tab.texts(css(".night small"))[..2] == ["Par 3 · Gold lantern · Won", "Par 3 · No lantern"]
+  expect tab.texts(css(".tally")) == ["1 of 12 lanterns lit."]
+  tab.click("Night 1: The Thaw")
+  expect tab.texts(css("#homecoming")) == ["Gold lantern"]
+  tab.click(css(".homecoming button", text: "Try again"))
+  expect tab.is_visible("Night 1 of 12 · Par 3 · 4 things left to say")
+    and tab.is_disabled("Take back")
+  tab.click("Spring nights")
+  expect tab.texts(css(".tally")) == ["1 of 12 lanterns lit. {warning}"]
+}
+
 test "a choice that was left open doesn't end an attempt that another tab has taken on" {
   (opener, choice) = each(("Go home", "Leave"), ("Spring nights", "Night 2: The First Ferry"))
   first = on_night(1, [opener])
