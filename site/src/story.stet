@@ -70,6 +70,12 @@ pub fn start_night(take seen: Place?, night: Night) {
   @saved.change(it => it.start_night(seen, night))
 }
 
+pub fn choose_night(take seen: Place?, night: Night) {
+  @stepped_back_to = none
+  report_damage()
+  @saved.change(it => it.choose_night(seen, night))
+}
+
 pub fn set_night_aside(is_set_aside: Bool) {
   @stepped_back_to = none
   report_damage()

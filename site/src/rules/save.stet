@@ -201,6 +201,29 @@ pub fn Saved.start_night(edit self, seen: Place?, night: Night) {
   @spring = kept
 }
 
+// Goes to a night that was chosen in a list that showed the attempt at `seen`.
+pub fn Saved.choose_night(edit self, seen: Place?, night: Night) {
+  // Choosing the attempt's own night never loses a move of it, or that you asked.
+  claim if old @attempt()?.night == night {
+    @place_in_spring() == old @place_in_spring()
+      and @attempt()?.has_asked == old @attempt()?.has_asked
+  }
+
+  // It returns you to that attempt, and any other night that's open starts afresh.
+  claim if old @place_in_spring() == seen and seen?.night == night { @place() == seen }
+  claim if old (@place_in_spring() == seen and seen?.night != night and is_open(@prizes(), night)) {
+    @attempt() == Attempt { night, moves: [], has_asked: false, is_set_aside: false }
+  }
+
+  claim old @place_in_spring() == seen or @place_in_spring() == old @place_in_spring()
+
+  if seen?.night == night and seen?.game().is_over == false {
+    @set_night_aside(false)
+  } else {
+    @start_night(seen, night)
+  }
+}
+
 // Notes that you asked Grandmother. Returns false if the night is no longer at `seen`.
 pub fn Saved.ask_at(edit self, seen: Place) -> Bool {
   claim result == (old @place() == seen and seen.night is not none)

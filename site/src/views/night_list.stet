@@ -15,7 +15,7 @@ pub view NightList(on.close) {
   live under_way = if @seen?.game().is_over == false { @seen?.night } else { none }
 
   fn choose(night: Night) {
-    if night == @under_way { story.set_night_aside(false) } else { story.start_night(@seen, night) }
+    story.choose_night(@seen, night)
     on.close()
   }
 
