@@ -45,7 +45,7 @@ The kappa returns for twelve short puzzles. A night is one evening under the sto
 - **Lanterns.** A win at par without asking Grandmother lights a gold one, and any other win a paper one. Each night keeps its best. Twelve of either kind earn a picture, which hangs in the list and isn't an ending.
 - **The chart** says whether you'd win wherever the last evening's says whether you'd part friends. **Go home** asks first just when you'd lose, and says why. **Bargain** warns that it loses the night.
 - **Ask Grandmother** burns nothing. She names a move that begins a cheapest win and the marks that it burns in all, or says that going home would win, or that no win is left. Her words go at your next move or a reload, but that you asked lasts for the attempt.
-- **One attempt is under way at a time,** and you can switch between it and the story. Choosing its night in the list carries on with it, and choosing another drops it. **Try again** restarts the night at once, and forgets that you asked. No night changes the story or its gallery, and "Start over" changes nothing of spring.
+- **One attempt is kept at a time,** and you can switch between it and the story. Choosing its night in the list returns to it, or to its result if it's over. The list marks it "Under way", "Won" or "Lost". Choosing another night drops it, which the list warns of unless it's won. **Try again** restarts the night at once, and forgets that you asked. No night changes the story or its gallery, and "Start over" changes nothing of spring.
 - **Tabs** share the attempt, and whether it or the story is showing. A move, a question to Grandmother, a restart or a new night is dropped if another tab has gone on since it was offered.
 - **A damaged save** keeps each lantern that can be read, and the attempt's moves before the first unreadable one. An attempt at an unknown night is dropped, and one that can't say whether you asked counts as having asked. Lanterns outlast any change of rules, as endings do.
 
@@ -99,7 +99,7 @@ These hold for any sequence of moves, in the story and in spring, and no sequenc
 
 - A move, "Take back", "Redo this evening" or a fresh start changes nothing if the game has gone on since you chose it, as it may have in another tab. Otherwise a move goes into the save just when it's allowed.
 - Each of those keeps the endings that you've seen, and adds just the one that the story has reached. The same goes for the lanterns, and the one that the attempt has earned.
-- Nothing that you do on a night changes the story's moves or its gallery, and no move, taking back or redo in the story changes spring. Switching between them loses no move.
+- Nothing that you do on a night changes the story's moves or its gallery, and no move, taking back or redo in the story changes spring. Switching between them loses no move, and nor does choosing the attempt's own night, which returns to it even if it's over.
 - Asking Grandmother makes no move, but the attempt remembers that you asked. Moving, taking back and switching to the story don't erase that.
 - The game at any point is its opening with each saved move played in turn, and nothing else.
 - Any move can be taken back, and one press leaves just the moves that you had before it. If an old or edited save ends in moves that aren't allowed, they go with the latest one that was.
@@ -123,7 +123,7 @@ These hold for any sequence of moves, in the story and in spring, and no sequenc
 - **Spring's play and words:** generated nights, against the plain model, against playing on for what the chart, the buttons and "Go home" foretell, and for phrases from another season. The first three nights' openings have examples. That each night has its own trick isn't tested.
 - **Taking back through a reload:** generated mixes of moves and presses, written and read back at each step, against a stack of the earlier games.
 - **Reading a damaged save:** generated saves, with junk among their moves, endings and lanterns.
-- **By examples on the page:** that it shows the game's piles, memories and ending, that each of the five endings can be reached and has its own picture, the gifts, the drawing of the dive, saving, a damaged save, two tabs at once, double clicks, the list of nights, their lanterns and picture, Grandmother's words, where "Take back" is and when it's disabled, that it stays put on four sizes of phone, a second press where it was, the dialog that it skips, the strip at 390 by 800, and that dialogs open at their headings on a small screen.
+- **By examples on the page:** that it shows the game's piles, memories and ending, that each of the five endings can be reached and has its own picture, the gifts, the drawing of the dive, saving, a damaged save, two tabs at once, double clicks, the list of nights and its marks, their lanterns and picture, Grandmother's words, where "Take back" is and when it's disabled, that it stays put on four sizes of phone, a second press where it was, the dialog that it skips, the strip at 390 by 800, and that dialogs open at their headings on a small screen.
 
 How the animations look and how the notes sound aren't tested, and nor is most of the dialogue's wording.
 

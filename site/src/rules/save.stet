@@ -217,7 +217,7 @@ pub fn Saved.choose_night(edit self, seen: Place?, night: Night) {
 
   claim old @place_in_spring() == seen or @place_in_spring() == old @place_in_spring()
 
-  if seen?.night == night and seen?.game().is_over == false {
+  if seen?.night == night {
     @set_night_aside(false)
   } else {
     @start_night(seen, night)

@@ -1,5 +1,5 @@
 import test_tabs { css }
-import ../helpers { after, choose_night, click_all, listen, on_night, standings, win_first_night }
+import ../helpers { after, click_all, listen, on_night, standings, win_first_night }
 
 with test_tabs
 
@@ -9,7 +9,7 @@ test "a win shows its marks, its par and its lantern, and a worse one leaves the
   expect tab.texts(css("#homecoming, .score")) == ["Gold lantern", "You won in 3 marks. Par is 3."]
   expect tab.count(css(".prize.gold")) == 1
   before = standings(tab)
-  choose_night(tab, 1)
+  tab.click(css(".homecoming button", text: "Try again"))
   click_all(tab, ["Good evening to you.", "The blocked sluice", "Question", "Listen", "Listen"])
   click_all(tab, ["Only a little, thank you.", "Go home"])
   expect tab.texts(css("#homecoming, .score")) == ["Paper lantern", "You won in 4 marks. Par is 3."]

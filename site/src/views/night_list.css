@@ -23,5 +23,5 @@ li { margin: 0 }
 
 .night > span { display: grid; gap: 2px }
 .night span span, .night small { color: var(--faint-ink); font-size: 0.84rem }
-.night:enabled:hover, .night.under-way { background: #f9dfe0 }
+.night:enabled:hover, .night.attempted { background: #f9dfe0 }
 .night:disabled { border: 1.5px dashed var(--rule); background: none; box-shadow: none; color: var(--faint-ink); opacity: 1 }

@@ -3,16 +3,29 @@ import widgets/dialog
 import ../art/prints { RiverOfLanterns }
 import ../art/prize { PrizeLantern }
 import ../rules/nights { Night, night_troubles }
+import ../rules/save { Place }
 import ../rules/spring { best_lantern, is_open, nights_won }
+import ../rules/winning { is_winning }
 import ../story
 import ../words/outcomes { lantern_name }
 import ../words/transcript { heading }
 import ../words/troubles { tale }
 
+table Progress | label: Str {
+  under_way    | "Under way"
+  won          | "Won"
+  lost         | "Lost"
+}
+
+fn progress_at(attempt: Place) -> Progress {
+  game = attempt.game()
+  if not game.is_over { :under_way } else if is_winning(game) { :won } else { :lost }
+}
+
 pub view NightList(on.close) {
   var seen = story.place_in_spring  // The attempt as it was when this dialog opened.
 
-  live under_way = if @seen?.game().is_over == false { @seen?.night } else { none }
+  live progress = @seen.map(attempt => progress_at(attempt))
 
   fn choose(night: Night) {
     story.choose_night(@seen, night)
@@ -26,7 +39,7 @@ pub view NightList(on.close) {
     </header>
     <p class="tally">
       "{nights_won(story.prizes)} of {Night.all.size} lanterns lit."
-      if @under_way is some(night) {
+      if @seen?.night is some(night) and @progress != :won {
         " Starting another night drops your attempt at night {night.number()}."
       }
     </p>
@@ -34,7 +47,11 @@ pub view NightList(on.close) {
     <ol class="nights">
       for night in Night.all {
         <li>
-          <NightButton night={night} is_under_way={night == @under_way} on.click={choose(night)}/>
+          <NightButton
+            night={night}
+            progress={if night == @seen?.night { @progress } else { none }}
+            on.click={choose(night)}
+          />
         </li>
       }
     </ol>
@@ -54,16 +71,23 @@ pub view Keepsake() {
   }
 }
 
-view NightButton(night: Night, is_under_way: Bool, ...button) {
+// Only the attempt's own night has any `progress`.
+view NightButton(night: Night, progress: Progress?, ...button) {
   live lantern = best_lantern(story.prizes, night)
-  live is_closed = not is_under_way and not is_open(story.prizes, night)
+  live is_closed = progress is none and not is_open(story.prizes, night)
   live troubles = night_troubles(night).map(trouble => tale(trouble).title).join(" · ")
-  live status = if is_under_way { " · Under way" } else if @is_closed { " · Closed" } else { "" }
+  live status = if progress is some(reached) {
+    " · {reached.label}"
+  } else if @is_closed {
+    " · Closed"
+  } else {
+    ""
+  }
   live standing = "Par {night.par} · {lantern_name(@lantern)}{@status}"
 
   <button
     class="night"
-    class.under-way={is_under_way}
+    class.attempted={progress is not none}
     disabled={@is_closed}
     aria-label={heading(:spring(night))}
     aria-description="{@troubles}. {@standing}"

@@ -21,7 +21,7 @@ test "three nights are open on a first visit, and a win opens just the fourth" {
   tab.click("Close")
   win_first_night(tab)
   tab.click("Choose a night")
-  expect tab.texts(css(".night small"))[0] == "Par 3 · Gold lantern"
+  expect tab.texts(css(".night small"))[0] == "Par 3 · Gold lantern · Won"
   expect tab.is_enabled("Night 4: No for an Answer") and tab.count(css(".night:enabled")) == 4
 }
 
