@@ -1,5 +1,8 @@
 import test_tabs { BrowserTab, css }
-import ../helpers { after, after_spill, click_all, listen, skip_to_next_evening, skip_to_the_end }
+import ../helpers {
+  after, after_spill, click_all, listen, open_at, skip_to_next_evening, skip_to_the_end,
+}
+import ../rules/stories { last_night }
 
 with test_tabs
 
@@ -68,6 +71,22 @@ test "ignoring the kappa earns a grudge that lists every slight, and you can pla
   ]
   tab.click("Play again")
   expect tab.is_visible("Evening 1 of 4 · 7 things left to say")
+}
+
+test "playing again asks first, and Enter or Escape keeps the story" {
+  tab = open_at(last_night)
+  click_all(tab, ["Say farewell", "Leave", "Play again"])
+  expect tab.is_focused("Keep this story")
+  tab.press(each("enter", "escape"))
+  expect outcome(tab) == ["A friendship", "Fish at the Door"]
+  tab.click("Take back")
+  expect tab.is_visible("Evening 4 of 4 · 9 things left to say")
+}
+
+test "agreeing opens a new story, and keeps the ending" {
+  tab = open_at(last_night + [:go_home])
+  click_all(tab, ["Play again", "Start over"])
+  expect tab.is_visible("Evening 1 of 4 · 7 things left to say") and tab.is_visible("Endings 1/5")
 }
 
 test "a friend who's owed five replies never leaves" {
