@@ -186,6 +186,29 @@ test "no button changes a story that its tab hasn't seen" {
   }
 }
 
+// Enter takes the choice that has the focus, in any question that the button asks.
+test "no one button, nor Enter after it, loses more of a story than a move" {
+  set_time_limit(120s)
+
+  // These are in play, in an evening's dialog and under an ending.
+  (evenings, latest) = each((1, `"listen"`), (1, `"go_home"`), (3, `"go_home"`))
+  kept = `{"offer":"bow"}` + `,"go_home"`.repeat(evenings)
+  moves = "{kept},{latest}"
+  tab = open_save(moves)
+  buttons = if tab.count(css("dialog")) > 0 { "dialog button:enabled" } else { "button:enabled" }
+  labels = tab.texts(css(buttons))
+  expect labels.has("Take back")
+  for label in labels {
+    tab.click(css(buttons, text: label))
+    if tab.count(css("dialog")) > 0 { tab.press("enter") }
+    text = tab.stored(:local, "manners-at-the-river") else panic("the save is gone")
+    expect text.contains(kept)
+
+    tab.store(:local, "manners-at-the-river", "\{\"moves\":[{moves}]}")
+    tab.reload()
+  }
+}
+
 // Under other rules, the same moves led to the oath.
 test "the ending on the screen is in the gallery, even if the save was made with another" {
   tab = open_tab("/")
