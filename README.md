@@ -123,7 +123,7 @@ These hold for any sequence of moves, in the story and in spring, and no sequenc
 - **Spring's play and words:** generated nights, against the plain model, against playing on for what the chart, the buttons and "Go home" foretell, and for phrases from another season. The first three nights' openings have examples. That each night has its own trick isn't tested.
 - **Taking back through a reload:** generated mixes of moves and presses, written and read back at each step, against a stack of the earlier games.
 - **Reading a damaged save:** generated saves, with junk among their moves, endings and lanterns.
-- **By examples on the page:** that it shows the game's piles, memories and ending, that each of the five endings can be reached and has its own picture, the gifts, the drawing of the dive, saving, a damaged save, two tabs at once, double clicks, the list of nights and its marks, their lanterns and picture, Grandmother's words, where "Take back" is and when it's disabled, that it stays put on four sizes of phone, a second press where it was, the dialog that it skips, the strip at 390 by 800, and that dialogs open at their headings on a small screen.
+- **By examples on the page:** that it shows the game's piles, memories and ending, that each of the five endings can be reached and has its own picture, the gifts, the drawing of the dive, saving, a damaged save, two tabs at once, double clicks, that no one button erases a story, the list of nights and its marks, their lanterns and picture, Grandmother's words, where "Take back" is and when it's disabled, that it stays put on four sizes of phone, a second press where it was, the dialog that it skips, the strip at 390 by 800, and that dialogs open at their headings on a small screen.
 
 How the animations look and how the notes sound aren't tested, and nor is most of the dialogue's wording.
 
@@ -135,7 +135,7 @@ How the animations look and how the notes sound aren't tested, and nor is most o
 - Requests and answers always burn incense, and a debt counts even if you had none left to answer it.
 - A refusal settles a request. To ask again is a new courtesy.
 - A refill earns one favor that night, which goes to the next request that the kappa reaches, even one that it would have granted anyway. Favors don't add up, so a second refill before then still leaves you one. A bargain gets every favor that night, and always ends in a grudge. You can't leave a dry kappa.
-- **Try again** takes back an evening or the whole story, as if it hadn't happened. The endings that you've seen are kept.
+- **Try again** takes back an evening or the whole story, as if it hadn't happened. The endings that you've seen are kept. **Play again,** under an ending, does the same for the whole story. Both ask first, with the focus on the choice that keeps it.
 - Tabs share one story. If another tab has taken it on since you were offered a choice, yours is dropped, and you're shown the newer story.
 - The browser saves the list of your moves, and a story under way is replayed under today's rules. A saved move that isn't allowed is passed over. The gallery outlasts any change of rules. A browser that's killed can lose its last minute of moves.
 - A damaged save keeps the endings that can be read, and carries on from the moves before the first unreadable one. Text that isn't a save at all, which includes broken JSON, starts afresh. If anything couldn't be read, even an unknown field, a notice says that some of the save was lost. It stays until it's dismissed, and comes back on each visit until the story is next saved.

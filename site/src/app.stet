@@ -16,7 +16,7 @@ view Page() {
   <div class="page light">
     <header><h1>"Manners at the River"</h1><Toolbar/></header>
     if story.game.ending() is some(ending) {
-      <Finale game={story.game} ending={ending} on.restart={story.take_back(story.place, :story)}/>
+      <Finale game={story.game} ending={ending}/>
     } else if story.game.is_over and story.place.night is some(night) {
       <Homecoming
         game={story.game}

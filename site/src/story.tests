@@ -107,7 +107,7 @@ test "an ending goes into the gallery once, and stays there" {
   click_all(tab, ["Try again", "Redo this evening", "Kneel by the river"])
   expect tab.is_visible("Endings 1/5")
   skip_to_the_end(tab)
-  click_all(tab, ["Play again", "Endings 1/5"])
+  click_all(tab, ["Play again", "Start over", "Endings 1/5"])
   expect tab.texts(css(".gallery h3"))
     == ["A friendship", "A friendship", "A friendship", "A grudge", "The Empty Rock"]
   expect tab.count(css(".gallery .print")) == 1
@@ -157,7 +157,15 @@ test "playing again from a tab that slept doesn't erase the story that another h
   tab = after([])
   skip_to_the_end(tab)
   tab.store(:local, "manners-at-the-river", `{"moves":[{"offer":"bow"}]}`, is_heard: false)
+  click_all(tab, ["Play again", "Start over"])
+  expect kappa_pile(tab) == ["Your bow"]
+}
+
+test "nor does agreeing to a question that was left open meanwhile" {
+  tab = open_save(`"go_home","go_home","go_home","go_home"`)
   tab.click("Play again")
+  tab.store(:local, "manners-at-the-river", `{"moves":[{"offer":"bow"}]}`)
+  tab.click("Start over")
   expect kappa_pile(tab) == ["Your bow"]
 }
 
@@ -166,8 +174,14 @@ test "no button changes a story that its tab hasn't seen" {
 
   begun = `{"offer":"bow"}`
   ended = `"go_home","go_home","go_home","go_home"`
-  (here, opener) =
-    each((begun, ""), (begun, "Go home"), (begun, "Try again"), (ended, ""), (ended, "Try again"))
+  (here, opener) = each(
+    (begun, ""),
+    (begun, "Go home"),
+    (begun, "Try again"),
+    (ended, ""),
+    (ended, "Try again"),
+    (ended, "Play again"),
+  )
   buttons = if opener == "" { "button:enabled" } else { "dialog button:enabled" }
   elsewhere = `{"moves":[{"offer":"question"}],"endings":[]}`
 
@@ -216,7 +230,7 @@ test "the ending on the screen is in the gallery, even if the save was made with
   tab.store(:local, "manners-at-the-river", save)
   tab.reload()
   expect tab.is_visible("The Empty Rock") and tab.is_visible("Endings 2/5")
-  tab.click("Play again")
+  click_all(tab, ["Play again", "Start over"])
   expect tab.is_visible("Endings 2/5")
 }
 

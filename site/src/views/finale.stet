@@ -1,15 +1,31 @@
 // The last screen: the ending that you earned, and how things were left.
+import widgets/dialog
 import ../art/prints { Print }
 import ../rules/courtesy { Trouble }
 import ../rules/ending { Ending }
 import ../rules/game { Game }
+import ../story
 import ../words/epilogues { epilogue }
 import ../words/offers { wording }
 import ../words/transcript { memory, tally }
 import ../words/troubles { tale }
 import ./take_back { TakeBack }
 
-pub view Finale(game: Game, ending: Ending, on.restart) {
+action play_again() {
+  skip if running
+
+  seen = copy story.place
+  is_agreed = await dialog.confirm(
+    "Start a new story?",
+    detail: "These four evenings will be gone, and can’t be taken back. You keep the endings that you’ve seen.",
+    accept: "Start over",
+    decline: "Keep this story",
+    is_destructive: true,
+  )
+  if is_agreed { story.take_back(seen, :story) }
+}
+
+pub view Finale(game: Game, ending: Ending) {
   live you_owe = game.ledger.pile(:you)
   live kappa_owes = game.ledger.pile(:kappa)
 
@@ -26,7 +42,7 @@ pub view Finale(game: Game, ending: Ending, on.restart) {
     <p class="story">{epilogue(ending).story}</p>
     <div class="row">
       <TakeBack/>
-      <button class="primary" on.click={if event.click_count < 2 { on.restart() }}>
+      <button class="primary" on.click={if event.click_count < 2 { play_again() }}>
         "Play again"
       </button>
     </div>

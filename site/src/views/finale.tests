@@ -69,7 +69,7 @@ test "ignoring the kappa earns a grudge that lists every slight, and you can pla
     "On the third evening, I offered you my hand.",
     "On the fourth evening, I wished you a fine moon.",
   ]
-  tab.click("Play again")
+  click_all(tab, ["Play again", "Start over"])
   expect tab.is_visible("Evening 1 of 4 · 7 things left to say")
 }
 
