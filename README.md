@@ -20,7 +20,7 @@ Ask for help, pile courtesies on top of the request, and then **Listen** as the 
 - **It's free.** Marks that you take back don't count against par, and it doesn't rule out gold.
 - **It undoes only moves.** You keep an ending that you've seen and a lantern that you've lit, with the night that it opened, even if you take back going home. Asking Grandmother isn't a move, so that still rules out gold for the attempt. Her latest words come back if you take back the moves made since, and go for good if you step back further.
 - **Stepping back to the start of an evening** doesn't open its dialog in that tab. Going home into it again does, and so does a reload there, as at the start of any evening.
-- **A second press can't make a move.** Once you click or tap it in a dialog, under an ending or on a night's result, a click or tap where it was does nothing, unless that lands on "Take back". This lasts until two seconds pass without one. The rest of the page and the keyboard work at once.
+- **Pressing the same spot again doesn't make a move.** Once you click or tap it in a dialog, under an ending or on a night's result, a click or tap where it was does nothing, unless that lands on "Take back". This lasts until two seconds pass without one. The rest of the page and the keyboard work at once.
 - **A press is dropped** if another tab has gone on since the button was drawn. A saved move that isn't allowed never costs a press.
 
 ## What the page foretells
@@ -86,7 +86,7 @@ These hold for any sequence of moves, in the story and in spring, and no sequenc
 - Grandmother uses none of her three ways of urging you to hear the pile out if the friendship is safe and she foresees that it then wouldn't be.
 - She doesn't tell you to leave if she foresees that some listening would mend a trouble and leave the friendship safe. If the whole pile wouldn't, and the dish isn't dry, she tells you to stop partway. The point that she picks is the earliest safe one with the most troubles mended.
 - With no incense left and no such mending, she tells you to leave if you'd part friends now and she foresees a grudge once the pile is heard.
-- That she foresees rightly, including what's safe, is only tested. So are the count in her words, and that she warns at no other time.
+- That she foresees rightly, including what's safe, is only tested. So are the count in her words, her warning while incense is left, her naming a stop that mends nothing, and that she warns at no other time.
 - The list of waiting requests has just those on the kappa's pile. Its order, and what a dry dish's buttons say of it, are only tested.
 
 **Spring**
@@ -99,7 +99,7 @@ These hold for any sequence of moves, in the story and in spring, and no sequenc
 
 - A move, "Take back", "Redo this evening" or a fresh start changes nothing if the game has gone on since you chose it, as it may have in another tab. Otherwise a move goes into the save just when it's allowed.
 - Each of those keeps the endings that you've seen, and adds just the one that the story has reached. The same goes for the lanterns, and the one that the attempt has earned.
-- Nothing that you do on a night changes the story's moves or its gallery, and no move, taking back or redo in the story changes spring. Switching between them loses no move, and nor does choosing the attempt's own night, which returns to it even if it's over.
+- Nothing that you do on a night changes the story's moves or its gallery, and no move, taking back or redo in the story changes spring. Switching between them loses no move, and nor does choosing the attempt's own night. That returns you to it even if it's over, unless another tab has gone on.
 - Asking Grandmother makes no move, but the attempt remembers that you asked. Moving, taking back and switching to the story don't erase that.
 - The game at any point is its opening with each saved move played in turn, and nothing else.
 - Any move can be taken back, and one press leaves just the moves that you had before it. If an old or edited save ends in moves that aren't allowed, they go with the latest one that was.

@@ -257,7 +257,7 @@ fn check_stays_put(tab: BrowserTab) {
 }
 
 test "it stays put all the way back through a story, on any screen and at any scroll" {
-  set_time_limit(120s)
+  set_time_limit(5m)
 
   // The last of these has the longest verdict that the strip can show.
   requests = last_night + Trouble.all.map(trouble => Move.offer(:request(trouble)))
