@@ -217,11 +217,7 @@ pub fn Saved.choose_night(edit self, seen: Place?, night: Night) {
 
   claim old @place_in_spring() == seen or @place_in_spring() == old @place_in_spring()
 
-  if seen?.night == night {
-    @set_night_aside(false)
-  } else {
-    @start_night(seen, night)
-  }
+  if seen?.night == night { @set_night_aside(false) } else { @start_night(seen, night) }
 }
 
 // Notes that you asked Grandmother. Returns false if the night is no longer at `seen`.
