@@ -7,7 +7,7 @@ A conversation puzzle in HTML and SVG. You have four evenings to get a kappa's h
     stet prove          # proves the claims
     stet release        # writes the site to site/dist
 
-It's written in Stet, whose pages are experimental, and has been tried only in Chromium.
+It's written in Stet, whose pages are experimental, and has been tried only in Chromium. The released site must be served at the top of its site, and not in a subfolder.
 
 ## How to play
 
@@ -137,7 +137,7 @@ How the animations look and how the notes sound aren't tested, and nor is most o
 - A refill earns one favor that night, which goes to the next request that the kappa reaches, even one that it would have granted anyway. Favors don't add up, so a second refill before then still leaves you one. A bargain gets every favor that night, and always ends in a grudge. You can't leave a dry kappa.
 - **Try again** takes back an evening or the whole story, as if it hadn't happened. The endings that you've seen are kept. **Play again,** under an ending, does the same for the whole story. Both ask first, with the focus on the choice that keeps it.
 - Tabs share one story. If another tab has taken it on since you were offered a choice, yours is dropped, and you're shown the newer story.
-- The browser saves the list of your moves, and a story under way is replayed under today's rules. A saved move that isn't allowed is passed over. The gallery outlasts any change of rules. A browser that's killed can lose its last minute of moves.
+- The browser saves the list of your moves, and a story under way is replayed under today's rules. A saved move that isn't allowed is passed over. The gallery outlasts any change of rules. A browser that's killed can lose its last minute of moves, and a new lantern or ending along with them.
 - A damaged save keeps the endings that can be read, and carries on from the moves before the first unreadable one. Text that isn't a save at all, which includes broken JSON, starts afresh. If anything couldn't be read, even an unknown field, a notice says that some of the save was lost. It stays until it's dismissed, and comes back on each visit until the story is next saved.
 
 ## The code
