@@ -1,6 +1,7 @@
 import test_tabs { BrowserTab, css, open_tab, wait }
 import ./helpers {
-  after, after_spill, click_all, kappa_pile, skip_to_next_evening, skip_to_the_end, your_pile,
+  after, after_spill, click_all, kappa_pile, on_night, skip_to_next_evening, skip_to_the_end,
+  your_pile,
 }
 
 with test_tabs
@@ -77,6 +78,25 @@ test "a save that's damaged while the page is open gets one notice, even in a ta
   tab.click("Dismiss")
   wait(1s)
   expect not tab.is_visible(notice)
+}
+
+test "on a night too, every change reports damage that its tab hadn't heard of" {
+  tab = on_night(1, ["Bow"])
+  text = tab.stored(:local, "manners-at-the-river") else panic("nothing was saved")
+  spoiled = text.replace(`"endings":[]`, `"endings":["picnic"]`)
+  tab.store(:local, "manners-at-the-river", spoiled, is_heard: false)
+  expect not tab.is_visible(notice)
+  click_all(
+    tab,
+    each(
+      ["Take back"],
+      ["Ask Grandmother"],
+      ["Try again"],
+      ["Back to the story"],
+      ["Spring nights", "Night 2: The First Ferry"],
+    ),
+  )
+  expect tab.is_visible(notice)
 }
 
 test "the notice stays, even if the readable moves end at a new evening or at the farewell" {

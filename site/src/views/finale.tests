@@ -83,6 +83,20 @@ test "playing again asks first, and Enter or Escape keeps the story" {
   expect tab.is_visible("Evening 4 of 4 · 9 things left to say")
 }
 
+test "a double click asks once, and the story that's kept can have its last evening redone" {
+  tab = open_at(last_night)
+  click_all(tab, ["Say farewell", "Leave"])
+  tab.double_click("Play again")
+  expect tab.count(css("dialog")) == 1
+  tab.click("Keep this story")
+  expect tab.count(css("dialog")) == 0 and outcome(tab) == ["A friendship", "Fish at the Door"]
+  click_all(tab, ["Try again", "Redo this evening"])
+  expect tab.texts(css(".arrival h2")) == ["The fourth evening"]
+  tab.click("Kneel by the river")
+  expect tab.is_visible("Evening 4 of 4 · 10 things left to say") and tab.is_visible("Endings 1/5")
+  expect tab.is_visible("Mood 5: wary") and tab.is_visible("You owe 1")
+}
+
 test "agreeing opens a new story, and keeps the ending" {
   tab = open_at(last_night + [:go_home])
   click_all(tab, ["Play again", "Start over"])

@@ -1,5 +1,6 @@
 import test_tabs { BrowserTab, css, wait }
-import ../helpers { after, click_all, on_night }
+import ../helpers { after, choose_night, click_all, listen, on_night, open_at }
+import ../rules/stories { last_night }
 
 with test_tabs
 
@@ -57,6 +58,14 @@ test "a reload doesn't forget that you asked, but a fresh attempt does" {
   expect lantern(tab) == ["Gold lantern"]
 }
 
+test "the save says that you asked, under the name that old saves have for it" {
+  tab = on_night(2, ["Bow", "Ask Grandmother"])
+  attempt =
+    `{"night":"passing_bow","moves":[{"offer":"bow"}],"has_asked":true,"is_set_aside":false}`
+  expect tab.stored(:local, "manners-at-the-river")
+    == `{"moves":[],"endings":[],"spring":{"attempt":` + attempt + `,"lanterns":[]}}`
+}
+
 test "asking in another tab counts, and a restart there silences her here" {
   first = on_night(2, ["Ask Grandmother"])
   second = after(["Try again"])
@@ -95,4 +104,37 @@ test "over a dry dish she names the refill, which wins, and gives up after a bar
   click_all(tab, ["Refill the dish", "Listen", "Listen", "Only a little, thank you."])
   click_all(tab, ["It was only water.", "Go home"])
   expect tab.is_visible("You won in 5 marks. Par is 5.")
+}
+
+test "on the last evening she counts down to a stop that lies beyond a spill" {
+  tab = open_at(last_night)
+  click_all(tab, ["The blocked sluice", "Gourd", "Question", "The miller’s arm"])
+  click_all(tab, ["Bow", "Bow", "Sake", "Question"])
+  expect her_words(tab) == ["Listen five times, refilling at any spill, and stop there."]
+  listen(tab, 4)
+  tab.click("Refill the dish")
+  expect her_words(tab) == ["Listen once, and stop there."]
+  tab.click("Listen")
+  expect tab.texts(css(".mended b")) == ["The miller’s arm"]
+  expect tab.is_visible("Mood 9: warm") and tab.is_visible("You owe 3")
+}
+
+test "she leaves a dry dish to you, and then says to ask, whichever you chose" {
+  tab = after([gracious, "Bow", "Bow", "Bow", "Cucumber"])
+  listen(tab, 4)
+  expect her_words(tab) == ["Anyone can be polite to the strong. Now we shall see."]
+  tab.click("Refill the dish")
+  expect her_words(tab) == ["It can’t refuse you now. Ask!"]
+  click_all(tab, ["Take back", "Bargain"])
+  expect her_words(tab) == ["It can’t refuse you now. Ask!"]
+}
+
+test "her words outlast a move that's taken back in the story, but not a reload" {
+  tab = on_night(2, ["The great catfish"])
+  expect ask(tab) == way("Choose ‘Gourd’.", 3)
+  click_all(tab, ["Back to the story", "Bow", "Take back"])
+  choose_night(tab, 2)
+  expect her_words(tab) == way("Choose ‘Gourd’.", 3)
+  tab.reload()
+  expect tab.is_visible("You have asked, so a win will light a paper lantern.")
 }

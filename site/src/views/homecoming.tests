@@ -29,6 +29,21 @@ test "one debt loses the night, after a warning, and the kappa recalls it" {
   expect standings(tab)[3] == "Par 5 · No lantern · Closed"
 }
 
+test "the list returns to a lost night's result, until another night takes its place" {
+  tab = on_night(1, ["Good evening to you.", "Go home", "Leave"])
+  lost: List<Text> = [
+    "The night is lost",
+    "The blocked sluice: not mended.",
+    "You left nothing unanswered. I checked twice.",
+  ]
+  expect tab.texts(css("#homecoming, .reasons li, .remembered q")) == lost
+  click_all(tab, ["Choose a night", "Night 1: The Thaw"])
+  expect tab.count(css("dialog")) == 0
+  expect tab.texts(css("#homecoming, .reasons li, .remembered q")) == lost
+  click_all(tab, ["Choose a night", "Night 2: The First Ferry"])
+  expect standings(tab)[..2] == ["Par 3 · No lantern", "Par 3 · No lantern · Under way"]
+}
+
 test "a bargain mends the ford and loses the night, but earns no ending" {
   tab = on_night(3, ["Good evening to you.", "Bow", "Sake"])
   expect tab.is_visible("Mood 7: warm")

@@ -89,6 +89,19 @@ test "after stepping back to an evening's start, a redo of it still opens its di
   expect tab.is_visible("Kneel by the river")
 }
 
+test "so does coming back from a night, though just a look at the list doesn't" {
+  tab = after([])
+  skip_to_next_evening(tab)
+  click_all(tab, ["Bow", "Take back"])
+  expect not has_dialog(tab)
+  click_all(tab, ["Spring nights", "Close"])
+  expect not has_dialog(tab)
+  choose_night(tab, 1)
+  tab.click("Back to the story")
+  expect tab.texts(css(".arrival h2, .arrival li"))
+    == ["The second evening", "On the first evening, I wished you good evening."]
+}
+
 test "a visitor leaves with the move, and its mark doesn't count against par" {
   tab = on_night(2, ["The great catfish", "Bow"])
   expect kappa_pile(tab).size == 3 and tab.count(css(".boat")) == 1
