@@ -46,11 +46,11 @@ pub fn play_after(take seen: Place, move: Move) {
 }
 
 // Undoes the latest move, unless another tab has gone on since this one was drawn.
-pub fn take_back_move() {
+pub fn take_back() {
   seen = copy @place
   @considering = none
   report_damage()
-  if not @saved.change(it => it.take_back_move(seen)) { return }
+  if not @saved.change(it => it.take_back(seen)) { return }
   @stepped_back_to = @place
 
   // Otherwise making the same move again would bring back her words, unasked.
@@ -58,10 +58,10 @@ pub fn take_back_move() {
 }
 
 // This too does nothing if another tab has taken the story on from `seen`.
-pub fn take_back(take seen: Place, extent: Extent) {
+pub fn retry_story(take seen: Place, extent: Extent) {
   @stepped_back_to = none
   report_damage()
-  @saved.change(it => it.take_back(seen, extent))
+  @saved.change(it => it.retry_story(seen, extent))
 }
 
 // Nor does this, if another tab has taken the attempt on from `seen`.

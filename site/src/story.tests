@@ -112,7 +112,7 @@ test "redoing an evening keeps the ones before it, and starting over doesn't" {
   expect kappa_pile(tab) == ["Your sake", "Praise for its shell"]
   click_all(tab, ["Try again", "Redo this evening", "Kneel by the river"])
 
-  // With nothing said tonight, a second redo has nothing to take back.
+  // With nothing said tonight, a second redo has nothing to erase.
   click_all(tab, ["Try again", "Redo this evening"])
   expect kappa_pile(tab) == ["Praise for its shell"] and tab.is_enabled("Sake")
   click_all(tab, ["Try again", "Start over"])
@@ -161,7 +161,7 @@ test "a meeting opens with the kappa's memories, even if the save's last move is
   expect tab.texts(css(".arrival li")) == ["On the first evening, I wished you good evening."]
 }
 
-test "a redo that was left open doesn't take back an evening that another tab has played since" {
+test "a redo that was left open doesn't erase an evening that another tab has played since" {
   first = after(["Bow", "Try again"])
   second = after([])
   skip_to_next_evening(second)

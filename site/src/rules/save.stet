@@ -29,7 +29,7 @@ pub type Saved {
     }
   }
   // No night changes the story or its gallery, and nothing in the story changes spring.
-  claim every method except [play_after, take_back, take_back_move, keep_ending] {
+  claim every method except [play_after, retry_story, take_back, keep_ending] {
     @moves == old @moves and @endings == old @endings
   }
   claim every method {
@@ -139,7 +139,7 @@ pub fn Saved.play_after(edit self, seen: Place, move: Move) -> Bool {
 
 // Undoes the latest move that led to `seen`. Returns false at the opening, or if the save is no
 // longer there.
-pub fn Saved.take_back_move(edit self, seen: Place) -> Bool {
+pub fn Saved.take_back(edit self, seen: Place) -> Bool {
   claim result == (old @place() == seen and any at in 0..seen.moves.size { was_made(seen, at) })
   claim result or identical(self, old self)
 
@@ -182,7 +182,7 @@ pub proof fn a_slip_can_be_undone(before: Saved, move: Move) {
 fn after_slip(before: Saved, move: Move) -> Saved? {
   var saved = before
   if not saved.play_after(before.place(), move) { return none }
-  if saved.take_back_move(saved.place()) { saved } else { none }
+  if saved.take_back(saved.place()) { saved } else { none }
 }
 
 // Starts `night` afresh, unless the attempt that it would drop has gone on from `seen`.
@@ -240,11 +240,11 @@ pub fn Saved.set_night_aside(edit self, is_set_aside: Bool) {
   if edit @spring is some(kept) { kept.set_aside(is_set_aside) }
 }
 
-// How much of the story to take back. The latest evening includes a farewell that ended it.
+// How much of the story "Try again" erases. The latest evening includes a farewell that ended it.
 pub type Extent = evening | story
 
 // Does nothing if the story has gone on from `seen`, so only moves that you saw can be lost.
-pub fn Saved.take_back(edit self, seen: Place, extent: Extent) {
+pub fn Saved.retry_story(edit self, seen: Place, extent: Extent) {
   claim (old @place() == seen and seen.night is none) or identical(self, old self)
   claim @moves.is_prefix_of(old @moves)
   claim if old @place() == seen and seen.night is none and extent == :story { @moves.is_empty() }

@@ -13,7 +13,7 @@ test "a redo returns to the game as it was when the evening began" (seed: u32, s
 
     var saved = Saved { moves }
     expect saved.place().fresh_from() == start
-    saved.take_back(Place { moves }, :evening)
+    saved.retry_story(Place { moves }, :evening)
     expect replay(saved.moves) == at_dusk
   }
 }
@@ -23,7 +23,7 @@ test "a story saves each move, and its ending once" (seed: u32) {
   ending = replay(story).ending() else panic("the story isn't over")
   var saved = Saved()
   for _ in 0..2 {
-    saved.take_back(Place { moves: story }, :story)
+    saved.retry_story(Place { moves: story }, :story)
     for at, move in story { expect saved.play_after(Place { moves: story[..at] }, move) }
     expect saved.moves == story and saved.endings == [ending]
   }
@@ -117,10 +117,10 @@ test "a choice is dropped if it was made in the story, another night or an earli
     Place { night: :warm_word, moves: [] },
   )
   expect not saved.play_after(seen, bow) and not saved.ask_at(seen)
-  expect not saved.take_back_move(seen)
+  expect not saved.take_back(seen)
   saved.start_night(seen, :spill)
   saved.start_night(none, :spill)
-  saved.take_back(seen, :story)
+  saved.retry_story(seen, :story)
   expect saved == before
 }
 
@@ -143,7 +143,7 @@ test "after any mix of moves and taking back, the game is as the remaining moves
   for _ in 0..60 {
     choices = all_moves.filter(move => game.allows(move))
     if choices.is_empty() or rng.below(3) == 0 {
-      expect saved.take_back_move(saved.place()) == not earlier.is_empty()
+      expect saved.take_back(saved.place()) == not earlier.is_empty()
       if earlier.pop() is some(before) { game = before }
     } else {
       move = choices[rng.below(choices.size)]
@@ -180,10 +180,10 @@ test "each press undoes one move, from the end to the opening, whatever else the
 
   (endings, prizes) = (saved.endings_seen(), saved.prizes())
   for before in earlier.reversed() {
-    expect saved.take_back_move(saved.place()) and saved.place().game() == before
+    expect saved.take_back(saved.place()) and saved.place().game() == before
   }
 
-  expect not saved.take_back_move(saved.place())
+  expect not saved.take_back(saved.place())
   expect saved.endings_seen() == endings and saved.prizes() == prizes
 }
 
@@ -192,11 +192,11 @@ test "marks that are taken back don't cost gold, though asking does" {
   var saved = at_opening(night)
   expect saved.play_after(saved.place(), bow)
   if asks { expect saved.ask_at(saved.place()) }
-  expect saved.take_back_move(saved.place())
+  expect saved.take_back(saved.place())
   way = cheapest_win(saved.place().game()) else panic("the night can't be won")
   for move in way.moves { expect saved.play_after(saved.place(), move) }
 
-  expect saved.take_back_move(saved.place()) and not saved.place().game().is_over
+  expect saved.take_back(saved.place()) and not saved.place().game().is_over
   expect saved.prizes() == [Prize { night, lantern: if asks { :paper } else { :gold } }]
 }
 

@@ -73,7 +73,7 @@ view Restart(on.close) {
         <button
           class="primary"
           on.click={
-            story.take_back(@seen, :evening)
+            story.retry_story(@seen, :evening)
             on.close()
           }
         >
@@ -81,7 +81,7 @@ view Restart(on.close) {
         </button>
         <button
           on.click={
-            story.take_back(@seen, :story)
+            story.retry_story(@seen, :story)
             on.close()
           }
         >
