@@ -44,8 +44,9 @@ fn fewest_marks(game: Game, edit known: Map<Position, Size?>) -> Size? {
   if known.get(position) is some(marks) { return marks }
 
   var costs: List<Size> = if is_winning(game) { [game.burned] } else { [] }
-  to_ask = game.troubles().count(it => not game.mended.has(it) and not game.has_asked(it))
-  if position.you_owe + to_ask <= game.incense_left() {
+  to_request =
+    game.troubles().count(it => not game.mended.has(it) and not game.is_request_waiting(it))
+  if position.you_owe + to_request <= game.incense_left() {
     for move in moves_but_leaving.filter(move => game.allows(move)) {
       var next = copy game
       _ = next.play(move)

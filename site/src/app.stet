@@ -21,7 +21,7 @@ view Page() {
       <Homecoming
         game={story.game}
         night={night}
-        has_asked={story.has_asked}
+        has_asked_grandmother={story.has_asked_grandmother}
         on.restart={story.start_night(story.place, night)}
       />
     } else {

@@ -15,7 +15,7 @@ pub live place = @saved.value.place()
 pub live endings_seen = @saved.value.endings_seen()
 pub live game = @place.game()
 pub live place_in_spring = @saved.value.place_in_spring()
-pub live has_asked = @saved.value.attempt()?.has_asked == true
+pub live has_asked_grandmother = @saved.value.attempt()?.has_asked_grandmother == true
 pub live prizes = @saved.value.prizes()
 
 // The events from this position on came of the latest move.
@@ -85,12 +85,12 @@ pub fn set_night_aside(is_set_aside: Bool) {
 // Where you last asked Grandmother. Her words last only as long as you stay there.
 var asked_at: Place? = none
 
-pub live is_advised = @has_asked and @asked_at == @place
+pub live is_advised = @has_asked_grandmother and @asked_at == @place
 
-pub fn ask() {
+pub fn ask_grandmother() {
   seen = copy @place
   report_damage()
-  if @saved.change(it => it.ask_at(seen)) { @asked_at = seen }
+  if @saved.change(it => it.ask_grandmother(seen)) { @asked_at = seen }
 }
 
 task check_on_opening {

@@ -128,13 +128,13 @@ spec fn is_best_stop(game: Game, stop: Int, last: Int) -> Bool {
 
 // The troubles whose requests are on the kappa's pile, in the order that it will reach them.
 pub fn requests_waiting(game: Game) -> List<Trouble> {
-  claim every trouble: Trouble { result.has(trouble) == game.has_asked(trouble) }
+  claim every trouble: Trouble { result.has(trouble) == game.is_request_waiting(trouble) }
 
   offers = game.ledger.pile(:kappa).reversed().map(id => game.ledger.offer_at(id))
   offers.filter_map(offer => if offer is :request(trouble) { some(trouble) } else { none })
 }
 
 // Whether you could make a new request once you'd made `move`.
-pub fn can_ask_after(take game: Game, move: Move) -> Bool {
+pub fn can_request_after(take game: Game, move: Move) -> Bool {
   game.play(move) and Trouble.all.any(trouble => game.allows(:offer(:request(trouble))))
 }

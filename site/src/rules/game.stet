@@ -117,7 +117,8 @@ pub fn Game.is_dry(self) -> Bool { @temper.water == 0 }
 
 pub fn Game.troubles(self) -> List<Trouble> { @occasion.troubles() }
 
-pub fn Game.has_asked(self, trouble: Trouble) -> Bool {
+// Whether a request about `trouble` is on the kappa's pile.
+pub fn Game.is_request_waiting(self, trouble: Trouble) -> Bool {
   claim result == any id: Size { @ledger.open_request(id) == trouble }
 
   @ledger.pile(:kappa).any(id => @ledger.offer_at(id) == :request(trouble))
@@ -171,7 +172,7 @@ fn Game.can_offer(self, offer: Offer) -> Bool {
   match offer {
     :gift(gift) => @basket.has(gift)
     :request(trouble) =>
-      @troubles().has(trouble) and not @mended.has(trouble) and not @has_asked(trouble)
+      @troubles().has(trouble) and not @mended.has(trouble) and not @is_request_waiting(trouble)
     else => true
   }
 }
@@ -417,7 +418,7 @@ pub proof fn may_speak_while_incense_burns(game: Game, manner: Manner, offer: Of
       :gift(gift) => game.basket.has(gift)
       :request(trouble) => has_come_to_light(trouble, game.occasion)
         and not game.mended.has(trouble)
-        and not game.has_asked(trouble)
+        and not game.is_request_waiting(trouble)
       else => true
     })
 }

@@ -115,7 +115,7 @@ test "a refill earns one favor, and a bargain every favor" {
 
 test "favors that aren't asked that night are lost" {
   game = replay(to_spill + [each(Move.refill, Move.bargain), :go_home, :listen])
-  expect game.mended.is_empty() and not game.has_asked(:sluice)
+  expect game.mended.is_empty() and not game.is_request_waiting(:sluice)
 }
 
 test "a bargain is remembered to the end" {

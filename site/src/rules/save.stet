@@ -128,7 +128,7 @@ pub fn Saved.play_after(edit self, seen: Place, move: Move) -> Bool {
     identical(self, old self)
   }
 
-  claim @attempt()?.has_asked == old @attempt()?.has_asked
+  claim @attempt()?.has_asked_grandmother == old @attempt()?.has_asked_grandmother
 
   if @place() != seen or not @place().game().allows(move) { return false }
   if seen.night is not none and edit @spring is some(kept) { return kept.play(move) }
@@ -159,7 +159,7 @@ pub fn Saved.take_back(edit self, seen: Place) -> Bool {
     @moves == old @moves and @endings == old @endings
   }
 
-  claim @attempt()?.has_asked == old @attempt()?.has_asked
+  claim @attempt()?.has_asked_grandmother == old @attempt()?.has_asked_grandmother
 
   if @place() != seen { return false }
   count = seen.before_latest() else return false
@@ -190,7 +190,7 @@ pub fn Saved.start_night(edit self, seen: Place?, night: Night) {
   claim old @place_in_spring() == seen or identical(self, old self)
   claim if old (@place_in_spring() == seen
       and (is_open(@prizes(), night) or @attempt()?.night == night)) {
-    @attempt() == Attempt { night, moves: [], has_asked: false, is_set_aside: false }
+    @attempt() == Attempt { night, moves: [], has_asked_grandmother: false, is_set_aside: false }
   } else {
     @attempt() == old @attempt()
   }
@@ -206,13 +206,13 @@ pub fn Saved.choose_night(edit self, seen: Place?, night: Night) {
   // Choosing the attempt's own night never loses a move of it, or that you asked.
   claim if old @attempt()?.night == night {
     @place_in_spring() == old @place_in_spring()
-      and @attempt()?.has_asked == old @attempt()?.has_asked
+      and @attempt()?.has_asked_grandmother == old @attempt()?.has_asked_grandmother
   }
 
   // It returns you to that attempt, and any other night that's open starts afresh.
   claim if old @place_in_spring() == seen and seen?.night == night { @place() == seen }
   claim if old (@place_in_spring() == seen and seen?.night != night and is_open(@prizes(), night)) {
-    @attempt() == Attempt { night, moves: [], has_asked: false, is_set_aside: false }
+    @attempt() == Attempt { night, moves: [], has_asked_grandmother: false, is_set_aside: false }
   }
 
   claim old @place_in_spring() == seen or @place_in_spring() == old @place_in_spring()
@@ -221,21 +221,23 @@ pub fn Saved.choose_night(edit self, seen: Place?, night: Night) {
 }
 
 // Notes that you asked Grandmother. Returns false if the night is no longer at `seen`.
-pub fn Saved.ask_at(edit self, seen: Place) -> Bool {
+pub fn Saved.ask_grandmother(edit self, seen: Place) -> Bool {
   claim result == (old @place() == seen and seen.night is not none)
   claim result or identical(self, old self)
   claim @place() == old @place()
-  claim if result and not (old @place()).game().is_over { @attempt()?.has_asked == true }
+  claim if result and not (old @place()).game().is_over {
+    @attempt()?.has_asked_grandmother == true
+  }
 
   if @place() != seen or seen.night is none { return false }
-  if edit @spring is some(kept) { kept.ask() }
+  if edit @spring is some(kept) { kept.ask_grandmother() }
   true
 }
 
 // Switches between the story and the attempt, and loses neither.
 pub fn Saved.set_night_aside(edit self, is_set_aside: Bool) {
   claim @moves == old @moves and @place_in_spring() == old @place_in_spring()
-  claim @attempt()?.has_asked == old @attempt()?.has_asked
+  claim @attempt()?.has_asked_grandmother == old @attempt()?.has_asked_grandmother
 
   if edit @spring is some(kept) { kept.set_aside(is_set_aside) }
 }

@@ -116,7 +116,7 @@ test "a choice is dropped if it was made in the story, another night or an earli
     Place { night: :passing_bow, moves: [bow] },
     Place { night: :warm_word, moves: [] },
   )
-  expect not saved.play_after(seen, bow) and not saved.ask_at(seen)
+  expect not saved.play_after(seen, bow) and not saved.ask_grandmother(seen)
   expect not saved.take_back(seen)
   saved.start_night(seen, :spill)
   saved.start_night(none, :spill)
@@ -191,7 +191,7 @@ test "marks that are taken back don't cost gold, though asking does" {
   (night, asks) = (each(Night.warm_word, :spill), each(true, false))
   var saved = at_opening(night)
   expect saved.play_after(saved.place(), bow)
-  if asks { expect saved.ask_at(saved.place()) }
+  if asks { expect saved.ask_grandmother(saved.place()) }
   expect saved.take_back(saved.place())
   way = cheapest_win(saved.place().game()) else panic("the night can't be won")
   for move in way.moves { expect saved.play_after(saved.place(), move) }
@@ -228,7 +228,7 @@ test "junk in spring costs the moves after it, and no lantern" (
   cases: List<(Text, Text, Attempt?)> = [
     (attempt_text(), spoiled(lit, junk, later_lit), fresh),
     (attempt_text(moves: spoiled(moves, junk, later_moves)), all_lit, Attempt { ..fresh, moves }),
-    (attempt_text(has_asked: junk.text), all_lit, Attempt { ..fresh, has_asked: true }),
+    (attempt_text(has_asked: junk.text), all_lit, Attempt { ..fresh, has_asked_grandmother: true }),
     (attempt_text(night: junk.text), all_lit, none),
     ("[]", all_lit, none),
   ]

@@ -54,14 +54,14 @@ fn sketch(game: Game) -> Sketch {
 }
 
 // There's no bargain, since it always loses.
-type Step = answer(Manner) | ask(Trouble) | pay_blank | listen | hear_blank_as(Offer) | refill
+type Step = answer(Manner) | request(Trouble) | pay_blank | listen | hear_blank_as(Offer) | refill
 
 const small_talk: List<Offer> =
   [Offer.bow, :compliment, :question, :apology] + Gift.all.map(gift => Offer.gift(gift))
 
 // Of several wins that are as cheap, the search finds the one whose steps come first here.
 const all_steps: List<Step> = [Step.refill, :answer(:gracious)]
-  + Trouble.all.map(trouble => Step.ask(trouble))
+  + Trouble.all.map(trouble => Step.request(trouble))
   + [Step.pay_blank, :listen]
   + small_talk.map(offer => Step.hear_blank_as(offer))
   + [Step.answer(:blunt)]
@@ -85,7 +85,7 @@ fn fill_in(steps: [Step]) -> List<Move> {
     if step is :hear_blank_as(offer) { chosen.push(offer) }
     moves.push(match step {
       :answer(manner) => :answer(manner)
-      :ask(trouble) => :offer(:request(trouble))
+      :request(trouble) => :offer(:request(trouble))
       :pay_blank => :offer(chosen.pop() else panic("a win leaves no blank unheard"))
       :listen | :hear_blank_as(_) => :listen
       :refill => :refill
@@ -99,10 +99,10 @@ fn fill_in(steps: [Step]) -> List<Move> {
 // can only be mended as a favor, so you'll also have to answer the pearl that comes with a refill.
 fn Sketch.fewest_marks(self) -> Int {
   pearls = if @unmended.has(:ford) and @temper.mood() != :grateful { 1 } else { 0 }
-  @burned + @you_owe + pearls + @unmended.count(trouble => not @has_asked(trouble))
+  @burned + @you_owe + pearls + @unmended.count(trouble => not @is_request_waiting(trouble))
 }
 
-fn Sketch.has_asked(self, trouble: Trouble) -> Bool { @pile.has(some(:request(trouble))) }
+fn Sketch.is_request_waiting(self, trouble: Trouble) -> Bool { @pile.has(some(:request(trouble))) }
 
 fn Sketch.is_winning(self) -> Bool {
   is_square = @pile.is_empty() and @you_owe == 0
@@ -114,7 +114,7 @@ fn Sketch.allows(self, step: Step) -> Bool {
   may_speak = @burned < @occasion.incense()
   match step {
     :answer(_) => may_speak and @you_owe > 0
-    :ask(trouble) => may_speak and @unmended.has(trouble) and not @has_asked(trouble)
+    :request(trouble) => may_speak and @unmended.has(trouble) and not @is_request_waiting(trouble)
     :pay_blank => may_speak
     :listen => @pile.last() is some(some(_))
     :hear_blank_as(:gift(gift)) => @pile.last() is some(none) and @basket.has(gift)
@@ -133,7 +133,7 @@ fn Sketch.after(self, step: Step) -> Sketch? {
       next.temper = @temper.pleased(if manner == :gracious { 1 } else { -1 })
       next.burn_incense()
     }
-    :ask(trouble) => next.pay(:request(trouble))
+    :request(trouble) => next.pay(:request(trouble))
     :pay_blank => next.pay(none)
     :listen => if @pile.last() is some(some(offer)) { next.hear(offer) }
     :hear_blank_as(offer) => {

@@ -17,8 +17,9 @@ data Position {
 // The plain way: tries every move on the game itself, with no sketches or blanks.
 fn can_win(game: Game, marks: Int, edit tried: Set<Position>) -> Bool {
   you_owe = game.ledger.pile(:you).size
-  to_ask = game.troubles().count(it => not game.mended.has(it) and not game.has_asked(it))
-  if game.burned + you_owe + to_ask > marks { return false }
+  to_request =
+    game.troubles().count(it => not game.mended.has(it) and not game.is_request_waiting(it))
+  if game.burned + you_owe + to_request > marks { return false }
   if game.is_over { return is_winning(game) }
 
   position = Position {

@@ -6,17 +6,26 @@ import ./salvage { all_readable, readable, readable_start }
 import ./winning { Lantern, lantern_earned }
 
 // An attempt `is_set_aside` while the story is showing.
-pub data Attempt { night: Night, moves: List<Move>, has_asked: Bool, is_set_aside: Bool }
+pub data Attempt {
+  night: Night,
+  moves: List<Move>,
+  has_asked_grandmother: Bool,
+  is_set_aside: Bool,
+}
+
+// Saves keep the shorter name that they've always had.
+pub Attempt is Json { has_asked_grandmother as "has_asked" }
+
 pub data Prize { night: Night, lantern: Lantern }
 
 pub Prize is Json
 
 pub fn Attempt.new(night: Night) -> Attempt {
-  Attempt { night, moves: [], has_asked: false, is_set_aside: false }
+  Attempt { night, moves: [], has_asked_grandmother: false, is_set_aside: false }
 }
 
 pub fn Attempt.prize(self) -> Prize? {
-  lantern = try lantern_earned(replay(@moves, night: @night), @has_asked)
+  lantern = try lantern_earned(replay(@moves, night: @night), @has_asked_grandmother)
   Prize { night: @night, lantern }
 }
 
@@ -70,7 +79,7 @@ pub fn Spring.keep_lantern(edit self) { @lanterns = @prizes() }
 // be tried again, even if damage has cost the lantern that opened it.
 pub fn Spring.start(edit self, night: Night) {
   claim if old (is_open(@prizes(), night) or @attempt?.night == night) {
-    @attempt == Attempt { night, moves: [], has_asked: false, is_set_aside: false }
+    @attempt == Attempt { night, moves: [], has_asked_grandmother: false, is_set_aside: false }
   } else {
     identical(self, old self)
   }
@@ -98,9 +107,9 @@ pub fn Spring.keep_first_moves(edit self, count: Size) {
 }
 
 // Once you've gone home there's nothing to ask, so this can't spoil a gold lantern.
-pub fn Spring.ask(edit self) {
+pub fn Spring.ask_grandmother(edit self) {
   if edit @attempt is some(attempt) and not replay(attempt.moves, night: attempt.night).is_over {
-    attempt.has_asked = true
+    attempt.has_asked_grandmother = true
   }
 }
 
@@ -127,7 +136,8 @@ fn read_attempt(raw: RawJson?) -> Attempt? {
   Attempt {
     night: try readable<Night>(unread.night),
     moves: readable_start<Move>(unread.moves),
-    has_asked: readable<Bool>(unread.has_asked) != false,  // Damage mustn't earn a gold lantern.
+    // Damage mustn't earn a gold lantern.
+    has_asked_grandmother: readable<Bool>(unread.has_asked) != false,
     is_set_aside: readable<Bool>(unread.is_set_aside) == true,
   }
 }

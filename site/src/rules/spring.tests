@@ -3,7 +3,7 @@ import ./stories { whole_night }
 
 fn win(edit spring: Spring, night: Night, asks: Bool = false) {
   spring.start(night)
-  if asks { spring.ask() }
+  if asks { spring.ask_grandmother() }
   way = cheapest_win(replay([], night: night)) else panic("the night can't be won")
   for move in way.moves { expect spring.play(move) }
 }
@@ -36,14 +36,14 @@ test "asking after you've gone home changes nothing" {
   var spring = Spring()
   win(edit spring, :warm_word)
   before = copy spring
-  spring.ask()
+  spring.ask_grandmother()
   expect spring == before
 }
 
 test "an attempt starts afresh, whatever came before it" (seed: u32) {
   var spring = Spring()
   spring.start(:spill)
-  spring.ask()
+  spring.ask_grandmother()
   for move in whole_night(:spill, seed) { expect spring.play(move) }
 
   win(edit spring, :spill)

@@ -54,13 +54,13 @@ pub proof fn a_win_parts_friends(game: Game) {
 }
 
 // This is none until you've gone home, and if you lost.
-pub fn lantern_earned(game: Game, has_asked: Bool) -> Lantern? {
+pub fn lantern_earned(game: Game, has_asked_grandmother: Bool) -> Lantern? {
   claim (result is not none) == (game.occasion is :spring(_) and game.is_over and is_winning(game))
   claim if result is some(lantern) and game.occasion is :spring(night) {
-    (lantern == :gold) == (game.burned == night.par and not has_asked)
+    (lantern == :gold) == (game.burned == night.par and not has_asked_grandmother)
   }
 
   night = try game.occasion.night()
   if not game.is_over or not is_winning(game) { return none }
-  if game.burned == night.par and not has_asked { :gold } else { :paper }
+  if game.burned == night.par and not has_asked_grandmother { :gold } else { :paper }
 }

@@ -110,7 +110,7 @@ view Courtesies(game: Game) {
 
 fn standing(game: Game, trouble: Trouble) -> Text {
   if game.mended.has(trouble) { return "Mended" }
-  asked = if game.has_asked(trouble) { "Asked. " } else { "" }
+  asked = if game.is_request_waiting(trouble) { "Asked. " } else { "" }
   if game.temper.mood() is :bitter | :grateful { return "{asked}Granted if heard next" }
   dish = trouble.dish.map(dish => ", {dish.name} dish") else " mood"
   "{asked}Needs {trouble.mood.name}{dish}"

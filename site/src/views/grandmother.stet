@@ -9,11 +9,11 @@ pub view Grandmother(game: Game) {
     <p class="advice"><b>"Grandmother would say: "</b><q>{advice(game)}</q></p>
   } else {
     <div class="advice on-request">
-      <button class="small" on.click={story.ask()}>"Ask Grandmother"</button>
+      <button class="small" on.click={story.ask_grandmother()}>"Ask Grandmother"</button>
       <p role="status">
         if story.is_advised {
           <q>{counsel(game)}</q>
-        } else if story.has_asked {
+        } else if story.has_asked_grandmother {
           <i>"You have asked, so a win will light a paper lantern."</i>
         } else {
           <i>"Asking burns nothing, but rules out gold for this attempt."</i>

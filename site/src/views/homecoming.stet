@@ -8,10 +8,10 @@ import ../words/transcript { heading, memory, tally }
 import ./night_list { Keepsake, NightList }
 import ./take_back { TakeBack }
 
-pub view Homecoming(game: Game, night: Night, has_asked: Bool, on.restart) {
+pub view Homecoming(game: Game, night: Night, has_asked_grandmother: Bool, on.restart) {
   var is_choosing = false
 
-  live lantern = lantern_earned(game, has_asked)
+  live lantern = lantern_earned(game, has_asked_grandmother)
 
   task move_focus { Window.focus("homecoming") }
 

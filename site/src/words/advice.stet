@@ -94,7 +94,7 @@ fn usual_advice(game: Game) -> Text {
   trouble = game.troubles().last_where(trouble => not game.mended.has(trouble))
     else return parting_advice(game)
   if game.temper.mood() is :bitter | :grateful { return "It can’t refuse you now. Ask!" }
-  if not game.has_asked(trouble) {
+  if not game.is_request_waiting(trouble) {
     return "A kappa answers the newest courtesy first. So ask about {tale(trouble).title.lower_ascii()}, and then pile courtesies on top."
   }
 

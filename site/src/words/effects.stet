@@ -1,6 +1,6 @@
 // What a move would do to the kappa, as its button says it.
 import ../rules/courtesy { Offer, Trouble }
-import ../rules/forecast { can_ask_after, farewell, if_answered_next, requests_waiting }
+import ../rules/forecast { can_request_after, farewell, if_answered_next, requests_waiting }
 import ../rules/game { Game, Move }
 import ../rules/ledger { Manner }
 import ../rules/temper { Temper }
@@ -52,7 +52,7 @@ fn help_from(game: Game, choice: Move, promise: Str) -> Text {
   waiting = requests_waiting(game)
   if not waiting.is_empty() {
     "{promise}: {names(if choice == :refill { waiting[..1] } else { waiting })}."
-  } else if can_ask_after(game, choice) {
+  } else if can_request_after(game, choice) {
     "{promise}. You have yet to ask."
   } else {
     "No help can come of it tonight."
