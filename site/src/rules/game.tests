@@ -113,7 +113,7 @@ test "a refill earns one favor, and a bargain every favor" {
   expect replay(to_spill_on_two_requests + [:bargain] + hear_both).mended == [:arm, :sluice]
 }
 
-test "favors that aren't asked that night are lost" {
+test "favors that aren't asked that evening are lost" {
   game = replay(to_spill + [each(Move.refill, Move.bargain), :go_home, :listen])
   expect game.mended.is_empty() and not game.is_request_waiting(:sluice)
 }

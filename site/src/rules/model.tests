@@ -8,12 +8,14 @@ import ./replies { after_reply, reply_to }
 import ./stories { whole_night, whole_story }
 import ./temper { Temper }
 
+// Both are counted from 1.
+type Meeting = evening(Int) | night(Int)
+
 data Model {
   kappa_owes: List<Event> = [],
   you_owe: List<Kind> = [:greeting],
   temper: Temper = Temper { liking: 4, water: 9 },
-  is_spring: Bool = false,
-  night: Int = 1,
+  meeting: Meeting = :evening(1),
   said: Int = 0,
   has_the_floor: Bool = false,
   incidents: List<Incident> = [],
@@ -30,8 +32,14 @@ fn Model.pay(edit self, offer: Offer, visitor: Visitor? = none) {
 
 fn Model.speak(edit self) {
   @said += 1
-  if @is_spring { return @interrupt_in_spring() }
-  match (@night, @said) {
+  match @meeting {
+    :evening(evening) => @interrupt_in_story(evening)
+    :night(night) => @interrupt_in_spring(night)
+  }
+}
+
+fn Model.interrupt_in_story(edit self, evening: Int) {
+  match (evening, @said) {
     (1, 3) | (3, 2) | (4, 7) => @you_owe.push(:question)
     (2, 5) => @you_owe.push(:apology)
     (2, 3) => @pay(:bow, visitor: :ferryman)
@@ -41,8 +49,8 @@ fn Model.speak(edit self) {
   }
 }
 
-fn Model.interrupt_in_spring(edit self) {
-  match (@night, @said) {
+fn Model.interrupt_in_spring(edit self, night: Int) {
+  match (night, @said) {
     (4, 4) | (6, 3) => @you_owe.push(:question)
     (2, 2) | (10, 2) | (12, 3) => @pay(:bow, visitor: :ferryman)
     (9, 3) => @pay(:gift(:cucumber), visitor: :child)
@@ -90,10 +98,11 @@ fn Model.play(edit self, move: Move) {
     }
     :go_home => {
       @incidents.push(:went_home)
-      if @is_spring or @night == 4 { return }
+      :evening(evening) = @meeting else return
+      if evening == 4 { return }
       @temper = Temper { liking: max(1, min(@temper.liking, 5) - @you_owe.size), water: 9 }
       @you_owe.push(:greeting)
-      @night += 1
+      @meeting = :evening(evening + 1)
       @said = 0
       @has_the_floor = false
     }
@@ -106,10 +115,9 @@ fn as_model(game: Game) -> Model {
     kappa_owes: ledger.pile(:kappa).map(id => ledger.events[id]),
     you_owe: ledger.pile(:you).map(id => ledger.gesture_at(id).kind),
     temper: game.temper,
-    is_spring: game.occasion is :spring(_),
-    night: match game.occasion {
-      :story(evening) => Int(evening) + 1
-      :spring(night) => night.number()
+    meeting: match game.occasion {
+      :story(evening) => :evening(Int(evening) + 1)
+      :spring(night) => :night(night.number())
     },
     said: game.burned,
     has_the_floor: game.is_replying,
@@ -127,7 +135,7 @@ test "the game agrees with the model after every move" (seed: u32) {
     expect game.play(move)
     model.play(move)
     expect as_model(game) == model
-    expect game.incense_left() == 6 + model.night - model.said
+    expect model.meeting is :evening(evening) and game.incense_left() == 6 + evening - model.said
   }
 }
 

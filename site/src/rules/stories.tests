@@ -19,7 +19,7 @@ pub const all_moves: List<Move> = [
   + Trouble.all.map(trouble => Move.offer(:request(trouble)))
 
 // Three evenings of answering the greeting and going home, and then the fourth greeting's answer.
-pub const last_night: List<Move> =
+pub const last_evening: List<Move> =
   List.filled_by(7, at => if at % 2 == 0 { Move.answer(:gracious) } else { :go_home })
 
 pub fn offers(count: Size, offer: Offer) -> List<Move> { List.filled(count, Move.offer(offer)) }
@@ -52,10 +52,10 @@ fn to_the_end(take game: Game, seed: u32) -> List<Move> {
   moves
 }
 
-// The moves of a player who comes to the last night as a friend, talks until the incense is gone,
+// The moves of a player who comes to the last evening as a friend, talks until the incense is gone,
 // and only then listens. Few whole stories have that much riding on their last pile.
 pub fn late_pile(seed: u32) -> List<Move> {
-  var rng = random.new(seed), game = replay(last_night), moves = last_night
+  var rng = random.new(seed), game = replay(last_evening), moves = last_evening
   while game.incense_left() > 0 {
     choices = all_moves
       .filter(move => move is :offer(_) | :answer(_) and game.allows(move))

@@ -3,7 +3,7 @@ import ../helpers { after, click_all, listen, on_night, open_at, skip_to_next_ev
 import ../rules/game { replay }
 import ../rules/nights { Night }
 import ../rules/winning { lantern_earned }
-import ../rules/stories { hearing_out, last_night, listens, moments, night_moments, offers }
+import ../rules/stories { hearing_out, last_evening, listens, moments, night_moments, offers }
 
 with test_tabs
 
@@ -93,7 +93,7 @@ test "with no request on the pile, the chart gives the mood after the last reply
 }
 
 test "a pile that ends up warm can still leave you owing too much to part friends" {
-  tab = open_at(last_night + offers(9, :apology))
+  tab = open_at(last_evening + offers(9, :apology))
   expect tab.texts(css("figcaption > *")) == [
     "It will end up warm.",
     "It will then dive and fill its dish.",
@@ -104,7 +104,7 @@ test "a pile that ends up warm can still leave you owing too much to part friend
 }
 
 test "so can a pile that mends a trouble" {
-  tab = open_at(last_night + offers(1, :request(:arm)) + offers(8, :apology))
+  tab = open_at(last_evening + offers(1, :request(:arm)) + offers(8, :apology))
   expect tab.texts(css("figcaption > *")) == [
     "The miller’s arm: it will help.",
     "It will then dive and fill its dish.",
@@ -114,14 +114,14 @@ test "so can a pile that mends a trouble" {
 }
 
 test "the chart says if you'd part friends in spite of your debts" {
-  tab = open_at(last_night + offers(9, :compliment))
+  tab = open_at(last_evening + offers(9, :compliment))
   expect tab.texts(css("figcaption > *"))
     == ["It will end up warm.", "You would owe 2 answers.", "You would part friends."]
   expect tab.count(css(".dive")) == 0
 }
 
 test "the dive, the debts and the parting follow the courtesy that you point at" {
-  tab = open_at(last_night)
+  tab = open_at(last_evening)
   expect tab.texts(css("figcaption > *")) == ["It has nothing to answer."]
   tab.hover("Praise")
   expect tab.texts(css("figcaption span"))
@@ -223,7 +223,7 @@ test "the strip says what the chart does, and leaves the button free to be tappe
 }
 
 test "the strip keeps its height, even with a verdict on all four troubles" {
-  tab = open_at(last_night)
+  tab = open_at(last_evening)
   tab.resize(390, 800)
   height = tab.bounding_box(css(".strip")).height
   for trouble in Trouble.all { tab.tap(tale(trouble).title) }

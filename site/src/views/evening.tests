@@ -2,7 +2,7 @@ import test_tabs { css }
 import ../helpers { after, click_all, go_to, kappa_pile, open_at, skip_to_next_evening, your_pile }
 import ../rules/game { replay }
 import ../rules/winning { lantern_earned }
-import ../rules/stories { last_night, listens, moments, night_moments, offers }
+import ../rules/stories { last_evening, listens, moments, night_moments, offers }
 
 with test_tabs
 
@@ -109,7 +109,7 @@ test "the farewell says whether you'd part friends, without naming the ending" {
       "The Empty Rock",
     ),
   )
-  tab = open_at(last_night + offers(9, :apology) + listens(heard))
+  tab = open_at(last_evening + offers(9, :apology) + listens(heard))
   tab.click("Say farewell")
   expect tab.texts(css("dialog p")) == [detail]
   tab.click("Leave")
@@ -117,14 +117,14 @@ test "the farewell says whether you'd part friends, without naming the ending" {
 }
 
 test "with no loose ends, the farewell asks first just if it would end in a grudge" {
-  all_heard = last_night + offers(6, :compliment) + listens(7)
+  all_heard = last_evening + offers(6, :compliment) + listens(7)
   all_answered = all_heard + [:answer(:blunt), :answer(:blunt)]
   tab = open_at(all_answered + [:offer(:compliment), :listen])
   tab.click("Say farewell")
   expect tab.is_visible("Fish at the Door")
 
   // The gourd makes it cross, and then it scoffs at the praise.
-  soured = last_night + offers(7, :compliment) + [:answer(:blunt), :offer(:gift(:gourd))]
+  soured = last_evening + offers(7, :compliment) + [:answer(:blunt), :offer(:gift(:gourd))]
   go_to(tab, soured + listens(9))
   tab.click("Say farewell")
   expect tab.texts(css("dialog p")) == ["You would not part friends."]

@@ -2,7 +2,7 @@ import test_tabs { BrowserTab, css }
 import ../helpers {
   after, after_spill, click_all, listen, open_at, skip_to_next_evening, skip_to_the_end,
 }
-import ../rules/stories { last_night }
+import ../rules/stories { last_evening }
 
 with test_tabs
 
@@ -74,7 +74,7 @@ test "ignoring the kappa earns a grudge that lists every slight, and you can pla
 }
 
 test "playing again asks first, and Enter or Escape keeps the story" {
-  tab = open_at(last_night)
+  tab = open_at(last_evening)
   click_all(tab, ["Say farewell", "Leave", "Play again"])
   expect tab.is_focused("Keep this story")
   tab.press(each("enter", "escape"))
@@ -84,7 +84,7 @@ test "playing again asks first, and Enter or Escape keeps the story" {
 }
 
 test "a double click asks once, and the story that's kept can have its last evening redone" {
-  tab = open_at(last_night)
+  tab = open_at(last_evening)
   click_all(tab, ["Say farewell", "Leave"])
   tab.double_click("Play again")
   expect tab.count(css("dialog")) == 1
@@ -98,7 +98,7 @@ test "a double click asks once, and the story that's kept can have its last even
 }
 
 test "agreeing opens a new story, and keeps the ending" {
-  tab = open_at(last_night + [:go_home])
+  tab = open_at(last_evening + [:go_home])
   click_all(tab, ["Play again", "Start over"])
   expect tab.is_visible("Evening 1 of 4 · 7 things left to say") and tab.is_visible("Endings 1/5")
 }

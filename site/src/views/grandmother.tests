@@ -1,6 +1,6 @@
 import test_tabs { BrowserTab, css, wait }
 import ../helpers { after, choose_night, click_all, listen, on_night, open_at }
-import ../rules/stories { last_night }
+import ../rules/stories { last_evening }
 
 with test_tabs
 
@@ -107,7 +107,7 @@ test "over a dry dish she names the refill, which wins, and gives up after a bar
 }
 
 test "on the last evening she counts down to a stop that lies beyond a spill" {
-  tab = open_at(last_night)
+  tab = open_at(last_evening)
   click_all(tab, ["The blocked sluice", "Gourd", "Question", "The miller’s arm"])
   click_all(tab, ["Bow", "Bow", "Sake", "Question"])
   expect her_words(tab) == ["Listen five times, refilling at any spill, and stop there."]

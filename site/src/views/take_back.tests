@@ -5,7 +5,7 @@ import ../helpers {
 }
 import ../rules/courtesy { Trouble }
 import ../rules/game { Move }
-import ../rules/stories { last_night, whole_story }
+import ../rules/stories { last_evening, whole_story }
 
 with test_tabs
 
@@ -273,7 +273,7 @@ test "it stays put all the way back through a story, on any screen and at any sc
   set_time_limit(5m)
 
   // The last of these has the longest verdict that the strip can show.
-  requests = last_night + Trouble.all.map(trouble => Move.offer(:request(trouble)))
+  requests = last_evening + Trouble.all.map(trouble => Move.offer(:request(trouble)))
   (width, height, top, moves) = each(
     (390, 800, 0.0, whole_story(1)),
     (360, 640, 480.0, whole_story(2)),
@@ -328,7 +328,7 @@ test "the rest of the page works at once" {
 fn show_passing_button(tab: BrowserTab, screen: Str) -> Text {
   match screen {
     "dialog" => go_to(tab, [:offer(:bow), :offer(:bow), :go_home])
-    ".finale" => go_to(tab, last_night + [:go_home])
+    ".finale" => go_to(tab, last_evening + [:go_home])
     else => {
       choose_night(tab, 1)
       click_all(tab, ["Bow", "Go home", "Leave"])

@@ -1,6 +1,6 @@
 import ../rules/courtesy { Offer }
 import ../rules/game { Game, Move, replay }
-import ../rules/stories { hearing_out, last_night, late_pile, listens, moments, offers }
+import ../rules/stories { hearing_out, last_evening, late_pile, listens, moments, offers }
 
 test "the advice leads you through the first evening" {
   var game = Game()
@@ -28,17 +28,17 @@ test "an apology is advised only until there's one on the pile" {
 }
 
 test "she advises leaving if the last replies would cost the friendship" {
-  expect advice(replay(last_night + offers(9, :apology)))
+  expect advice(replay(last_evening + offers(9, :apology)))
     == "Listening on would cost the friendship. Leave now."
 }
 
 test "she says so if they would also mend a trouble" {
-  expect advice(replay(last_night + offers(1, :request(:arm)) + offers(8, :apology)))
+  expect advice(replay(last_evening + offers(1, :request(:arm)) + offers(8, :apology)))
     == "Listening on would mend a trouble, but cost the friendship. Leave now."
 }
 
 test "she lets it finish if you'd still part friends" {
-  expect advice(replay(last_night + offers(9, :compliment)))
+  expect advice(replay(last_evening + offers(9, :compliment)))
     == "Let it finish. Listening costs no incense."
 }
 
@@ -47,18 +47,18 @@ test "with a mark left, she warns of a pile that would mend a trouble but leave 
     :request(:catfish), :request(:sluice), :question, :compliment,
     :gift(:cucumber), :gift(:cucumber), :question, :question,
   ]
-  game = replay(last_night + said.map(offer => Move.offer(offer)))
+  game = replay(last_evening + said.map(offer => Move.offer(offer)))
   expect game.incense_left() == 1 and game.temper.liking == 6 and game.parting().you_owe == 1
   expect advice(game) == "Listening on would mend a trouble, but risk the friendship."
 }
 
 test "she still urges you to listen if there's incense to answer for what that brings" {
   said = offers(1, :request(:sluice)) + offers(2, :question) + offers(1, :gift(:cucumber))
-  expect advice(replay(last_night + said)) == "That pile is just right. Now hush, and listen."
+  expect advice(replay(last_evening + said)) == "That pile is just right. Now hush, and listen."
 }
 
 test "she counts down to a point that has both the trouble mended and the friendship" {
-  moves = last_night + offers(7, :apology) + offers(1, :request(:sluice)) + offers(1, :compliment)
+  moves = last_evening + offers(7, :apology) + offers(1, :request(:sluice)) + offers(1, :compliment)
   expect [0, 1, 2].map(times => advice(replay(moves + listens(times)))) == [
     "Listen twice, and stop there.",
     "Listen once, and stop there.",
@@ -70,7 +70,7 @@ test "she counts down to a point that has both the trouble mended and the friend
 
 test "she names that point while there's still incense" {
   said: List<Offer> = [:gift(:sake), :request(:catfish), :request(:arm), :bow, :bow, :gift(:gourd)]
-  moves = last_night + said.map(offer => Move.offer(offer))
+  moves = last_evening + said.map(offer => Move.offer(offer))
   expect replay(moves).incense_left() == 3
   expect advice(replay(moves)) == "Listen six times, and stop there."
   expect replay(moves + listens(6)).mended == [:catfish]
@@ -93,7 +93,7 @@ fn stakes(moves: [Move]) -> Stakes {
 
 test "the late piles often cost a friendship, with and without a mending or a spill" {
   costly = List
-    .filled_by(300, seed => stakes(late_pile(u32(seed))[..last_night.size + 9]))
+    .filled_by(300, seed => stakes(late_pile(u32(seed))[..last_evening.size + 9]))
     .filter(it => it.costs_friendship)
   for mends in [true, false] {
     for spills in [true, false] {
@@ -127,7 +127,7 @@ fn points(take game: Game) -> List<Point> {
   found
 }
 
-fn last_evening(seed: u32) -> List<Game> {
+fn last_evening_games(seed: u32) -> List<Game> {
   moments(seed).map(moves => replay(moves)).filter(game => game.occasion == :story(:fourth))
 }
 
@@ -137,7 +137,7 @@ fn speaks_of_listening(words: Str) -> Bool {
 }
 
 test "on the last evening, her advice never costs a safe friendship or a safe mending" (seed: u32) {
-  for game in last_evening(seed) {
+  for game in last_evening_games(seed) {
     said = advice(game).lower_ascii()
     way = points(game)
     if way[0].is_safe and not way[way.size - 1].is_safe {
@@ -193,7 +193,7 @@ test "she names a stop or warns just when the rule says to, and otherwise speaks
 test "the stories call for each of those, including a stop beyond a spill" {
   var found = List<Expected>()
   for seed in 0..100 {
-    found.append(last_evening(u32(seed)).map(game => expected(game)))
+    found.append(last_evening_games(u32(seed)).map(game => expected(game)))
   }
 
   for is_so in [true, false] {
