@@ -1,5 +1,6 @@
 import widgets/dialog
 import widgets/toasts
+import ./save_slot
 import ./story
 import ./views/chart { Chart, ChartStrip, Reading }
 import ./views/controls { Controls }
@@ -12,6 +13,9 @@ import ./views/stage { Stage }
 import ./views/toolbar { Toolbar }
 import ./words/prologues { prologue }
 
+// No button can change the save without the other steps that `story.make` takes.
+claim never uses save_slot.change except [story.make, save_slot.keep_awards]
+
 view Page() {
   <div class="page light">
     <header><h1>"Manners at the River"</h1><Toolbar/></header>
@@ -22,7 +26,7 @@ view Page() {
         game={story.game}
         night={night}
         has_asked_grandmother={story.has_asked_grandmother}
-        on.restart={story.start_night(story.place, night)}
+        on.restart={story.make(:retry_night(story.place, night))}
       />
     } else {
       <Meeting key={story.place.night?.number() else 0}/>

@@ -29,7 +29,7 @@ pub type Saved {
     }
   }
   // No night changes the story or its gallery, and nothing in the story changes spring.
-  claim every method except [play_after, retry_story, take_back, keep_ending] {
+  claim every method except [play, retry_story, take_back, keep_ending] {
     @moves == old @moves and @endings == old @endings
   }
   claim every method {
@@ -120,7 +120,7 @@ pub fn Saved.place(self) -> Place {
 
 // Makes a move that was chosen at `seen`. Returns false if it isn't allowed, or if the save is no
 // longer there.
-pub fn Saved.play_after(edit self, seen: Place, move: Move) -> Bool {
+pub fn Saved.play(edit self, seen: Place, move: Move) -> Bool {
   claim result == (old @place() == seen and (old @place()).game().allows(move))
   claim if result {
     @place().night == seen.night and @place().moves == seen.moves + [move]
@@ -181,7 +181,7 @@ pub proof fn a_slip_can_be_undone(before: Saved, move: Move) {
 
 fn after_slip(before: Saved, move: Move) -> Saved? {
   var saved = before
-  if not saved.play_after(before.place(), move) { return none }
+  if not saved.play(before.place(), move) { return none }
   if saved.take_back(saved.place()) { saved } else { none }
 }
 

@@ -24,16 +24,16 @@ test "a story saves each move, and its ending once" (seed: u32) {
   var saved = Saved()
   for _ in 0..2 {
     saved.retry_story(Place { moves: story }, :story)
-    for at, move in story { expect saved.play_after(Place { moves: story[..at] }, move) }
+    for at, move in story { expect saved.play(Place { moves: story[..at] }, move) }
     expect saved.moves == story and saved.endings == [ending]
   }
 }
 
 test "a move isn't saved if it's refused, or was chosen in another story of the same length" {
   var saved = Saved { moves: [:offer(:bow)] }
-  expect not saved.play_after(Place { moves: [:offer(:bow)] }, :refill)
-  expect not saved.play_after(Place { moves: [:offer(:question)] }, :listen)
-  expect saved.play_after(Place { moves: [:offer(:bow)] }, :listen)
+  expect not saved.play(Place { moves: [:offer(:bow)] }, :refill)
+  expect not saved.play(Place { moves: [:offer(:question)] }, :listen)
+  expect saved.play(Place { moves: [:offer(:bow)] }, :listen)
 }
 
 test "a save reads back as it was written" (moves: List<Move>, endings: List<Ending>) {
@@ -99,7 +99,7 @@ test "a night and the story each keep their own moves" (night: Night, seed: u32)
     saved.set_night_aside(true)
     expect saved.place() == Place { moves: story }
     saved.set_night_aside(false)
-    expect saved.play_after(Place { night, moves: moves[..at] }, move)
+    expect saved.play(Place { night, moves: moves[..at] }, move)
     expect read_save(json.encode(saved)) == saved and not is_damaged(json.encode(saved))
   }
 
@@ -109,14 +109,14 @@ test "a night and the story each keep their own moves" (night: Night, seed: u32)
 test "a choice is dropped if it was made in the story, another night or an earlier moment" {
   var saved = Saved { moves: [bow] }
   saved.start_night(none, :warm_word)
-  expect saved.play_after(saved.place(), bow)
+  expect saved.play(saved.place(), bow)
   before = copy saved
   seen = each(
     Place { moves: [bow] },
     Place { night: :passing_bow, moves: [bow] },
     Place { night: :warm_word, moves: [] },
   )
-  expect not saved.play_after(seen, bow) and not saved.ask_grandmother(seen)
+  expect not saved.play(seen, bow) and not saved.ask_grandmother(seen)
   expect not saved.take_back(seen)
   saved.start_night(seen, :spill)
   saved.start_night(none, :spill)
@@ -148,7 +148,7 @@ test "after any mix of moves and taking back, the game is as the remaining moves
     } else {
       move = choices[rng.below(choices.size)]
       earlier.push(game)
-      expect game.play(move) and saved.play_after(saved.place(), move)
+      expect game.play(move) and saved.play(saved.place(), move)
     }
 
     saved = read_save(json.encode(saved)) else panic("this isn't a save")
@@ -190,11 +190,11 @@ test "each press undoes one move, from the end to the opening, whatever else the
 test "marks that are taken back don't cost gold, though asking does" {
   (night, asks) = (each(Night.warm_word, :spill), each(true, false))
   var saved = at_opening(night)
-  expect saved.play_after(saved.place(), bow)
+  expect saved.play(saved.place(), bow)
   if asks { expect saved.ask_grandmother(saved.place()) }
   expect saved.take_back(saved.place())
   way = cheapest_win(saved.place().game()) else panic("the night can't be won")
-  for move in way.moves { expect saved.play_after(saved.place(), move) }
+  for move in way.moves { expect saved.play(saved.place(), move) }
 
   expect saved.take_back(saved.place()) and not saved.place().game().is_over
   expect saved.prizes() == [Prize { night, lantern: if asks { :paper } else { :gold } }]

@@ -33,7 +33,7 @@ view MoveButton(move: Move, children: view(), ...button) {
     disabled={not story.game.allows(move)}
     on.click={
       if event.click_count < 2 or (is_repeatable(move) and story.place.moves.last() == move) {
-        story.play(move)
+        story.make(:play(story.place, move))
       }
     }
     on.pointerenter={story.consider(move)}

@@ -68,7 +68,7 @@ action go_home() {
 
   if detail.is_empty()
       or await dialog.confirm(title, detail: detail, accept: "Leave", decline: "Stay") {
-    story.play_after(seen, :go_home)
+    story.make(:play(seen, :go_home))
   }
 }
 

@@ -22,7 +22,7 @@ action play_again() {
     decline: "Keep this story",
     is_destructive: true,
   )
-  if is_agreed { story.retry_story(seen, :story) }
+  if is_agreed { story.make(:retry_story(seen, :story)) }
 }
 
 pub view Finale(game: Game, ending: Ending) {

@@ -9,7 +9,9 @@ pub view Grandmother(game: Game) {
     <p class="advice"><b>"Grandmother would say: "</b><q>{advice(game)}</q></p>
   } else {
     <div class="advice on-request">
-      <button class="small" on.click={story.ask_grandmother()}>"Ask Grandmother"</button>
+      <button class="small" on.click={story.make(:ask_grandmother(story.place))}>
+        "Ask Grandmother"
+      </button>
       <p role="status">
         if story.is_advised {
           <q>{counsel(game)}</q>

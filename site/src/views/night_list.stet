@@ -28,7 +28,7 @@ pub view NightList(on.close) {
   live progress = @seen.map(attempt => progress_at(attempt))
 
   fn choose(night: Night) {
-    story.choose_night(@seen, night)
+    story.make(:choose_night(@seen, night))
     on.close()
   }
 

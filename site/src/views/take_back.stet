@@ -19,7 +19,7 @@ pub view TakeBack(goes_away: Bool = true, ...button) {
         guard(Rect { x, y, width: event.width, height: event.height })
       }
 
-      story.take_back()
+      story.make(:take_back(story.place))
     }
   >
     "Take back"

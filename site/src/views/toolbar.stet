@@ -15,7 +15,7 @@ pub view Toolbar() {
 
   <div class="seasons">
     if story.place.night is not none {
-      <button class="ghost" on.click={story.set_night_aside(true)}>
+      <button class="ghost" on.click={story.make(:back_to_story)}>
         <Icon name={icons.leaf}/>"Back to the story"
       </button>
     }
@@ -35,7 +35,7 @@ pub view Toolbar() {
     disabled={story.place.night is none and story.place.moves.is_empty()}
     on.click={
       if story.place.night is some(night) {
-        story.start_night(story.place, night)
+        story.make(:retry_night(story.place, night))
       } else {
         @panel = :restart
       }
@@ -73,7 +73,7 @@ view Restart(on.close) {
         <button
           class="primary"
           on.click={
-            story.retry_story(@seen, :evening)
+            story.make(:retry_story(@seen, :evening))
             on.close()
           }
         >
@@ -81,7 +81,7 @@ view Restart(on.close) {
         </button>
         <button
           on.click={
-            story.retry_story(@seen, :story)
+            story.make(:retry_story(@seen, :story))
             on.close()
           }
         >
