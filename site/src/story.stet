@@ -2,7 +2,8 @@
 // them, so no saved text can put it in a state that breaks the rules.
 import ./rules/game { Move }
 import ./rules/nights { Night }
-import ./rules/save { Extent, Place, Saved }
+import ./rules/place { Place }
+import ./rules/save { Extent, Saved }
 import ./save_slot
 import ./sound
 
@@ -13,10 +14,12 @@ pub live place_in_spring = save_slot.saved.place_in_spring()
 pub live has_asked_grandmother = save_slot.saved.attempt()?.has_asked_grandmother == true
 pub live prizes = save_slot.saved.prizes()
 
-// The events from this position on came of the latest move.
-pub live fresh_from = @place.fresh_from()
+live landmarks = @place.landmarks()
 
-pub live can_take_back = @place.before_latest() is not none
+// The events from this position on came of the latest move.
+pub live fresh_from = @landmarks.events_before_latest
+
+pub live can_take_back = @landmarks.moves_before_latest is not none
 
 // The places that this tab remembers until a reload. Each counts only while you're there.
 data Bookmarks { stepped_back_to: Place? = none, asked_grandmother_at: Place? = none }

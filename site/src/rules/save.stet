@@ -2,8 +2,9 @@
 // are refused, so these functions go by what each move does, and not by its name.
 import json { Json, RawJson }
 import ./ending { Ending }
-import ./game { Game, Move, played, replay }
+import ./game { Move, replay }
 import ./nights { Night }
+import ./place { Place, was_made }
 import ./salvage { all_readable, readable_start }
 import ./spring { Attempt, Prize, Spring, is_open, read_spring }
 
@@ -78,36 +79,6 @@ pub fn Saved.keep_lantern(edit self) {
   if edit @spring is some(kept) { kept.keep_lantern() }
 }
 
-// A point in the story, or in an attempt at `night`.
-pub data Place { night: Night? = none, moves: List<Move> }
-
-pub fn Place.game(self) -> Game { replay(@moves, night: @night) }
-
-// Whether the move at this position was allowed, and not passed over.
-spec fn was_made(place: Place, at: Int) -> Bool {
-  0 <= at < place.moves.size and played(place.moves[..at], place.night).allows(place.moves[at])
-}
-
-// How many moves come before the latest that was allowed. This is none at the opening.
-pub fn Place.before_latest(self) -> Size? {
-  claim if result is some(count) { was_made(self, count) }
-  claim every at in 0..@moves.size {
-    if was_made(self, at) { result is some(count) and at <= count }
-  }
-
-  var game = replay([], night: @night), latest: Size? = none
-  for at, move in @moves {
-    invariant identical(game, played(@moves[..at], @night))
-    invariant every earlier in 0..at {
-      if was_made(self, earlier) { latest is some(count) and earlier <= count }
-    }
-
-    if game.play(move) { latest = at }
-  }
-
-  latest
-}
-
 pub fn Saved.place_in_spring(self) -> Place? {
   @attempt().map(attempt => Place { night: attempt.night, moves: attempt.moves })
 }
@@ -162,7 +133,7 @@ pub fn Saved.take_back(edit self, seen: Place) -> Bool {
   claim @attempt()?.has_asked_grandmother == old @attempt()?.has_asked_grandmother
 
   if @place() != seen { return false }
-  count = seen.before_latest() else return false
+  count = seen.landmarks().moves_before_latest else return false
   if seen.night is not none and edit @spring is some(kept) {
     kept.keep_first_moves(count)
   } else {
@@ -254,25 +225,5 @@ pub fn Saved.retry_story(edit self, seen: Place, extent: Extent) {
 
   if @place() != seen or seen.night is not none { return }
   @endings = @endings_seen()
-  @moves.truncate(if extent == :story { 0 } else { start_of_evening(seen.moves) })
-}
-
-fn start_of_evening(moves: [Move]) -> Size {
-  var game = Game(), start: Size = 0
-  for at, move in moves {
-    if game.play(move) and move == :go_home and not game.is_over { start = at + 1 }
-  }
-
-  start
-}
-
-// The events from this position on came of the latest move that was allowed.
-pub fn Place.fresh_from(self) -> Size {
-  var game = replay([], night: @night), start: Size = 0
-  for move in @moves {
-    before = game.ledger.events.size
-    if game.play(move) { start = before }
-  }
-
-  start
+  @moves.truncate(if extent == :story { 0 } else { seen.landmarks().moves_before_evening })
 }

@@ -1,4 +1,5 @@
 import random
+import ./game { Game }
 import ./search { cheapest_win }
 import ./stories { all_moves, whole_night, whole_story }
 
@@ -12,7 +13,7 @@ test "a redo returns to the game as it was when the evening began" (seed: u32, s
     if game.occasion != at_dusk.occasion { at_dusk = copy game }
 
     var saved = Saved { moves }
-    expect saved.place().fresh_from() == start
+    expect saved.place().landmarks().events_before_latest == start
     saved.retry_story(Place { moves }, :evening)
     expect replay(saved.moves) == at_dusk
   }

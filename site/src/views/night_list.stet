@@ -3,7 +3,7 @@ import widgets/dialog
 import ../art/prints { RiverOfLanterns }
 import ../art/prize { PrizeLantern }
 import ../rules/nights { Night, night_troubles }
-import ../rules/save { Place }
+import ../rules/place { Place }
 import ../rules/spring { best_lantern, is_open, nights_won }
 import ../rules/winning { is_winning }
 import ../story
