@@ -2,7 +2,8 @@
 // save without saying so.
 import storage
 import widgets/toasts
-import ./rules/save { Saved, is_damaged, read_save }
+import ./rules/salvage { is_damaged, read_save }
+import ./rules/save { Saved }
 
 const save_key = "manners-at-the-river"
 

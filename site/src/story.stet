@@ -34,8 +34,8 @@ pub var considering: Move? = none
 
 pub fn consider(move: Move?) { @considering = move }
 
-// All that a button can do to the save. A change that was chosen at `seen` is dropped if another
-// tab has gone on from there.
+// All that a button can do to the save. `seen` is the place at which it was chosen, since another
+// tab may have gone on from there.
 pub type Change =
   | play(seen: Place, move: Move)
   | take_back(seen: Place)

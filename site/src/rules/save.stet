@@ -1,12 +1,11 @@
-// What the browser keeps. A save that was edited, or made under other rules, can hold moves that
-// are refused, so these functions go by what each move does, and not by its name.
-import json { Json, RawJson }
+// What the browser keeps: first what it says, and then each change that can be made to it. A change
+// that takes `seen` was chosen at that place, and can't spoil what another tab has done since.
+import json { Json }
 import ./ending { Ending }
 import ./game { Move, replay }
 import ./nights { Night }
 import ./place { Place, was_made }
-import ./salvage { all_readable, readable_start }
-import ./spring { Attempt, Prize, Spring, is_open, read_spring }
+import ./spring { Attempt, Prize, Spring, is_open }
 
 // `moves` are the story's. There's no `spring` until a night has been started.
 pub type Saved {
@@ -39,25 +38,8 @@ pub type Saved {
 
 pub Saved is Json
 
-pub fn Saved.new() -> Saved { Saved {} }
-
-data Unread is Json { moves: RawJson?, endings: RawJson?, spring: RawJson? }
-
-// Keeps every ending and lantern that can be read, and the moves before the first that can't, since
-// the later ones were chosen in a game that had it. Returns none if the text isn't a save at all.
-pub fn read_save(text: Str) -> Saved? {
-  unread = try json.try_decode<Unread>(text)
-  Saved {
-    moves: readable_start<Move>(unread.moves),
-    endings: all_readable<Ending>(unread.endings),
-    spring: read_spring(unread.spring),
-  }
-}
-
-// Whether the text has anything that `read_save` leaves out.
-pub fn is_damaged(text: Str) -> Bool {
-  _ = json.decode_strict<Saved>(text) catch _ { return true }
-  false
+pub fn Saved.new(moves: [Move] = [], endings: [Ending] = [], spring: Spring? = none) -> Saved {
+  Saved { moves, endings, spring }
 }
 
 // Under other rules the moves may have led elsewhere, so their ending isn't always on the list.
@@ -70,14 +52,8 @@ pub fn Saved.endings_seen(self) -> List<Ending> {
   if @endings.has(ending) { @endings } else { @endings + [ending] }
 }
 
-pub fn Saved.keep_ending(edit self) { @endings = @endings_seen() }
-
 pub fn Saved.attempt(self) -> Attempt? { @spring?.attempt }
 pub fn Saved.prizes(self) -> List<Prize> { @spring?.prizes() else [] }
-
-pub fn Saved.keep_lantern(edit self) {
-  if edit @spring is some(kept) { kept.keep_lantern() }
-}
 
 pub fn Saved.place_in_spring(self) -> Place? {
   @attempt().map(attempt => Place { night: attempt.night, moves: attempt.moves })
@@ -156,6 +132,21 @@ fn after_slip(before: Saved, move: Move) -> Saved? {
   if saved.take_back(saved.place()) { saved } else { none }
 }
 
+// How much of the story "Try again" erases. The latest evening includes a farewell that ended it.
+pub type Extent = evening | story
+
+// Does nothing if the story has gone on from `seen`, so only moves that you saw can be lost.
+pub fn Saved.retry_story(edit self, seen: Place, extent: Extent) {
+  claim (old @place() == seen and seen.night is none) or identical(self, old self)
+  claim @moves.is_prefix_of(old @moves)
+  claim if old @place() == seen and seen.night is none and extent == :story { @moves.is_empty() }
+  claim @spring == old @spring
+
+  if @place() != seen or seen.night is not none { return }
+  @endings = @endings_seen()
+  @moves.truncate(if extent == :story { 0 } else { seen.landmarks().moves_before_evening })
+}
+
 // Starts `night` afresh, unless the attempt that it would drop has gone on from `seen`.
 pub fn Saved.start_night(edit self, seen: Place?, night: Night) {
   claim old @place_in_spring() == seen or identical(self, old self)
@@ -213,17 +204,9 @@ pub fn Saved.set_night_aside(edit self, is_set_aside: Bool) {
   if edit @spring is some(kept) { kept.set_aside(is_set_aside) }
 }
 
-// How much of the story "Try again" erases. The latest evening includes a farewell that ended it.
-pub type Extent = evening | story
+// Under other rules the same moves may lead elsewhere, so only the lists are sure to last.
+pub fn Saved.keep_ending(edit self) { @endings = @endings_seen() }
 
-// Does nothing if the story has gone on from `seen`, so only moves that you saw can be lost.
-pub fn Saved.retry_story(edit self, seen: Place, extent: Extent) {
-  claim (old @place() == seen and seen.night is none) or identical(self, old self)
-  claim @moves.is_prefix_of(old @moves)
-  claim if old @place() == seen and seen.night is none and extent == :story { @moves.is_empty() }
-  claim @spring == old @spring
-
-  if @place() != seen or seen.night is not none { return }
-  @endings = @endings_seen()
-  @moves.truncate(if extent == :story { 0 } else { seen.landmarks().moves_before_evening })
+pub fn Saved.keep_lantern(edit self) {
+  if edit @spring is some(kept) { kept.keep_lantern() }
 }

@@ -1,5 +1,7 @@
+import json
 import random
 import ./game { Game }
+import ./salvage { is_damaged, read_save }
 import ./search { cheapest_win }
 import ./stories { all_moves, whole_night, whole_story }
 
@@ -37,63 +39,12 @@ test "a move isn't saved if it's refused, or was chosen in another story of the 
   expect saved.play(Place { moves: [:offer(:bow)] }, :listen)
 }
 
-test "a save reads back as it was written" (moves: List<Move>, endings: List<Ending>) {
-  saved = Saved { moves, endings }
-  expect read_save(json.encode(saved)) == saved and not is_damaged(json.encode(saved))
-}
-
-// None of these is a move, an ending or a list of them.
-table Junk | text: Str {
-  word     | `"dance"`
-  offer    | `{"offer":{"gift":"melon"}}`
-  number   | "1e999"
-  null     | "null"
-  nested   | `[["listen"]]`
-  repeated | `{"offer":"bow","offer":"bow"}`
-  torn     | `"\ud83d"`
-}
-
-// A list in JSON, with junk between its two parts.
-fn spoiled<T: Json>(before: [T], junk: Junk, after: [T]) -> Text {
-  items =
-    before.map(item => json.encode(item)) + [Text(junk.text)] + after.map(item => json.encode(item))
-  "[{items.join(",")}]"
-}
-
-fn save_text(moves: Str, endings: Str) -> Text { "\{\"moves\":{moves},\"endings\":{endings}}" }
-
-test "junk in a save costs the moves after it, and no ending" (
-  moves: List<Move>,
-  later_moves: List<Move>,
-  endings: List<Ending>,
-  later_endings: List<Ending>,
-  junk: Junk,
-) {
-  bad_moves = spoiled(moves, junk, later_moves)
-  bad_endings = spoiled(endings, junk, later_endings)
-  kept = Saved { moves, endings: endings + later_endings }
-  for (text, expected) in [
-    (save_text(bad_moves, bad_endings), kept),
-    (save_text(bad_moves, json.encode(kept.endings)), kept),
-    (save_text(json.encode(moves), bad_endings), kept),
-    (save_text(junk.text, json.encode(endings)), Saved { endings }),
-    (save_text(json.encode(moves), junk.text), Saved { moves }),
-  ] {
-    expect read_save(text) == expected and is_damaged(text)
-  }
-}
-
-test "text that isn't a save leaves nothing to carry on from, and counts as damage" {
-  text = each("gourd", "", "null", `["listen"]`, `{"gourd":1}`, `{"moves":["go_home","lis`)
-  expect (read_save(text) else Saved()) == Saved() and is_damaged(text)
-}
-
 const bow = Move.offer(:bow)
 
 test "a night and the story each keep their own moves" (night: Night, seed: u32) {
   story = whole_story(seed)[..3]
-  lit = json.encode(Night.all.map(won => Prize { night: won, lantern: :paper }))
-  var saved = Saved { ..read_spring_save("null", lit), moves: story }
+  lit = Night.all.map(won => Prize { night: won, lantern: :paper })
+  var saved = Saved { moves: story, endings: [:oath], spring: Spring(lanterns: lit) }
   saved.start_night(none, night)
   moves = whole_night(night, seed)
   for at, move in moves {
@@ -125,10 +76,11 @@ test "a choice is dropped if it was made in the story, another night or an earli
   expect saved == before
 }
 
-// A save with the story showing, or else with `night` just begun and a bow in the story.
-fn at_opening(night: Night?) -> Saved {
-  chosen = night else return Saved()
-  read_spring_save(attempt_text(night: json.encode(chosen)), "[]")
+// A save with these moves in the story, or else on `night`, with a bow in the story.
+fn saved_at(night: Night?, moves: [Move]) -> Saved {
+  chosen = night else return Saved { moves }
+  attempt = Attempt { ..Attempt(chosen), moves }
+  Saved { moves: [bow], endings: [:oath], spring: Spring(attempt: attempt) }
 }
 
 fn whole_game(night: Night?, seed: u32) -> List<Move> {
@@ -139,7 +91,7 @@ test "after any mix of moves and taking back, the game is as the remaining moves
   night: Night?,
   seed: u32,
 ) {
-  var saved = at_opening(night), rng = random.new(seed)
+  var saved = saved_at(night, []), rng = random.new(seed)
   var game = saved.place().game(), earlier = List<Game>()
   for _ in 0..60 {
     choices = all_moves.filter(move => game.allows(move))
@@ -173,12 +125,7 @@ test "each press undoes one move, from the end to the opening, whatever else the
     if not game.allows(stray) { moves.push(stray) }
   }
 
-  var saved = if night is some(chosen) {
-    read_spring_save(attempt_text(night: json.encode(chosen), moves: json.encode(moves)), "[]")
-  } else {
-    Saved { moves }
-  }
-
+  var saved = saved_at(night, moves)
   (endings, prizes) = (saved.endings_seen(), saved.prizes())
   for before in earlier.reversed() {
     expect saved.take_back(saved.place()) and saved.place().game() == before
@@ -190,7 +137,7 @@ test "each press undoes one move, from the end to the opening, whatever else the
 
 test "marks that are taken back don't cost gold, though asking does" {
   (night, asks) = (each(Night.warm_word, :spill), each(true, false))
-  var saved = at_opening(night)
+  var saved = saved_at(night, [])
   expect saved.play(saved.place(), bow)
   if asks { expect saved.ask_grandmother(saved.place()) }
   expect saved.take_back(saved.place())
@@ -199,43 +146,4 @@ test "marks that are taken back don't cost gold, though asking does" {
 
   expect saved.take_back(saved.place()) and not saved.place().game().is_over
   expect saved.prizes() == [Prize { night, lantern: if asks { :paper } else { :gold } }]
-}
-
-fn spring_save(attempt: Str, lanterns: Str) -> Text {
-  story = `"moves":[{"offer":"bow"}],"endings":["oath"]`
-  "\{{story},\"spring\":\{\"attempt\":{attempt},\"lanterns\":{lanterns}}}"
-}
-
-// Whatever has become of spring, the story is read as it was.
-fn read_spring_save(attempt: Str, lanterns: Str) -> Saved {
-  saved = read_save(spring_save(attempt, lanterns)) else panic("this isn't a save")
-  expect saved.moves == [bow] and saved.endings == [:oath]
-  saved
-}
-
-fn attempt_text(night: Str = `"spill"`, moves: Str = "[]", has_asked: Str = "false") -> Text {
-  "\{\"night\":{night},\"moves\":{moves},\"has_asked\":{has_asked},\"is_set_aside\":false}"
-}
-
-test "junk in spring costs the moves after it, and no lantern" (
-  moves: List<Move>,
-  later_moves: List<Move>,
-  lit: List<Prize>,
-  later_lit: List<Prize>,
-  junk: Junk,
-) {
-  fresh = Attempt(:spill)
-  all_lit = json.encode(lit + later_lit)
-  cases: List<(Text, Text, Attempt?)> = [
-    (attempt_text(), spoiled(lit, junk, later_lit), fresh),
-    (attempt_text(moves: spoiled(moves, junk, later_moves)), all_lit, Attempt { ..fresh, moves }),
-    (attempt_text(has_asked: junk.text), all_lit, Attempt { ..fresh, has_asked_grandmother: true }),
-    (attempt_text(night: junk.text), all_lit, none),
-    ("[]", all_lit, none),
-  ]
-  for (attempt, lanterns, expected) in cases {
-    saved = read_spring_save(attempt, lanterns)
-    expect saved.attempt() == expected and saved.spring?.lanterns == lit + later_lit
-    expect is_damaged(spring_save(attempt, lanterns))
-  }
 }

@@ -1,8 +1,7 @@
 // What's saved of spring: the one attempt, and the lanterns that have been lit.
-import json { Json, RawJson }
+import json { Json }
 import ./game { Move, replay }
 import ./nights { Night }
-import ./salvage { all_readable, readable, readable_start }
 import ./winning { Lantern, lantern_earned }
 
 // An attempt `is_set_aside` while the story is showing.
@@ -61,7 +60,9 @@ pub type Spring { pub readonly attempt: Attempt? = none, pub readonly lanterns: 
 
 pub Spring is Json
 
-pub fn Spring.new() -> Spring { Spring {} }
+pub fn Spring.new(attempt: Attempt? = none, lanterns: [Prize] = []) -> Spring {
+  Spring { attempt, lanterns }
+}
 
 // Under other rules the moves may have led elsewhere, so their lantern isn't always on the list.
 pub fn Spring.prizes(self) -> List<Prize> {
@@ -115,29 +116,4 @@ pub fn Spring.ask_grandmother(edit self) {
 
 pub fn Spring.set_aside(edit self, is_set_aside: Bool) {
   if edit @attempt is some(attempt) { attempt.is_set_aside = is_set_aside }
-}
-
-data UnreadSpring is Json { attempt: RawJson?, lanterns: RawJson? }
-
-data UnreadAttempt is Json {
-  night: RawJson?,
-  moves: RawJson?,
-  has_asked: RawJson?,
-  is_set_aside: RawJson?,
-}
-
-pub fn read_spring(raw: RawJson?) -> Spring? {
-  unread = try readable<UnreadSpring>(raw)
-  Spring { attempt: read_attempt(unread.attempt), lanterns: all_readable<Prize>(unread.lanterns) }
-}
-
-fn read_attempt(raw: RawJson?) -> Attempt? {
-  unread = try readable<UnreadAttempt>(raw)
-  Attempt {
-    night: try readable<Night>(unread.night),
-    moves: readable_start<Move>(unread.moves),
-    // Damage mustn't earn a gold lantern.
-    has_asked_grandmother: readable<Bool>(unread.has_asked) != false,
-    is_set_aside: readable<Bool>(unread.is_set_aside) == true,
-  }
 }
