@@ -1,12 +1,13 @@
 // Grandmother, who speaks up all through the story, but in spring only when she's asked.
+import ../rules/advice { advice }
 import ../rules/game { Game }
 import ../story
-import ../words/advice { advice }
+import ../words/sayings { saying }
 import ../words/counsel { counsel }
 
 pub view Grandmother(game: Game) {
   if game.occasion is :story(_) {
-    <p class="advice"><b>"Grandmother would say: "</b><q>{advice(game)}</q></p>
+    <p class="advice"><b>"Grandmother would say: "</b><q>{saying(advice(game))}</q></p>
   } else {
     <div class="advice on-request">
       <button class="small" on.click={story.make(:ask_grandmother(story.place))}>
