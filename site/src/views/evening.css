@@ -19,9 +19,8 @@
 .smoke { fill: none; stroke: #8f8a80; stroke-width: 1.5; stroke-linecap: round; animation: curl 2s ease-in-out infinite alternate }
 
 .arrival h2 { color: var(--vermilion); font-size: 1.6rem }
-.arrival section { padding: 12px 16px; background: var(--paper) }
-.arrival h3 { margin: 0 0 4px; color: var(--moss) }
-.arrival ul { margin: 4px 0 0; color: #93301d }
+.arrival :global(.remembered) { background: var(--paper) }
+.arrival :global(.remembered ul) { margin: 4px 0 0; color: #93301d }
 
 /* The button gets the focus, and a dialog would open scrolled to it if it were out of sight. */
 .arrival footer {

@@ -10,8 +10,9 @@ import ../rules/occasion { Occasion }
 import ../story
 import ../words/effects { farewell_effect }
 import ../words/outcomes { reasons_lost }
-import ../words/transcript { heading, memory, tally }
+import ../words/transcript { heading }
 import ../words/troubles { tale }
+import ./account { Memories }
 import ./take_back { TakeBack }
 
 table omen(coming: Interruption) -> Str {
@@ -134,13 +135,7 @@ pub view Arrival(game: Game, evening: Evening, recalled: [Id]) {
         <h2>{heading(game.occasion)}</h2>
         <p>{tale(evening.trouble).news}</p>
         <p class="muted">"Added to your basket: {evening.gift.name}."</p>
-        <section class="sheet">
-          <h3>"The kappa remembers"</h3>
-          <q>{tally(recalled.size)}</q>
-          <ul>
-            for id in recalled { <li>{memory(game, id)}</li> }
-          </ul>
-        </section>
+        <Memories game={game} unanswered={recalled}/>
         <footer class="row">
           <button class="primary" on.click={@is_open = false}>"Kneel by the river"</button>
           <TakeBack/>

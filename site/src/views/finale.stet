@@ -5,10 +5,11 @@ import ../rules/courtesy { Trouble }
 import ../rules/ending { Ending }
 import ../rules/game { Game }
 import ../story
-import ../words/epilogues { epilogue }
+import ../words/epilogues { bond, epilogue }
 import ../words/offers { wording }
-import ../words/transcript { memory, tally }
 import ../words/troubles { tale }
+import ./account { Account, Memories }
+import ./headline { Headline }
 import ./take_back { TakeBack }
 
 action play_again() {
@@ -26,19 +27,11 @@ action play_again() {
 }
 
 pub view Finale(game: Game, ending: Ending) {
-  live you_owe = game.ledger.pile(:you)
   live kappa_owes = game.ledger.pile(:kappa)
-
-  task move_focus { Window.focus("finale") }
 
   <main class="finale">
     <Print ending={ending} mended={game.mended} description={epilogue(ending).picture}/>
-    <hgroup>
-      <p class="bond">
-        if ending.is_friendship { "A friendship" } else { "A grudge" }
-      </p>
-      <h2 id="finale" tabindex="-1">{epilogue(ending).title}</h2>
-    </hgroup>
+    <Headline id="finale" overline={bond(ending)} title={epilogue(ending).title}/>
     <p class="story">{epilogue(ending).story}</p>
     <div class="row">
       <TakeBack/>
@@ -47,8 +40,7 @@ pub view Finale(game: Game, ending: Ending) {
       </button>
     </div>
     <div class="accounts">
-      <section class="village sheet">
-        <h3>"The village"</h3>
+      <Account class="village" title="The village">
         <ul>
           for trouble in Trouble.all {
             <li>
@@ -57,21 +49,14 @@ pub view Finale(game: Game, ending: Ending) {
             </li>
           }
         </ul>
-      </section>
-      <section class="remembered sheet">
-        <h3>"The kappa remembers"</h3>
-        <q>{tally(@you_owe.size)}</q>
-        <ul>
-          for id in @you_owe { <li>{memory(game, id)}</li> }
-        </ul>
-      </section>
+      </Account>
+      <Memories game={game} unanswered={game.ledger.pile(:you)}/>
       if not @kappa_owes.is_empty() {
-        <section class="unreturned sheet">
-          <h3>"It has yet to answer"</h3>
+        <Account class="unreturned" title="It has yet to answer">
           <ul>
             for id in @kappa_owes.reversed() { <li>{wording(game.ledger, id).label}</li> }
           </ul>
-        </section>
+        </Account>
       }
     </div>
   </main>

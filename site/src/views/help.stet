@@ -1,11 +1,7 @@
-import widgets/dialog
+import ./broad_dialog { BroadDialog }
 
 pub view Help(on.close) {
-  <dialog.Dialog class="broad" aria-label="Manners for visitors" on.close={on.close()}>
-    <header class="row">
-      <h2>"Manners for visitors"</h2>
-      <button class="end" on.click={on.close()}>"Close"</button>
-    </header>
+  <BroadDialog title="Manners for visitors" on.close={on.close()}>
     <div class="rules">
       <Rule title="Four evenings, four troubles">
         "The kappa helps with a trouble only if it reaches your request in the right mood, with the right water in its dish. The chart marks where that is."
@@ -38,7 +34,7 @@ pub view Help(on.close) {
         "“Take back” undoes your latest move and all that came of it, as often as you like. It’s free, and doesn’t rule out gold. You keep your endings and lanterns, and asking Grandmother still counts."
       </Rule>
     </div>
-  </dialog.Dialog>
+  </BroadDialog>
 }
 
 view Rule(title: Str, children: view()) {

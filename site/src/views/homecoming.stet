@@ -4,7 +4,9 @@ import ../rules/game { Game }
 import ../rules/nights { Night }
 import ../rules/winning { lantern_earned }
 import ../words/outcomes { lantern_name, reasons_lost }
-import ../words/transcript { heading, memory, tally }
+import ../words/transcript { heading }
+import ./account { Account, Memories }
+import ./headline { Headline }
 import ./night_list { Keepsake, NightList }
 import ./take_back { TakeBack }
 
@@ -13,16 +15,13 @@ pub view Homecoming(game: Game, night: Night, has_asked_grandmother: Bool, on.re
 
   live lantern = lantern_earned(game, has_asked_grandmother)
 
-  task move_focus { Window.focus("homecoming") }
-
   <main class="homecoming">
     <div class="lantern"><PrizeLantern lantern={@lantern}/></div>
-    <hgroup>
-      <p>{heading(game.occasion)}</p>
-      <h2 id="homecoming" tabindex="-1">
-        if @lantern is none { "The night is lost" } else { {lantern_name(@lantern)} }
-      </h2>
-    </hgroup>
+    <Headline
+      id="homecoming"
+      overline={heading(game.occasion)}
+      title={if @lantern is none { "The night is lost" } else { lantern_name(@lantern) }}
+    />
     if @lantern is none {
       <Regrets game={game}/>
     } else {
@@ -46,19 +45,10 @@ pub view Homecoming(game: Game, night: Night, has_asked_grandmother: Bool, on.re
 }
 
 view Regrets(game: Game) {
-  live you_owe = game.ledger.pile(:you)
-
-  <section class="reasons sheet">
-    <h3>"What went wrong"</h3>
+  <Account class="reasons" title="What went wrong">
     <ul>
       for reason in reasons_lost(game) { <li>{reason}</li> }
     </ul>
-  </section>
-  <section class="remembered sheet">
-    <h3>"The kappa remembers"</h3>
-    <q>{tally(@you_owe.size)}</q>
-    <ul>
-      for id in @you_owe { <li>{memory(game, id)}</li> }
-    </ul>
-  </section>
+  </Account>
+  <Memories game={game} unanswered={game.ledger.pile(:you)}/>
 }

@@ -1,5 +1,4 @@
 // The twelve spring nights to choose from, each with its lantern.
-import widgets/dialog
 import ../art/prints { RiverOfLanterns }
 import ../art/prize { PrizeLantern }
 import ../rules/nights { Night, night_troubles }
@@ -10,6 +9,7 @@ import ../story
 import ../words/outcomes { lantern_name }
 import ../words/transcript { heading }
 import ../words/troubles { tale }
+import ./broad_dialog { BroadDialog }
 
 table Progress | label: Str {
   under_way    | "Under way"
@@ -32,11 +32,7 @@ pub view NightList(on.close) {
     on.close()
   }
 
-  <dialog.Dialog class="broad" aria-label="Twelve spring nights" on.close={on.close()}>
-    <header class="row">
-      <h2>"Twelve spring nights"</h2>
-      <button class="end" on.click={on.close()}>"Close"</button>
-    </header>
+  <BroadDialog title="Twelve spring nights" on.close={on.close()}>
     <p class="tally">
       "{nights_won(story.prizes)} of {Night.all.size} lanterns lit."
       if @seen?.night is some(night) and @progress != :won {
@@ -55,7 +51,7 @@ pub view NightList(on.close) {
         </li>
       }
     </ol>
-  </dialog.Dialog>
+  </BroadDialog>
 }
 
 // The picture that all twelve lanterns earn.

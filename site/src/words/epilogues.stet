@@ -38,3 +38,7 @@ pub fn epilogue(ending: Ending) -> Epilogue {
     }
   }
 }
+
+pub fn bond(ending: Ending) -> Str {
+  if ending.is_friendship { "A friendship" } else { "A grudge" }
+}
