@@ -2,14 +2,12 @@
 import icons { Icon }
 import widgets/dialog
 import ../rules/evenings { Evening, Interruption }
-import ../rules/forecast { farewell }
 import ../rules/game { Game }
 import ../rules/ledger { Id }
 import ../rules/nights { Night }
 import ../rules/occasion { Occasion }
 import ../story
-import ../words/effects { farewell_effect }
-import ../words/outcomes { reasons_lost }
+import ../words/outcomes { leaving_question, leaving_warning }
 import ../words/transcript { heading }
 import ../words/troubles { tale }
 import ./account { Memories }
@@ -32,45 +30,17 @@ fn outlook(game: Game) -> Text {
   "Listening burns no incense."
 }
 
-fn loose_ends(game: Game) -> Text {
-  if game.occasion is :spring(_) {
-    reasons = reasons_lost(game)
-    return if reasons.is_empty() { "" } else { "You would not win. {reasons.join(" ")}" }
-  }
-
-  var notes = List<Text>()
-  parting = game.parting()
-  if parting.you_owe > 0 {
-    notes.push("You still owe {parting.you_owe.with_noun("answer")}, and each will cost 1 mood.")
-  }
-
-  if parting.kappa_owes > 0 {
-    notes.push("The kappa still owes {parting.kappa_owes.with_noun("reply", "replies")}.")
-  }
-
-  if game.incense_left() > 0 { notes.push("The incense is still burning.") }
-
-  // A grudge is reason enough to ask first, and a friendship isn't.
-  if notes.is_empty() and farewell(game)?.is_friendship == true { return "" }
-  if farewell_effect(game) is some(effect) { notes.insert(0, effect) }
-  notes.join(" ")
-}
-
 action go_home() {
   skip if running
 
   seen = copy story.place
-  detail = loose_ends(story.game)
-  title = if story.game.occasion == :story(:fourth) {
-    "Part for the winter?"
-  } else {
-    "Go home for the night?"
+  if leaving_warning(story.game) is some(warning) {
+    question = leaving_question(story.game.occasion)
+    is_agreed = await dialog.confirm(question, detail: warning, accept: "Leave", decline: "Stay")
+    if not is_agreed { return }
   }
 
-  if detail.is_empty()
-      or await dialog.confirm(title, detail: detail, accept: "Leave", decline: "Stay") {
-    story.make(:play(seen, :go_home))
-  }
+  story.make(:play(seen, :go_home))
 }
 
 fn progress(occasion: Occasion) -> Text {

@@ -1,8 +1,6 @@
 import test_tabs { css }
 import ../helpers { after, click_all, go_to, kappa_pile, open_at, skip_to_next_evening, your_pile }
-import ../rules/game { replay }
-import ../rules/winning { lantern_earned }
-import ../rules/stories { last_evening, listens, moments, night_moments, offers }
+import ../rules/stories { last_evening, listens, offers }
 
 with test_tabs
 
@@ -128,28 +126,4 @@ test "with no loose ends, the farewell asks first just if it would end in a grud
   go_to(tab, soured + listens(9))
   tab.click("Say farewell")
   expect tab.texts(css("dialog p")) == ["You would not part friends."]
-}
-
-// The page asks just when there's something to say here.
-test "a farewell that asks foretells the parting, and only a friend's doesn't ask" (seed: u32) {
-  for moves in moments(seed) {
-    said = loose_ends(replay(moves))
-    match replay(moves + [:go_home]).ending()?.is_friendship {
-      some(true) => expect said.is_empty() or said.starts_with("You would part friends. ")
-      some(false) => expect said.starts_with("You would not part friends.")
-      none => expect not said.contains("friends")
-    }
-  }
-}
-
-test "in spring, going home asks first just when it would lose" (night: Night, seed: u32) {
-  for game in night_moments(night, seed) {
-    var left = copy game
-    if not left.play(:go_home) { continue }
-    if lantern_earned(left, false) is none {
-      expect loose_ends(game).starts_with("You would not win. ")
-    } else {
-      expect loose_ends(game).is_empty()
-    }
-  }
 }
