@@ -1,10 +1,9 @@
 // A map of the kappa's mood against its water, with the course that its pile will take it on.
 import ../rules/courtesy { Trouble }
-import ../rules/forecast { Step, forecast, heard_out }
+import ../rules/forecast { forecast }
 import ../rules/game { Game, Move }
 import ../rules/temper { Dish, Mood, Temper, full_dish }
-import ../words/effects { farewell_effect }
-import ../words/troubles { tale }
+import ../words/captions { Caption, caption, longest_verdict, too_dry }
 
 // A band of the chart is three cells across, except at the extremes.
 data Band { middle: Int, cells: Int }
@@ -32,51 +31,15 @@ fn x(water: Int) -> Int { 68 + water * cell_width }
 fn y(liking: Int) -> Int { 194 - liking * cell_height }
 fn point(temper: Temper) -> Text { "{x(temper.water)},{y(temper.liking)}" }
 
-fn outcome(trouble: Trouble, helps: Bool) -> Text {
-  "{tale(trouble).title}: it will {if helps { "help" } else { "refuse" }}."
-}
-
-// This is the same on every evening of the story, since "Take back" steps from one to another.
-fn longest_verdict(game: Game) -> Text {
-  troubles: List<Trouble> = if game.occasion is :story(_) { Trouble.all } else { game.troubles() }
-  troubles.map(trouble => outcome(trouble, false)).join(" ")
-}
-
-fn verdict(steps: [Step]) -> Text {
-  last = steps.last() else return "It has nothing to answer."
-  var outcomes = List<Text>()
-  for step in steps {
-    if step.reply == :spills { outcomes.push("It will spill!") }
-    if step.offer is :request(trouble) { outcomes.push(outcome(trouble, step.reply.is_help())) }
-  }
-
-  if outcomes.is_empty() { "It will end up {last.after.mood().name}." } else { outcomes.join(" ") }
-}
-
-// What would come of hearing the pile out, with the verdict first.
-fn caption(game: Game) -> List<Text> {
-  steps = forecast(game)
-  var sentences: List<Text> = [verdict(steps)]
-  if steps.is_empty() or steps.any(step => step.reply == :spills) { return sentences }
-  if steps.any(step => step.dives) { sentences.push("It will then dive and fill its dish.") }
-
-  heard = heard_out(game)
-  sentences.push("You would owe {heard.ledger.pile(:you).size.with_noun("answer")}.")
-  if farewell_effect(heard) is some(parting) { sentences.push(parting) }
-  sentences
-}
-
 // What the chart has to show, which is worked out once for it and its strip.
-pub type Reading { supposed: Game, is_supposed: Bool, sentences: List<Text> }
+pub type Reading { supposed: Game, is_supposed: Bool, caption: Caption }
 
 // The course includes the move that you're `considering`, if that's something to say.
 pub fn Reading.new(game: Game, considering: Move?) -> Reading {
   var supposed = game
   is_supposed = considering is some(move) and move is :offer(_) | :answer(_) and supposed.play(move)
-  Reading { sentences: caption(supposed), supposed, is_supposed }
+  Reading { caption: caption(supposed), supposed, is_supposed }
 }
-
-const too_dry = "It can’t answer until it has water."
 
 // The gist of the chart, for a screen on which the chart itself is below the buttons.
 pub view ChartStrip(game: Game, reading: Reading) {
@@ -88,8 +51,8 @@ pub view ChartStrip(game: Game, reading: Reading) {
         if game.is_dry() {
           <b>{too_dry}</b>
         } else {
-          <b>{reading.sentences[0]}</b>
-          if reading.sentences[1..].last() is some(upshot) { <span>{upshot}</span> }
+          <b>{reading.caption.verdict}</b>
+          if reading.caption.upshot() is some(upshot) { <span>{upshot}</span> }
           if reading.is_supposed { <i>"if you do this"</i> }
         }
       </p>
@@ -139,9 +102,8 @@ pub view Chart(game: Game, reading: Reading) {
         } else {
           "If you hear it out now:"
         }
-        for i, sentence in reading.sentences key i {
-          if i == 0 { <b>{sentence}</b> } else { <span>{sentence}</span> }
-        }
+        <b>{reading.caption.verdict}</b>
+        for i, detail in reading.caption.details() key i { <span>{detail}</span> }
       }
     </figcaption>
   </figure>

@@ -1,9 +1,7 @@
 import test_tabs { BrowserTab, css }
 import ../helpers { after, click_all, listen, on_night, open_at, skip_to_next_evening, your_pile }
-import ../rules/game { replay }
-import ../rules/nights { Night }
-import ../rules/winning { lantern_earned }
-import ../rules/stories { hearing_out, last_evening, listens, moments, night_moments, offers }
+import ../rules/stories { last_evening, offers }
+import ../words/troubles { tale }
 
 with test_tabs
 
@@ -132,31 +130,6 @@ test "the dive, the debts and the parting follow the courtesy that you point at"
   expect tab.count(css(".dive")) == 1
 }
 
-test "the chart gives the debts and the parting that hearing the pile out leads to" (seed: u32) {
-  for moves in moments(seed) {
-    hearing = hearing_out(replay(moves))
-    var expected = List<Text>()
-    if not hearing.is_empty() and not hearing.has(:refill) {
-      debts = replay(moves + hearing).ledger.pile(:you).size
-      expected.push("You would owe {debts.with_noun("answer")}.")
-      if replay(moves + hearing + [:go_home]).ending() is some(ending) {
-        expected.push("You would {if ending.is_friendship { "" } else { "not " }}part friends.")
-      }
-    }
-
-    expect caption(replay(moves)).filter(sentence => sentence.starts_with("You")) == expected
-  }
-}
-
-test "the chart speaks of a dive just when listening alone ends in one" (seed: u32) {
-  for moves in moments(seed) {
-    game = replay(moves)
-    heard = replay(moves + listens(game.ledger.pile(:kappa).size))
-    dived = heard.ledger.events[game.ledger.events.size..].has(:happened(:dived))
-    expect caption(game).has("It will then dive and fill its dish.") == dived
-  }
-}
-
 test "in spring the chart says whether you'd win" {
   (sweetener, debts, outcome) = each(
     ("Praise", "You would owe 0 answers.", "You would win."),
@@ -164,28 +137,6 @@ test "in spring the chart says whether you'd win" {
   )
   tab = on_night(1, ["Good evening to you.", "The blocked sluice", sweetener])
   expect tab.texts(css("figcaption > *")) == ["The blocked sluice: it will help.", debts, outcome]
-}
-
-test "in spring it gives the dive, the debts and the outcome that hearing the pile leads to" (
-  night: Night,
-  seed: u32,
-) {
-  for game in night_moments(night, seed) {
-    hearing = hearing_out(game)
-    var expected = List<Text>(), left = copy game
-    for move in hearing + [:go_home] { _ = left.play(move) }
-
-    if not hearing.is_empty() and not hearing.has(:refill) {
-      if left.ledger.events[game.ledger.events.size..].has(:happened(:dived)) {
-        expected.push("It will then dive and fill its dish.")
-      }
-
-      expected.push("You would owe {left.ledger.pile(:you).size.with_noun("answer")}.")
-      expected.push("You would {if lantern_earned(left, false) is none { "not " } else { "" }}win.")
-    }
-
-    expect caption(game)[1..] == expected
-  }
 }
 
 fn strip(tab: BrowserTab) -> List<Text> { tab.texts(css(".strip span, .strip b")) }
