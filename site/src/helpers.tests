@@ -13,16 +13,40 @@ pub fn after(labels: [Str]) -> BrowserTab {
   tab
 }
 
+// The page has its own copy of these two, so that the tests would notice a change.
+const save_key = "manners-at-the-river"
+pub const damage_notice = "Some of your save couldn’t be read, and was lost."
+
 data Story is Json { moves: List<Move> }
 
-// Puts the page at the end of these moves, as if another tab had made them.
-pub fn go_to(tab: BrowserTab, moves: [Move]) {
-  tab.store(:local, "manners-at-the-river", json.encode(Story { moves }))
+// The text of a save that has just these moves of the story.
+pub fn save_of(moves: [Move]) -> Text { json.encode(Story { moves }) }
+
+pub fn stored_save(tab: BrowserTab) -> Text {
+  tab.stored(:local, save_key) else panic("nothing is saved")
 }
 
+// Writes the save as another tab would. A tab that's asleep doesn't hear of it.
+pub fn store_save(tab: BrowserTab, text: Str, is_heard: Bool = true) {
+  tab.store(:local, save_key, text, is_heard: is_heard)
+}
+
+pub fn reload_with(tab: BrowserTab, text: Str, is_heard: Bool = true) {
+  store_save(tab, text, is_heard: is_heard)
+  tab.reload()
+}
+
+// Opens the page as on a later visit, with this text saved.
+pub fn open_save(text: Str) -> BrowserTab {
+  tab = open_tab("/")
+  reload_with(tab, text)
+  tab
+}
+
+// Opens the page, and has another tab make these moves.
 pub fn open_at(moves: [Move]) -> BrowserTab {
   tab = open_tab("/")
-  go_to(tab, moves)
+  store_save(tab, save_of(moves))
   tab
 }
 

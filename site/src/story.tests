@@ -1,8 +1,9 @@
-import test_tabs { BrowserTab, css, open_tab, wait }
+import test_tabs { css, open_tab, wait }
 import ./helpers {
-  after, after_spill, click_all, kappa_pile, on_night, skip_to_next_evening, skip_to_the_end,
-  your_pile,
+  after, after_spill, click_all, damage_notice, kappa_pile, on_night, open_save, reload_with,
+  save_of, skip_to_next_evening, skip_to_the_end, store_save, stored_save, your_pile,
 }
+import ./rules/stories { listens, offers }
 
 with test_tabs
 
@@ -34,21 +35,16 @@ test "two tabs that both go home use up only one evening" {
 }
 
 test "a save that was tampered with can't settle a courtesy twice" {
-  tab = open_tab("/")
-  tab.store(:local, "manners-at-the-river", `{"moves":[{"offer":"bow"},"listen","listen"]}`)
-  tab.reload()
+  tab = open_save(`{"moves":[{"offer":"bow"},"listen","listen"]}`)
   expect tab.texts(css(".conversation small")) == ["Settled: Your bow"]
-  expect not tab.is_visible(notice)
+  expect not tab.is_visible(damage_notice)
 }
-
-const notice = "Some of your save couldn’t be read, and was lost."
 
 test "a save that can't be read gives way to a new story, with a notice" {
   tab = open_tab("/")
-  expect not tab.is_visible(notice)
-  tab.store(:local, "manners-at-the-river", "gourd", is_heard: false)
-  tab.reload()
-  expect tab.is_visible(notice)
+  expect not tab.is_visible(damage_notice)
+  reload_with(tab, "gourd", is_heard: false)
+  expect tab.is_visible(damage_notice)
   tab.click("Bow")
   expect kappa_pile(tab) == ["Your bow"]
 }
@@ -58,34 +54,32 @@ const damaged =
 
 test "a save with an unknown move keeps the moves before it, and the endings that can be read" {
   tab = open_tab("/")
-  tab.store(:local, "manners-at-the-river", damaged, is_heard: false)
-  tab.reload()
+  reload_with(tab, damaged, is_heard: false)
   expect tab.is_visible("Endings 2/5") and kappa_pile(tab) == ["Your bow"]
-  expect tab.is_visible(notice)
+  expect tab.is_visible(damage_notice)
   tab.click("Listen")
   tab.reload()
   expect tab.texts(css(".conversation small")) == ["Settled: Your bow"]
-  expect tab.is_visible("Endings 2/5") and not tab.is_visible(notice)
+  expect tab.is_visible("Endings 2/5") and not tab.is_visible(damage_notice)
 }
 
 test "a save that's damaged while the page is open gets one notice, even in a tab that slept" {
   tab = after(["Bow"])
   is_heard = each(true, false)
-  tab.store(:local, "manners-at-the-river", damaged, is_heard: is_heard)
-  expect tab.is_visible(notice) == is_heard
+  store_save(tab, damaged, is_heard: is_heard)
+  expect tab.is_visible(damage_notice) == is_heard
   click_all(tab, each(["Listen", "Bow"], ["Try again", "Start over"]))
-  expect tab.is_visible(notice) and tab.is_visible("Endings 2/5")
+  expect tab.is_visible(damage_notice) and tab.is_visible("Endings 2/5")
   tab.click("Dismiss")
   wait(1s)
-  expect not tab.is_visible(notice)
+  expect not tab.is_visible(damage_notice)
 }
 
 test "on a night too, every change reports damage that its tab hadn't heard of" {
   tab = on_night(1, ["Bow"])
-  text = tab.stored(:local, "manners-at-the-river") else panic("nothing was saved")
-  spoiled = text.replace(`"endings":[]`, `"endings":["picnic"]`)
-  tab.store(:local, "manners-at-the-river", spoiled, is_heard: false)
-  expect not tab.is_visible(notice)
+  spoiled = stored_save(tab).replace(`"endings":[]`, `"endings":["picnic"]`)
+  store_save(tab, spoiled, is_heard: false)
+  expect not tab.is_visible(damage_notice)
   click_all(
     tab,
     each(
@@ -96,13 +90,13 @@ test "on a night too, every change reports damage that its tab hadn't heard of" 
       ["Spring nights", "Night 2: The First Ferry"],
     ),
   )
-  expect tab.is_visible(notice)
+  expect tab.is_visible(damage_notice)
 }
 
 test "the notice stays, even if the readable moves end at a new evening or at the farewell" {
-  tab = open_save(`"go_home",`.repeat(each(1, 4)) + `"dance"`)
+  tab = open_save(`{"moves":[` + `"go_home",`.repeat(each(1, 4)) + `"dance"]}`)
   wait(1m)
-  expect tab.is_visible(notice)
+  expect tab.is_visible(damage_notice)
 }
 
 test "redoing an evening keeps the ones before it, and starting over doesn't" {
@@ -133,31 +127,25 @@ test "an ending goes into the gallery once, and stays there" {
   expect tab.count(css(".gallery .print")) == 1
 }
 
-fn open_save(moves: Str) -> BrowserTab {
-  tab = open_tab("/")
-  tab.store(:local, "manners-at-the-river", "\{\"moves\":[{moves}]}")
-  tab.reload()
-  tab
-}
+const to_the_farewell = List.filled(4, Move.go_home)
 
 // A save has moves that are refused if it was edited, or made under other rules.
 test "the last evening can be redone, even if the save goes on after the farewell" {
-  tab = open_save(`"go_home","go_home","go_home","go_home","listen"`)
+  tab = open_save(save_of(to_the_farewell + [:listen]))
   click_all(tab, ["Try again", "Redo this evening"])
   expect tab.is_visible("Evening 4 of 4 · 10 things left to say")
 }
 
 test "a redo goes back past an attempt to leave a dry kappa" {
-  offers = `{"offer":"bow"},{"offer":"bow"},{"offer":"bow"},{"offer":{"gift":"cucumber"}}`
-  listens = `"listen","listen","listen","listen"`
-  tab = open_save([`{"answer":"gracious"}`, offers, listens, `"go_home"`].join(","))
+  pile = [Move.answer(:gracious)] + offers(3, :bow) + offers(1, :gift(:cucumber))
+  tab = open_save(save_of(pile + listens(4) + [:go_home]))
   expect tab.is_visible("The dish is dry")
   click_all(tab, ["Try again", "Redo this evening"])
   expect tab.is_visible("Evening 1 of 4 · 7 things left to say")
 }
 
 test "a meeting opens with the kappa's memories, even if the save's last move is refused" {
-  tab = open_save(`"go_home","listen"`)
+  tab = open_save(save_of([:go_home, :listen]))
   expect tab.texts(css(".arrival li")) == ["On the first evening, I wished you good evening."]
 }
 
@@ -176,15 +164,15 @@ test "playing again from a tab that slept doesn't erase the story that another h
 
   tab = after([])
   skip_to_the_end(tab)
-  tab.store(:local, "manners-at-the-river", `{"moves":[{"offer":"bow"}]}`, is_heard: false)
+  store_save(tab, save_of([:offer(:bow)]), is_heard: false)
   click_all(tab, ["Play again", "Start over"])
   expect kappa_pile(tab) == ["Your bow"]
 }
 
 test "nor does agreeing to a question that was left open meanwhile" {
-  tab = open_save(`"go_home","go_home","go_home","go_home"`)
+  tab = open_save(save_of(to_the_farewell))
   tab.click("Play again")
-  tab.store(:local, "manners-at-the-river", `{"moves":[{"offer":"bow"}]}`)
+  store_save(tab, save_of([:offer(:bow)]))
   tab.click("Start over")
   expect kappa_pile(tab) == ["Your bow"]
 }
@@ -192,8 +180,8 @@ test "nor does agreeing to a question that was left open meanwhile" {
 test "no button changes a story that its tab hasn't seen" {
   set_time_limit(120s)
 
-  begun = `{"offer":"bow"}`
-  ended = `"go_home","go_home","go_home","go_home"`
+  begun = save_of([:offer(:bow)])
+  ended = save_of(to_the_farewell)
   (here, opener) = each(
     (begun, ""),
     (begun, "Go home"),
@@ -210,12 +198,11 @@ test "no button changes a story that its tab hasn't seen" {
   labels = tab.texts(css(buttons))
   expect not labels.is_empty()
   for label in labels {
-    tab.store(:local, "manners-at-the-river", elsewhere, is_heard: false)
+    store_save(tab, elsewhere, is_heard: false)
     tab.click(css(buttons, text: label))
-    expect tab.stored(:local, "manners-at-the-river") == elsewhere
+    expect stored_save(tab) == elsewhere
 
-    tab.store(:local, "manners-at-the-river", "\{\"moves\":[{here}]}")
-    tab.reload()
+    reload_with(tab, here)
     if opener != "" { tab.click(opener) }
   }
 }
@@ -227,28 +214,24 @@ test "no one button, nor Enter after it, loses more of a story than a move" {
   // These are in play, in an evening's dialog and under an ending.
   (evenings, latest) = each((1, `"listen"`), (1, `"go_home"`), (3, `"go_home"`))
   kept = `{"offer":"bow"}` + `,"go_home"`.repeat(evenings)
-  moves = "{kept},{latest}"
-  tab = open_save(moves)
+  save = "\{\"moves\":[{kept},{latest}]}"
+  tab = open_save(save)
   buttons = if tab.count(css("dialog")) > 0 { "dialog button:enabled" } else { "button:enabled" }
   labels = tab.texts(css(buttons))
   expect labels.has("Take back")
   for label in labels {
     tab.click(css(buttons, text: label))
     if tab.count(css("dialog")) > 0 { tab.press("enter") }
-    text = tab.stored(:local, "manners-at-the-river") else panic("the save is gone")
-    expect text.contains(kept)
+    expect stored_save(tab).contains(kept)
 
-    tab.store(:local, "manners-at-the-river", "\{\"moves\":[{moves}]}")
-    tab.reload()
+    reload_with(tab, save)
   }
 }
 
 // Under other rules, the same moves led to the oath.
 test "the ending on the screen is in the gallery, even if the save was made with another" {
-  tab = open_tab("/")
   save = `{"moves":["go_home","go_home","go_home","go_home"],"endings":["oath"]}`
-  tab.store(:local, "manners-at-the-river", save)
-  tab.reload()
+  tab = open_save(save)
   expect tab.is_visible("The Empty Rock") and tab.is_visible("Endings 2/5")
   click_all(tab, ["Play again", "Start over"])
   expect tab.is_visible("Endings 2/5")
@@ -256,9 +239,7 @@ test "the ending on the screen is in the gallery, even if the save was made with
 
 // Only the saved list outlasts a change of rules, since the moves may then lead elsewhere.
 test "an ending that today's rules give to an old story is saved as soon as it's seen" {
-  tab = open_tab("/")
   opening = `{"moves":["go_home","go_home","go_home","go_home"],`
-  tab.store(:local, "manners-at-the-river", opening + `"endings":["oath"]}`)
-  tab.reload()
-  expect tab.stored(:local, "manners-at-the-river") == opening + `"endings":["oath","empty_river"]}`
+  tab = open_save(opening + `"endings":["oath"]}`)
+  expect stored_save(tab) == opening + `"endings":["oath","empty_river"]}`
 }

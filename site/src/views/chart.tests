@@ -1,5 +1,5 @@
 import test_tabs { BrowserTab, css }
-import ../helpers { after, click_all, listen, on_night, open_at, skip_to_next_evening, your_pile }
+import ../helpers { after, listen, on_night, open_at, skip_to_next_evening, your_pile }
 import ../rules/stories { last_evening, offers }
 import ../words/troubles { tale }
 

@@ -1,5 +1,7 @@
 import test_tabs { css }
-import ../helpers { after, click_all, go_to, kappa_pile, open_at, skip_to_next_evening, your_pile }
+import ../helpers {
+  after, click_all, kappa_pile, open_at, save_of, skip_to_next_evening, store_save, your_pile,
+}
 import ../rules/stories { last_evening, listens, offers }
 
 with test_tabs
@@ -123,7 +125,7 @@ test "with no loose ends, the farewell asks first just if it would end in a grud
 
   // The gourd makes it cross, and then it scoffs at the praise.
   soured = last_evening + offers(7, :compliment) + [:answer(:blunt), :offer(:gift(:gourd))]
-  go_to(tab, soured + listens(9))
+  store_save(tab, save_of(soured + listens(9)))
   tab.click("Say farewell")
   expect tab.texts(css("dialog p")) == ["You would not part friends."]
 }

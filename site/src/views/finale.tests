@@ -1,6 +1,7 @@
 import test_tabs { BrowserTab, css }
 import ../helpers {
-  after, after_spill, click_all, listen, open_at, skip_to_next_evening, skip_to_the_end,
+  after, after_spill, click_all, listen, open_at, reload_with, skip_to_next_evening,
+  skip_to_the_end,
 }
 import ../rules/stories { last_evening }
 
@@ -136,8 +137,7 @@ fn drawn(tab: BrowserTab, within: Str) -> List<Ending> {
 test "each ending has its own picture in the gallery" {
   tab = after([])
   for ending in Ending.all {
-    tab.store(:local, "manners-at-the-river", "\{\"endings\":[\"{ending.name}\"]}")
-    tab.reload()
+    reload_with(tab, "\{\"endings\":[\"{ending.name}\"]}")
     tab.click("Endings 1/5")
     expect drawn(tab, ".gallery") == [ending]
   }

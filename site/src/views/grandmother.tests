@@ -1,5 +1,5 @@
 import test_tabs { BrowserTab, css, wait }
-import ../helpers { after, choose_night, click_all, listen, on_night, open_at }
+import ../helpers { after, choose_night, click_all, listen, on_night, open_at, stored_save }
 import ../rules/stories { last_evening }
 
 with test_tabs
@@ -62,7 +62,7 @@ test "the save says that you asked, under the name that old saves have for it" {
   tab = on_night(2, ["Bow", "Ask Grandmother"])
   attempt =
     `{"night":"passing_bow","moves":[{"offer":"bow"}],"has_asked":true,"is_set_aside":false}`
-  expect tab.stored(:local, "manners-at-the-river")
+  expect stored_save(tab)
     == `{"moves":[],"endings":[],"spring":{"attempt":` + attempt + `,"lanterns":[]}}`
 }
 

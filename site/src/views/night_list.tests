@@ -1,14 +1,12 @@
 import json
 import test_tabs { css, open_tab, wait }
 import ../helpers {
-  after, choose_night, click_all, kappa_pile, on_night, standings, win_first_night, your_pile,
+  after, choose_night, click_all, damage_notice, kappa_pile, on_night, open_save, reload_with,
+  standings, store_save, stored_save, win_first_night, your_pile,
 }
 import ../rules/spring { Prize }
 
 with test_tabs
-
-const save_key = "manners-at-the-river"
-const notice = "Some of your save couldn’t be read, and was lost."
 
 test "three nights are open on a first visit, and a win opens just the fourth" {
   tab = after(["Spring nights"])
@@ -38,16 +36,14 @@ test "a night opens with its own lines, piles, basket and troubles" {
 test "an old save's story and a night go on side by side, and starting over keeps spring" {
   set_time_limit(120s)
 
-  tab = open_tab("/")
-  tab.store(:local, save_key, `{"moves":[{"offer":"bow"}],"endings":["oath"]}`)
-  tab.reload()
-  expect not tab.is_visible(notice)
+  tab = open_save(`{"moves":[{"offer":"bow"}],"endings":["oath"]}`)
+  expect not tab.is_visible(damage_notice)
   win_first_night(tab)
   choose_night(tab, 2)
   tab.click("The great catfish")
   tab.reload()
   expect tab.is_visible("Night 2 of 12 · Par 3 · 4 things left to say")
-    and not tab.is_visible(notice)
+    and not tab.is_visible(damage_notice)
   tab.click("Back to the story")
   tab.reload()
   expect kappa_pile(tab) == ["Your bow"] and tab.is_visible("Endings 1/5")
@@ -120,7 +116,7 @@ test "a tab that slept changes no attempt that it hasn't seen, and is shown the 
   tab = on_night(1, [])
   attempt = `{"night":"passing_bow","moves":[],"has_asked":false,"is_set_aside":false}`
   elsewhere = `{"moves":[],"endings":[],"spring":{"attempt":` + attempt + `,"lanterns":[]}}`
-  tab.store(:local, save_key, elsewhere, is_heard: false)
+  store_save(tab, elsewhere, is_heard: false)
   click_all(
     tab,
     each(
@@ -131,38 +127,35 @@ test "a tab that slept changes no attempt that it hasn't seen, and is shown the 
       ["Spring nights", "Night 3: The New Foals"],
     ),
   )
-  expect tab.stored(:local, save_key) == elsewhere and tab.is_enabled("Gourd")
+  expect stored_save(tab) == elsewhere and tab.is_enabled("Gourd")
 }
 
 test "a damaged night keeps the moves before the damage, and the lanterns that can be read" {
-  tab = open_tab("/")
   moves = `[{"offer":"bow"},"dance","listen"]`
   attempt = `{"night":"warm_word","has_asked":false,"is_set_aside":false,"moves":` + moves + "}"
   lanterns = `["torch",{"night":"passing_bow","lantern":"gold"}]`
-  tab.store(:local, save_key, `{"spring":{"attempt":` + attempt + `,"lanterns":` + lanterns + "}}")
-  tab.reload()
-  expect tab.is_visible(notice) and kappa_pile(tab) == ["Your bow"]
+  tab = open_save(`{"spring":{"attempt":` + attempt + `,"lanterns":` + lanterns + "}}")
+  expect tab.is_visible(damage_notice) and kappa_pile(tab) == ["Your bow"]
   tab.click("Listen")
   tab.reload()
-  expect not tab.is_visible(notice) and standings(tab)[1] == "Par 3 · Gold lantern"
+  expect not tab.is_visible(damage_notice) and standings(tab)[1] == "Par 3 · Gold lantern"
 }
 
 // Only the saved list outlasts a change of rules, since the moves may then lead elsewhere.
 test "a lantern that today's rules give to an old attempt is saved as soon as it's seen" {
   tab = open_tab("/")
   win_first_night(tab)
-  won = tab.stored(:local, save_key) else panic("nothing was saved")
+  won = stored_save(tab)
   unlit = won.replace(`{"night":"warm_word","lantern":"gold"}`, "")
-  tab.store(:local, save_key, unlit)
-  tab.reload()
-  expect unlit != won and tab.stored(:local, save_key) == won
+  reload_with(tab, unlit)
+  expect unlit != won and stored_save(tab) == won
 }
 
 test "the twelfth lantern earns a picture, which stays in the list and isn't an ending" {
   tab = open_tab("/")
   eleven = Night.all[1..].map(night => Prize { night, lantern: :paper })
   lanterns = json.encode(eleven + [Prize { night: :spill, lantern: :gold }])
-  tab.store(:local, save_key, `{"spring":{"lanterns":` + lanterns + "}}")
+  store_save(tab, `{"spring":{"lanterns":` + lanterns + "}}")
   tab.click("Spring nights")
   expect tab.is_visible("11 of 12 lanterns lit.") and tab.count(css(".keepsake")) == 0
   tab.click("Close")

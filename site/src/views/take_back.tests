@@ -1,7 +1,7 @@
 import test_tabs { BoundingBox, BrowserTab, css, wait }
 import ../helpers {
-  after, after_spill, choose_night, click_all, go_to, kappa_pile, listen, on_night, open_at,
-  skip_to_next_evening, standings, win_first_night, your_pile,
+  after, after_spill, choose_night, click_all, kappa_pile, on_night, open_at, save_of,
+  skip_to_next_evening, standings, store_save, stored_save, win_first_night, your_pile,
 }
 import ../rules/courtesy { Trouble }
 import ../rules/game { Move }
@@ -134,7 +134,7 @@ test "a double click takes back two moves" {
 
 test "two tabs that both press it take back only the move that they both showed" {
   first = after(["Praise", "Bow"])
-  first.store(:local, "manners-at-the-river", `{"moves":[{"offer":"compliment"}]}`, is_heard: false)
+  store_save(first, save_of([:offer(:compliment)]), is_heard: false)
   first.click("Take back")
   expect kappa_pile(first) == ["Praise for its shell"]
   second = after(["Take back"])
@@ -327,8 +327,8 @@ test "the rest of the page works at once" {
 // Opens a screen whose "Take back" goes with it when it's pressed, and returns that button.
 fn show_passing_button(tab: BrowserTab, screen: Str) -> Text {
   match screen {
-    "dialog" => go_to(tab, [:offer(:bow), :offer(:bow), :go_home])
-    ".finale" => go_to(tab, last_evening + [:go_home])
+    "dialog" => store_save(tab, save_of([:offer(:bow), :offer(:bow), :go_home]))
+    ".finale" => store_save(tab, save_of(last_evening + [:go_home]))
     else => {
       choose_night(tab, 1)
       click_all(tab, ["Bow", "Go home", "Leave"])
@@ -340,8 +340,6 @@ fn show_passing_button(tab: BrowserTab, screen: Str) -> Text {
   tab.focus(button)
   button
 }
-
-fn saved(tab: BrowserTab) -> Text? { tab.stored(:local, "manners-at-the-river") }
 
 fn covers(box: BoundingBox, spot: Spot) -> Bool {
   box.x <= spot.x <= box.x + box.width and box.y <= spot.y <= box.y + box.height
@@ -361,10 +359,10 @@ test "wherever it was, a press on any part of that place does nothing, but for t
   for (across, down) in [(0.5, 0.5), (0.002, 0.01), (0.998, 0.99), (0.05, 0.9), (0.95, 0.1)] {
     spot = Spot { x: was.x + was.width * across, y: was.y + was.height * down }
     takes_back = covers(tab.bounding_box("Take back"), spot) and tab.is_enabled("Take back")
-    before = saved(tab)
+    before = stored_save(tab)
     wait(1.9s)
     press_at(tab, spot, pointer)
-    expect (saved(tab) != before) == takes_back and not has_dialog(tab)
+    expect (stored_save(tab) != before) == takes_back and not has_dialog(tab)
     expect tab.is_focused("Take back") or tab.is_disabled("Take back")
   }
 }
@@ -380,16 +378,16 @@ test "a press that's too quick to count still renews the two seconds" {
   tab = after([])
   spot = middle(tab.bounding_box(show_passing_button(tab, "dialog")))
   press_at(tab, spot, :mouse)
-  before = saved(tab)
+  before = stored_save(tab)
   for pause in [300ms, 1.9s] {
     wait(pause)
     press_at(tab, spot, :mouse)
-    expect saved(tab) == before
+    expect stored_save(tab) == before
   }
 
   wait(2.1s)
   press_at(tab, spot, :mouse)
-  expect saved(tab) != before
+  expect stored_save(tab) != before
 }
 
 test "a second press takes back another move if it lands on the button in play, however quick" {
