@@ -1,5 +1,8 @@
 import test_tabs { BrowserTab, css, open_tab, wait }
-import ./helpers { after, after_spill, bubble, click_all, kappa_pile, listen, on_night, your_pile }
+import ./helpers {
+  after, after_spill, bubble, click_all, gracious, kappa_pile, listen, on_night, request_notes,
+  settled, your_pile,
+}
 
 with test_tabs
 
@@ -8,7 +11,7 @@ test "the kappa opens with a greeting, which you can answer once" {
   expect bubble(tab) == ["Good evening, dry person."]
   expect tab.texts(css(".pile h2")) == ["You owe 1", "The kappa owes nothing"]
   expect tab.is_disabled("Listen")
-  tab.click("Good evening to you.")
+  tab.click(gracious)
   expect bubble(tab) == ["Oh! One that was properly brought up."]
   expect your_pile(tab).is_empty() and tab.is_visible("You have answered everything.")
 }
@@ -18,12 +21,12 @@ test "courtesies pile up on both sides, and the kappa settles its own from the t
   expect kappa_pile(tab) == ["Your cucumber", "Praise for its shell", "The blocked sluice"]
   expect your_pile(tab) == ["Asking of your family", "Its good evening"]
   expect tab.texts(css(".listen small")) == ["Next: Your cucumber"]
-  expect tab.texts(css(".trouble small")) == ["Asked. Needs warm, full dish"]
+  expect request_notes(tab) == ["Asked. Needs warm, full dish"]
   listen(tab, 3)
-  expect tab.texts(css(".conversation small"))
+  expect settled(tab)
     == ["Settled: Your cucumber", "Settled: Praise for its shell", "Settled: The blocked sluice"]
   expect your_pile(tab) == ["Its gift of a fish", "Asking of your family", "Its good evening"]
-  expect tab.texts(css(".trouble small")) == ["Mended"]
+  expect request_notes(tab) == ["Mended"]
   expect tab.count(css(".paddies.watered")) == 1
 }
 
@@ -61,7 +64,7 @@ test "a double click doesn't answer the courtesy underneath as well" {
 }
 
 test "a double click that spills the dish doesn't strike a bargain as well" {
-  tab = after(["Good evening to you.", "Bow", "Bow", "Bow", "Cucumber"])
+  tab = after([gracious, "Bow", "Bow", "Bow", "Cucumber"])
   listen(tab, 3)
   tab.double_click("Listen")
   expect tab.is_visible("The dish is dry")

@@ -2,6 +2,9 @@ import json { Json }
 import test_tabs { BrowserTab, css, open_tab }
 import ./rules/game { Move }
 
+// The gracious answer to the kappa's first greeting.
+pub const gracious = "Good evening to you."
+
 pub fn click_all(tab: BrowserTab, labels: [Str]) {
   for label in labels { tab.click(label) }
 }
@@ -66,15 +69,10 @@ pub fn skip_to_the_end(tab: BrowserTab) {
 
 // Opens the page and empties the dish, with the request about the sluice still waiting.
 pub fn after_spill() -> BrowserTab {
-  tab = after(["Good evening to you.", "The blocked sluice", "Bow", "Bow", "Bow", "Cucumber"])
+  tab = after([gracious, "The blocked sluice", "Bow", "Bow", "Bow", "Cucumber"])
   listen(tab, 4)
   tab
 }
-
-// Each pile is read from the top down.
-pub fn your_pile(tab: BrowserTab) -> List<Text> { tab.texts(css(".pile-you li")) }
-pub fn kappa_pile(tab: BrowserTab) -> List<Text> { tab.texts(css(".pile-kappa li")) }
-pub fn bubble(tab: BrowserTab) -> List<Text> { tab.texts(css(".bubble p")) }
 
 pub fn choose_night(tab: BrowserTab, number: Int) {
   tab.click("Spring nights")
@@ -91,15 +89,33 @@ pub fn on_night(number: Int, labels: [Str]) -> BrowserTab {
 
 pub fn win_first_night(tab: BrowserTab) {
   choose_night(tab, 1)
-  click_all(tab, [
-    "Good evening to you.",
-    "The blocked sluice",
-    "Praise",
-    "Listen",
-    "Listen",
-    "Go home",
-  ])
+  click_all(tab, [gracious, "The blocked sluice", "Praise", "Listen", "Listen", "Go home"])
 }
+
+// The toolbar has a button of the same name.
+pub fn retry_from_result(tab: BrowserTab) {
+  tab.click(css(".homecoming button", text: "Try again"))
+}
+
+// Each pile is read from the top down.
+pub fn your_pile(tab: BrowserTab) -> List<Text> { tab.texts(css(".pile-you li")) }
+pub fn kappa_pile(tab: BrowserTab) -> List<Text> { tab.texts(css(".pile-kappa li")) }
+
+pub fn bubble(tab: BrowserTab) -> List<Text> { tab.texts(css(".bubble p")) }
+pub fn conversation(tab: BrowserTab) -> List<Text> { tab.texts(css(".conversation p")) }
+pub fn settled(tab: BrowserTab) -> List<Text> { tab.texts(css(".conversation small")) }
+pub fn gauges(tab: BrowserTab) -> List<Text> { tab.texts(css(".chart .gauges span")) }
+pub fn progress(tab: BrowserTab) -> List<Text> { tab.texts(css(".evening-bar b")) }
+pub fn her_words(tab: BrowserTab) -> List<Text> { tab.texts(css(".advice q")) }
+pub fn request_notes(tab: BrowserTab) -> List<Text> { tab.texts(css(".trouble small")) }
+pub fn mercy_notes(tab: BrowserTab) -> List<Text> { tab.texts(css(".mercy small")) }
+
+pub fn has_dialog(tab: BrowserTab) -> Bool { tab.count(css("dialog")) > 0 }
+pub fn dialog_text(tab: BrowserTab) -> List<Text> { tab.texts(css("dialog p")) }
+pub fn recalled(tab: BrowserTab) -> List<Text> { tab.texts(css(".arrival li")) }
+
+pub fn night_result(tab: BrowserTab) -> List<Text> { tab.texts(css("#homecoming")) }
+pub fn night_score(tab: BrowserTab) -> List<Text> { tab.texts(css("#homecoming, .score")) }
 
 // What the list says of each night's par, lantern and state.
 pub fn standings(tab: BrowserTab) -> List<Text> {

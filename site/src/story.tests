@@ -1,7 +1,8 @@
 import test_tabs { css, open_tab, wait }
 import ./helpers {
-  after, after_spill, click_all, damage_notice, kappa_pile, on_night, open_save, reload_with,
-  save_of, skip_to_next_evening, skip_to_the_end, store_save, stored_save, your_pile,
+  after, after_spill, click_all, damage_notice, has_dialog, kappa_pile, on_night, open_save,
+  recalled, reload_with, save_of, settled, skip_to_next_evening, skip_to_the_end, store_save,
+  stored_save, your_pile,
 }
 import ./rules/stories { listens, offers }
 
@@ -13,7 +14,7 @@ test "the kappa remembers after a reload" {
   expect kappa_pile(tab) == ["Praise for its shell"]
   click_all(tab, ["Go home", "Leave"])
   tab.reload()
-  expect tab.texts(css(".arrival li")) == [
+  expect recalled(tab) == [
     "On the first evening, I wished you good evening.",
     "On the first evening, I offered you a sweetfish.",
   ]
@@ -36,7 +37,7 @@ test "two tabs that both go home use up only one evening" {
 
 test "a save that was tampered with can't settle a courtesy twice" {
   tab = open_save(`{"moves":[{"offer":"bow"},"listen","listen"]}`)
-  expect tab.texts(css(".conversation small")) == ["Settled: Your bow"]
+  expect settled(tab) == ["Settled: Your bow"]
   expect not tab.is_visible(damage_notice)
 }
 
@@ -59,7 +60,7 @@ test "a save with an unknown move keeps the moves before it, and the endings tha
   expect tab.is_visible(damage_notice)
   tab.click("Listen")
   tab.reload()
-  expect tab.texts(css(".conversation small")) == ["Settled: Your bow"]
+  expect settled(tab) == ["Settled: Your bow"]
   expect tab.is_visible("Endings 2/5") and not tab.is_visible(damage_notice)
 }
 
@@ -146,7 +147,7 @@ test "a redo goes back past an attempt to leave a dry kappa" {
 
 test "a meeting opens with the kappa's memories, even if the save's last move is refused" {
   tab = open_save(save_of([:go_home, :listen]))
-  expect tab.texts(css(".arrival li")) == ["On the first evening, I wished you good evening."]
+  expect recalled(tab) == ["On the first evening, I wished you good evening."]
 }
 
 test "a redo that was left open doesn't erase an evening that another tab has played since" {
@@ -216,12 +217,12 @@ test "no one button, nor Enter after it, loses more of a story than a move" {
   kept = `{"offer":"bow"}` + `,"go_home"`.repeat(evenings)
   save = "\{\"moves\":[{kept},{latest}]}"
   tab = open_save(save)
-  buttons = if tab.count(css("dialog")) > 0 { "dialog button:enabled" } else { "button:enabled" }
+  buttons = if has_dialog(tab) { "dialog button:enabled" } else { "button:enabled" }
   labels = tab.texts(css(buttons))
   expect labels.has("Take back")
   for label in labels {
     tab.click(css(buttons, text: label))
-    if tab.count(css("dialog")) > 0 { tab.press("enter") }
+    if has_dialog(tab) { tab.press("enter") }
     expect stored_save(tab).contains(kept)
 
     reload_with(tab, save)

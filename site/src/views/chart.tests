@@ -1,5 +1,7 @@
 import test_tabs { BrowserTab, css }
-import ../helpers { after, listen, on_night, open_at, skip_to_next_evening, your_pile }
+import ../helpers {
+  after, gauges, gracious, her_words, listen, on_night, open_at, skip_to_next_evening, your_pile,
+}
 import ../rules/stories { last_evening, offers }
 import ../words/troubles { tale }
 
@@ -7,13 +9,13 @@ with test_tabs
 
 test "the chart plots the pile from the top down, and the kappa follows it" {
   tab = after(["The blocked sluice", "Bow", "Cucumber"])
-  expect tab.texts(css(".chart h2 span")) == ["Mood 4: wary", "Water 9: full"]
+  expect gauges(tab) == ["Mood 4: wary", "Water 9: full"]
 
   // The cucumber leads to mood 7 and water 8, and the bow to water 5, where the request is heard.
   expect tab.attribute(css(".course"), "points") == "302,122 302,122 276,68 198,68 198,68"
   expect tab.texts(css("figcaption b")) == ["The blocked sluice: it will refuse."]
   listen(tab, 2)
-  expect tab.texts(css(".chart h2 span")) == ["Mood 7: warm", "Water 5: half"]
+  expect gauges(tab) == ["Mood 7: warm", "Water 5: half"]
 }
 
 test "pointing at a courtesy shows where it would lead, until it's paid" {
@@ -28,13 +30,13 @@ test "pointing at a courtesy shows where it would lead, until it's paid" {
 
 test "pointing at an answer shows where it would lead, and settles nothing" {
   tab = after(["The blocked sluice", "Question"])
-  tab.hover("Good evening to you.")
+  tab.hover(gracious)
   expect tab.texts(css("figcaption b")) == ["The blocked sluice: it will help."]
   expect your_pile(tab) == ["Its good evening"]
 }
 
 test "the chart warns of a spill" {
-  tab = after(["Good evening to you.", "The blocked sluice", "Bow", "Bow", "Bow", "Cucumber"])
+  tab = after([gracious, "The blocked sluice", "Bow", "Bow", "Bow", "Cucumber"])
   expect tab.texts(css("figcaption b")) == ["It will spill!"]
 }
 
@@ -98,7 +100,7 @@ test "a pile that ends up warm can still leave you owing too much to part friend
     "You would owe 10 answers.",
     "You would not part friends.",
   ]
-  expect tab.texts(css(".advice q")) == ["Listening on would cost the friendship. Leave now."]
+  expect her_words(tab) == ["Listening on would cost the friendship. Leave now."]
 }
 
 test "so can a pile that mends a trouble" {
@@ -135,7 +137,7 @@ test "in spring the chart says whether you'd win" {
     ("Praise", "You would owe 0 answers.", "You would win."),
     ("Question", "You would owe 1 answer.", "You would not win."),
   )
-  tab = on_night(1, ["Good evening to you.", "The blocked sluice", sweetener])
+  tab = on_night(1, [gracious, "The blocked sluice", sweetener])
   expect tab.texts(css("figcaption > *")) == ["The blocked sluice: it will help.", debts, outcome]
 }
 

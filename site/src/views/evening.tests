@@ -1,6 +1,7 @@
 import test_tabs { css }
 import ../helpers {
-  after, click_all, kappa_pile, open_at, save_of, skip_to_next_evening, store_save, your_pile,
+  after, click_all, dialog_text, kappa_pile, open_at, recalled, request_notes, save_of,
+  skip_to_next_evening, store_save, your_pile,
 }
 import ../rules/stories { last_evening, listens, offers }
 
@@ -17,7 +18,7 @@ test "each meeting recalls just what's still unanswered, with the evening that i
     "On the first evening, I offered you a sweetfish.",
   ]
   expect tab.texts(css(".arrival q")) == ["You left 2 courtesies unanswered."]
-  expect tab.texts(css(".arrival li")) == first
+  expect recalled(tab) == first
   tab.click("Kneel by the river")
   expect tab.texts(css(".voice-memory")) == first
   expect your_pile(tab) == ["Its wave", "Its gift of a fish", "Its good evening"]
@@ -32,7 +33,7 @@ test "each meeting recalls just what's still unanswered, with the evening that i
     "Go home",
     "Leave",
   ])
-  expect tab.texts(css(".arrival li")) == [
+  expect recalled(tab) == [
     "On the first evening, I wished you good evening.",
     "On the second evening, I apologized for your sandal.",
   ]
@@ -74,7 +75,7 @@ test "each evening has its own heading, and adds a trouble and a gift" {
   for _ in 0..3 { skip_to_next_evening(tab) }
   expect tab.texts(css(".voice-heading"))
     == ["The first evening", "The second evening", "The third evening", "The fourth evening"]
-  expect tab.texts(css(".trouble small")) == [
+  expect request_notes(tab) == [
     "Needs warm, full dish",
     "Needs warm, low dish",
     "Needs cross, half dish",
@@ -111,7 +112,7 @@ test "the farewell says whether you'd part friends, without naming the ending" {
   )
   tab = open_at(last_evening + offers(9, :apology) + listens(heard))
   tab.click("Say farewell")
-  expect tab.texts(css("dialog p")) == [detail]
+  expect dialog_text(tab) == [detail]
   tab.click("Leave")
   expect tab.is_visible(ending)
 }
@@ -127,5 +128,5 @@ test "with no loose ends, the farewell asks first just if it would end in a grud
   soured = last_evening + offers(7, :compliment) + [:answer(:blunt), :offer(:gift(:gourd))]
   store_save(tab, save_of(soured + listens(9)))
   tab.click("Say farewell")
-  expect tab.texts(css("dialog p")) == ["You would not part friends."]
+  expect dialog_text(tab) == ["You would not part friends."]
 }

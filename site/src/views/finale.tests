@@ -1,7 +1,7 @@
 import test_tabs { BrowserTab, css }
 import ../helpers {
-  after, after_spill, click_all, listen, open_at, reload_with, skip_to_next_evening,
-  skip_to_the_end,
+  after, after_spill, click_all, gracious, has_dialog, listen, open_at, reload_with,
+  skip_to_next_evening, skip_to_the_end,
 }
 import ../rules/stories { last_evening }
 
@@ -17,12 +17,7 @@ fn village(tab: BrowserTab) -> List<Int> {
 test "four well-mannered evenings earn the festival" {
   set_time_limit(120s)
 
-  tab = after([
-    "Good evening to you.",
-    "The blocked sluice",
-    "Praise",
-    "Well, thank you. And yours?",
-  ])
+  tab = after([gracious, "The blocked sluice", "Praise", "Well, thank you. And yours?"])
   listen(tab, 2)
   expect village(tab) == [1, 0, 3]
   skip_to_next_evening(tab)
@@ -90,7 +85,7 @@ test "a double click asks once, and the story that's kept can have its last even
   tab.double_click("Play again")
   expect tab.count(css("dialog")) == 1
   tab.click("Keep this story")
-  expect tab.count(css("dialog")) == 0 and outcome(tab) == ["A friendship", "Fish at the Door"]
+  expect not has_dialog(tab) and outcome(tab) == ["A friendship", "Fish at the Door"]
   click_all(tab, ["Try again", "Redo this evening"])
   expect tab.texts(css(".arrival h2")) == ["The fourth evening"]
   tab.click("Kneel by the river")
@@ -107,7 +102,7 @@ test "agreeing opens a new story, and keeps the ending" {
 test "a friend who's owed five replies never leaves" {
   bows = each(3, 4)
   tab = after([])
-  for greeting in ["Good evening to you.", "Observe: so am I.", "How refreshing."] {
+  for greeting in [gracious, "Observe: so am I.", "How refreshing."] {
     tab.click(greeting)
     skip_to_next_evening(tab)
   }

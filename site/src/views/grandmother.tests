@@ -1,10 +1,11 @@
 import test_tabs { BrowserTab, css, wait }
-import ../helpers { after, choose_night, click_all, listen, on_night, open_at, stored_save }
+import ../helpers {
+  after, choose_night, click_all, dialog_text, gracious, her_words, listen, night_result, on_night,
+  open_at, retry_from_result, stored_save,
+}
 import ../rules/stories { last_evening }
 
 with test_tabs
-
-const gracious = "Good evening to you."
 
 const second_night: List<Str> = [
   "The great catfish",
@@ -15,9 +16,6 @@ const second_night: List<Str> = [
   gracious,
   "Go home",
 ]
-
-fn her_words(tab: BrowserTab) -> List<Text> { tab.texts(css(".advice q")) }
-fn lantern(tab: BrowserTab) -> List<Text> { tab.texts(css("#homecoming")) }
 
 fn ask(tab: BrowserTab) -> List<Text> {
   tab.click("Ask Grandmother")
@@ -45,17 +43,17 @@ test "she leads you through the second night, a move each time that she's asked,
     tab.click(second_night[at])
   }
 
-  expect lantern(tab) == ["Paper lantern"]
+  expect night_result(tab) == ["Paper lantern"]
 }
 
 test "a reload doesn't forget that you asked, but a fresh attempt does" {
   tab = on_night(2, ["Ask Grandmother"])
   tab.reload()
   click_all(tab, second_night)
-  expect lantern(tab) == ["Paper lantern"]
-  tab.click(css(".homecoming button", text: "Try again"))
+  expect night_result(tab) == ["Paper lantern"]
+  retry_from_result(tab)
   click_all(tab, second_night)
-  expect lantern(tab) == ["Gold lantern"]
+  expect night_result(tab) == ["Gold lantern"]
 }
 
 test "the save says that you asked, under the name that old saves have for it" {
@@ -74,13 +72,13 @@ test "asking in another tab counts, and a restart there silences her here" {
   second.click("Ask Grandmother")
   wait(1s)
   click_all(first, second_night)
-  expect lantern(first) == ["Paper lantern"]
+  expect night_result(first) == ["Paper lantern"]
 }
 
 test "she mends a cross parting with an apology" {
   tab = on_night(2, second_night[..5])
   click_all(tab, ["Yes, yes.", "Go home"])
-  expect tab.texts(css("dialog p")) == ["You would not win. Its mood is 2, which is below 4."]
+  expect dialog_text(tab) == ["You would not win. Its mood is 2, which is below 4."]
   tab.click("Stay")
   expect ask(tab) == way("Choose ‘Apology’.", 4)
 }

@@ -1,8 +1,9 @@
 import json
 import test_tabs { css, open_tab, wait }
 import ../helpers {
-  after, choose_night, click_all, damage_notice, kappa_pile, on_night, open_save, reload_with,
-  standings, store_save, stored_save, win_first_night, your_pile,
+  after, choose_night, click_all, damage_notice, gracious, kappa_pile, night_result, night_score,
+  on_night, open_save, reload_with, request_notes, retry_from_result, standings, store_save,
+  stored_save, win_first_night, your_pile,
 }
 import ../rules/spring { Prize }
 
@@ -30,7 +31,7 @@ test "a night opens with its own lines, piles, basket and troubles" {
   expect kappa_pile(tab) == ["Asking its name", "Horses at the ford"]
   expect your_pile(tab) == ["Its good evening"] and tab.count(css(".mossy")) == 0
   expect tab.texts(css(".courtesies .kind-gift b")) == ["Sake"]
-  expect tab.texts(css(".trouble small")) == ["Asked. Needs grateful mood"]
+  expect request_notes(tab) == ["Asked. Needs grateful mood"]
 }
 
 test "an old save's story and a night go on side by side, and starting over keeps spring" {
@@ -70,11 +71,11 @@ const warning = "Starting another night drops your attempt at night 1."
 test "a lost night is still there after a look at the story, and can be stepped back into" {
   set_time_limit(120s)
 
-  tab = on_night(1, ["Ask Grandmother", "Good evening to you.", "The blocked sluice", "Question"])
+  tab = on_night(1, ["Ask Grandmother", gracious, "The blocked sluice", "Question"])
   click_all(tab, ["Listen", "Listen", "Go home", "Leave", "Back to the story"])
   tab.reload()
   choose_night(tab, 1)
-  expect tab.texts(css("#homecoming")) == ["The night is lost"]
+  expect night_result(tab) == ["The night is lost"]
   click_all(tab, ["Back to the story", "Spring nights"])
   expect tab.texts(css(".night small"))[0] == "Par 3 · No lantern · Lost"
   expect tab.texts(css(".tally")) == ["0 of 12 lanterns lit. {warning}"]
@@ -83,7 +84,7 @@ test "a lost night is still there after a look at the story, and can be stepped 
   expect tab.is_visible("Night 1 of 12 · Par 3 · 1 thing left to say")
   tab.press_in("Only a little, thank you.", "enter")
   tab.click("Go home")
-  expect tab.texts(css("#homecoming, .score")) == ["Paper lantern", "You won in 4 marks. Par is 3."]
+  expect night_score(tab) == ["Paper lantern", "You won in 4 marks. Par is 3."]
 }
 
 test "so is a won night, which gets no warning, until you try it again" {
@@ -95,8 +96,8 @@ test "so is a won night, which gets no warning, until you try it again" {
   expect tab.texts(css(".night small"))[..2] == ["Par 3 · Gold lantern · Won", "Par 3 · No lantern"]
   expect tab.texts(css(".tally")) == ["1 of 12 lanterns lit."]
   tab.click("Night 1: The Thaw")
-  expect tab.texts(css("#homecoming")) == ["Gold lantern"]
-  tab.click(css(".homecoming button", text: "Try again"))
+  expect night_result(tab) == ["Gold lantern"]
+  retry_from_result(tab)
   expect tab.is_visible("Night 1 of 12 · Par 3 · 4 things left to say")
     and tab.is_disabled("Take back")
   tab.click("Spring nights")

@@ -1,6 +1,7 @@
 import test_tabs { BoundingBox, BrowserTab, css, wait }
 import ../helpers {
-  after, after_spill, choose_night, click_all, kappa_pile, on_night, open_at, save_of,
+  after, after_spill, choose_night, click_all, conversation, gauges, gracious, has_dialog,
+  her_words, kappa_pile, night_score, on_night, open_at, progress, request_notes, save_of,
   skip_to_next_evening, standings, store_save, stored_save, win_first_night, your_pile,
 }
 import ../rules/courtesy { Trouble }
@@ -8,13 +9,6 @@ import ../rules/game { Move }
 import ../rules/stories { last_evening, whole_story }
 
 with test_tabs
-
-const gracious = "Good evening to you."
-
-fn gauges(tab: BrowserTab) -> List<Text> { tab.texts(css(".chart .gauges span")) }
-fn progress(tab: BrowserTab) -> List<Text> { tab.texts(css(".evening-bar b")) }
-fn conversation(tab: BrowserTab) -> List<Text> { tab.texts(css(".conversation p")) }
-fn has_dialog(tab: BrowserTab) -> Bool { tab.count(css("dialog")) > 0 }
 
 test "a gift that's taken back is in the basket again, and was never mentioned" {
   tab = after([])
@@ -41,10 +35,10 @@ test "cutting in and an interruption go with the move, and come again with it" {
 
 test "a favor and a dive stay taken back after a reload, and the presses go on to the opening" {
   tab = after([gracious, "The blocked sluice", "Cucumber", "Listen", "Listen"])
-  expect tab.texts(css(".trouble small")) == ["Mended"] and gauges(tab)[1] == "Water 9: full"
+  expect request_notes(tab) == ["Mended"] and gauges(tab)[1] == "Water 9: full"
   tab.click("Take back")
   tab.reload()
-  expect tab.texts(css(".trouble small")) == ["Asked. Needs warm, full dish"]
+  expect request_notes(tab) == ["Asked. Needs warm, full dish"]
   expect kappa_pile(tab) == ["The blocked sluice"] and your_pile(tab).size == 2
   expect gauges(tab) == ["Mood 8: warm", "Water 8: full"]
   for _ in 0..4 { tab.click("Take back") }
@@ -57,7 +51,7 @@ test "a bargain can be taken back for a refill" {
   click_all(tab, ["Bargain", "Take back"])
   expect tab.is_visible("The dish is dry") and tab.is_enabled("Bargain")
   click_all(tab, ["Refill the dish", "Listen"])
-  expect tab.texts(css(".trouble small")) == ["Mended"]
+  expect request_notes(tab) == ["Mended"]
   expect gauges(tab)[0] == "Mood 9: warm" and your_pile(tab).size == 3
 }
 
@@ -109,7 +103,7 @@ test "a visitor leaves with the move, and its mark doesn't count against par" {
   expect kappa_pile(tab) == ["The great catfish"] and tab.count(css(".boat")) == 0
   expect progress(tab) == ["Night 2 of 12 · Par 3 · 4 things left to say"]
   click_all(tab, ["Gourd", "Listen", "Listen", "Listen", gracious, "Go home"])
-  expect tab.texts(css("#homecoming, .score")) == ["Gold lantern", "You won in 3 marks. Par is 3."]
+  expect night_score(tab) == ["Gold lantern", "You won in 3 marks. Par is 3."]
 }
 
 test "on a phone it has its name, and a night's presses stop at that night's opening" {
@@ -144,9 +138,9 @@ test "two tabs that both press it take back only the move that they both showed"
 
 test "Grandmother's words show only where you asked for them, and the asking stands" {
   tab = on_night(2, ["The great catfish", "Ask Grandmother"])
-  words = tab.texts(css(".advice q"))
+  words = her_words(tab)
   click_all(tab, ["Bow", "Take back"])
-  expect words.size == 1 and tab.texts(css(".advice q")) == words
+  expect words.size == 1 and her_words(tab) == words
   for label in ["Take back", "The great catfish"] {
     tab.click(label)
     expect tab.is_visible("You have asked, so a win will light a paper lantern.")
@@ -161,7 +155,7 @@ test "a night that's lost can be stepped back into, and won" {
   expect progress(tab) == ["Night 1 of 12 · Par 3 · 1 thing left to say"]
   expect gauges(tab)[0] == "Mood 8: warm" and your_pile(tab).size == 1
   click_all(tab, ["Only a little, thank you.", "Go home"])
-  expect tab.texts(css("#homecoming, .score")) == ["Paper lantern", "You won in 4 marks. Par is 3."]
+  expect night_score(tab) == ["Paper lantern", "You won in 4 marks. Par is 3."]
 }
 
 test "a win that's taken back leaves its lantern, and the night that it opened" {
