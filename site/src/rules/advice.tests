@@ -1,32 +1,6 @@
 import ../words/sayings { saying }
-import ./game { Move, replay }
-import ./stories { hearing_out, last_evening, late_pile, moments }
-
-data Stakes { costs_friendship: Bool, mends: Bool, spills: Bool }
-
-// Plays the story both ways from here: leaving at once, and hearing the pile first.
-fn stakes(moves: [Move]) -> Stakes {
-  hearing = hearing_out(replay(moves))
-  left = replay(moves + [:go_home])
-  stayed = replay(moves + hearing + [:go_home])
-  Stakes {
-    costs_friendship: left.ending()?.is_friendship == true
-      and stayed.ending()?.is_friendship == false,
-    mends: stayed.mended != left.mended,
-    spills: hearing.has(:refill),
-  }
-}
-
-test "the late piles often cost a friendship, with and without a mending or a spill" {
-  costly = List
-    .filled_by(300, seed => stakes(late_pile(u32(seed))[..last_evening.size + 9]))
-    .filter(it => it.costs_friendship)
-  for mends in [true, false] {
-    for spills in [true, false] {
-      expect costly.has(Stakes { costs_friendship: true, mends, spills })
-    }
-  }
-}
+import ./game { replay }
+import ./stories { hearing_out, moments }
 
 // Answers graciously until the incense or the debts run out, and then leaves.
 fn parts_friends(take game: Game) -> Bool {

@@ -32,6 +32,11 @@ table weight(move: Move) -> Size {
   else                               => 1
 }
 
+fn weighted_choice(edit rng: random.Rng, moves: [Move]) -> Move {
+  choices = moves.flat_map(move => List.filled(weight(move), move))
+  choices[rng.below(choices.size)]
+}
+
 // The moves of a polite player who bows a lot, from the first greeting to the farewell.
 pub fn whole_story(seed: u32) -> List<Move> { to_the_end(Game(), seed) }
 
@@ -42,9 +47,7 @@ pub fn whole_night(night: Night, seed: u32) -> List<Move> {
 fn to_the_end(take game: Game, seed: u32) -> List<Move> {
   var rng = random.new(seed), moves = List<Move>()
   while not game.is_over {
-    choices =
-      all_moves.filter(move => game.allows(move)).flat_map(move => List.filled(weight(move), move))
-    move = choices[rng.below(choices.size)]
+    move = weighted_choice(edit rng, all_moves.filter(move => game.allows(move)))
     _ = game.play(move)
     moves.push(move)
   }
@@ -57,10 +60,8 @@ fn to_the_end(take game: Game, seed: u32) -> List<Move> {
 pub fn late_pile(seed: u32) -> List<Move> {
   var rng = random.new(seed), game = replay(last_evening), moves = last_evening
   while game.incense_left() > 0 {
-    choices = all_moves
-      .filter(move => move is :offer(_) | :answer(_) and game.allows(move))
-      .flat_map(move => List.filled(weight(move), move))
-    move = choices[rng.below(choices.size)]
+    things_to_say = all_moves.filter(move => move is :offer(_) | :answer(_) and game.allows(move))
+    move = weighted_choice(edit rng, things_to_say)
     _ = game.play(move)
     moves.push(move)
   }
@@ -109,4 +110,20 @@ test "the stories often empty the dish, and then go both ways" {
   stories = List.filled_by(100, seed => whole_story(u32(seed)))
   expect stories.count(moves => moves.has(:refill)) >= 10
   expect stories.count(moves => moves.has(:bargain)) >= 10
+}
+
+test "the late piles often cost a friendship, with and without a mending or a spill" {
+  var found = List<(Bool, Bool)>()
+  for seed in 0..300 {
+    talk = late_pile(u32(seed))[..last_evening.size + 9]
+    hearing = hearing_out(replay(talk))
+    (left, stayed) = (replay(talk + [:go_home]), replay(talk + hearing + [:go_home]))
+    if left.ending()?.is_friendship == true and stayed.ending()?.is_friendship == false {
+      found.push((stayed.mended != left.mended, hearing.has(:refill)))
+    }
+  }
+
+  for mends in [true, false] {
+    for spills in [true, false] { expect found.has((mends, spills)) }
+  }
 }
