@@ -21,13 +21,13 @@ pub live fresh_from = @landmarks.events_before_latest
 
 pub live can_take_back = @landmarks.moves_before_latest is not none
 
-// The places that this tab remembers until a reload. Each counts only while you're there.
-data Bookmarks { stepped_back_to: Place? = none, asked_grandmother_at: Place? = none }
+// The bookmarks are the places that this tab remembers until a reload. Each counts only while
+// you're there, and only `update_bookmarks` sets or clears one.
+var stepped_back_to: Place? = none
+var asked_grandmother_at: Place? = none
 
-var bookmarks = Bookmarks {}
-
-pub live has_stepped_back = @bookmarks.stepped_back_to == @place
-pub live is_advised = @has_asked_grandmother and @bookmarks.asked_grandmother_at == @place
+pub live has_stepped_back = @stepped_back_to == @place
+pub live is_advised = @has_asked_grandmother and @asked_grandmother_at == @place
 
 // The move whose button has the pointer or the focus.
 pub var considering: Move? = none
@@ -45,11 +45,11 @@ pub type Change =
   | back_to_story
   | ask_grandmother(seen: Place)
 
-// Every change comes through here. A new kind won't compile until `apply` and `Bookmarks.update`
+// Every change comes through here. A new kind won't compile until `apply` and `update_bookmarks`
 // both say what it does.
 pub fn make(take change: Change) {
   is_made = save_slot.change(it => apply(edit it, change))
-  @bookmarks.update(change, is_made, @place)
+  update_bookmarks(change, is_made)
   if change is :play(_, _) | :take_back(_) { @considering = none }
   if change is :play(_, _) and is_made {
     sound.accompany(@game.ledger.events[@fresh_from..], @game.ledger.pile(:kappa).size)
@@ -72,11 +72,10 @@ fn apply(edit saved: Saved, change: Change) -> Bool {
   true
 }
 
-// `now` is where the change has left you.
-fn Bookmarks.update(edit self, change: Change, is_made: Bool, now: Place) {
+fn update_bookmarks(change: Change, is_made: Bool) {
   match change {
     :take_back(seen) => if is_made {
-      @stepped_back_to = now
+      @stepped_back_to = @place
 
       // Otherwise making the same move again would bring back her words, unasked.
       if @asked_grandmother_at == seen { @asked_grandmother_at = none }
