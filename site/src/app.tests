@@ -1,7 +1,7 @@
 import test_tabs { BrowserTab, css, open_tab, wait }
 import ./helpers {
-  after, after_spill, bubble, click_all, gracious, kappa_pile, listen, on_night, request_notes,
-  settled, your_pile,
+  after, after_spill, bubble, click_all, gauges, gracious, kappa_pile, listen, on_night,
+  request_notes, settled, your_pile,
 }
 
 with test_tabs
@@ -14,6 +14,21 @@ test "the kappa opens with a greeting, which you can answer once" {
   tab.click(gracious)
   expect bubble(tab) == ["Oh! One that was properly brought up."]
   expect your_pile(tab).is_empty() and tab.is_visible("You have answered everything.")
+}
+
+test "the example in README.md runs as it's shown" {
+  tab = open_tab("/")
+  expect gauges(tab)[0] == "Mood 4: wary"
+  tab.click(gracious)
+  expect gauges(tab)[0] == "Mood 5: wary"
+  tab.click("The blocked sluice")
+  expect tab.is_visible("The blocked sluice: it will refuse.")
+  tab.click("Cucumber")
+  expect tab.is_visible("The blocked sluice: it will help.")
+  tab.click("Listen")
+  expect gauges(tab)[0] == "Mood 8: warm"
+  tab.click("Listen")
+  expect request_notes(tab) == ["Mended"]
 }
 
 test "courtesies pile up on both sides, and the kappa settles its own from the top" {

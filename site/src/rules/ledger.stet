@@ -179,7 +179,7 @@ pub spec fn was_bargained(events: [Event]) -> Bool {
 
 pub spec type Favors = no_favor | one_favor | every_favor
 
-// The favors that you have coming. A refill earns one and a bargain all, until you go home.
+// The favors that you have coming. A refill earns one and a bargain all, for that meeting alone.
 pub spec fn favors_due(events: [Event]) -> Favors {
   opaque
 
